@@ -1,0 +1,14 @@
+// The parts of requests and replies that several routes share.
+import json { Json }
+import sql { Row }
+
+// One line that a person typed, such as a shelfmark, a title or a file's name.
+pub type Name = Text where is_name(it), "must be one line of 1 to 200 characters"
+
+fn is_name(text: Str) -> Bool {
+  not text.is_blank() and text.char_count() <= 200 and text.bytes.all(byte => byte >= ' ')
+}
+
+pub data Added { id: Int }
+pub Added is Json
+pub Added is Row
