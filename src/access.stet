@@ -1,36 +1,37 @@
 // Who is calling, and which rows they may reach. A statement takes each table from one of these
-// functions, and the library adds the owner's condition, so a handler can't forget it.
+// functions, so a handler can't forget whose the rows are.
 
+import error
 import json { Json }
 import keys
 import sql { Row }
 import server/auth
-import server/http { Staff }
+import server/db { Tx }
+import server/http { SignedIn, Staff }
+import server/row
 import server/tables
+import server/verbs
 
-// ## Callers
-// A handler's first parameter is a SignedIn, a Staff or a MaybeStaff. For another check, such as a
-// third role or a customer's own key, give a type a line for `verbs.Caller`
-// (`stet doc ROUTES.own`).
+// ## Signing in
 
-// In order of rank, since the library knows a role by its number.
-pub type Role = member | staff
+// The historian is the server's staff, and so has to come last.
+pub type Role = librarian | assistant | historian
 pub Role is Json
 pub Role is Row
 
-// The first migration adds this account, which is staff.
+// The first migration adds this account, which is the historian's.
 const admin_id: Str = "1"
 
 data TokenOwner is Row { id: Int, role: Role }
 
-// The admin's token is a setting. Every other is stored, as its hash.
+// The historian's token is a setting. Every other is stored, as its hash.
 pub fn sign_in(request: http.SignInRequest, admin_token: keys.Key) -> auth.SignIn<Text> {
   proof = auth.verify_key("ADMIN_TOKEN", request.bearer(), admin_token) catch e {
     return auth.key_unavailable(e)
   }
 
   if proof is not none {
-    return auth.by_proof_lookup(proof, _ => :found(copy admin_id, Int(Role.staff)))
+    return auth.by_proof_lookup(proof, _ => :found(copy admin_id, Int(Role.historian)))
   }
 
   auth.by_hash(request.bearer(), hash => {
@@ -39,9 +40,27 @@ pub fn sign_in(request: http.SignInRequest, admin_token: keys.Key) -> auth.SignI
   })
 }
 
+// ## Callers of a route under /manuscripts/:manuscript
+
+// Anyone who may see the manuscript. For the others it doesn't exist.
+pub check Reader { pub manuscript_id: Int, role: Role }
+
+data InManuscript { manuscript: Int }
+
+pub Reader is verbs.Caller<Text> {
+  checks = ["sees the manuscript"]
+  fn admit(take by: SignedIn<Text>, given: InManuscript, edit tx: Tx) -> Reader {
+    admit_reader(edit tx, by, given.manuscript)
+  }
+}
+
+fn admit_reader(edit tx: Tx, caller: SignedIn<Text>, id: Int) -> Reader {
+  account = account_of(edit tx, caller)
+  found = tx.one<Int>("select id from {account.manuscripts()} where id = {id}")
+  Reader { manuscript_id: error.found(found), role: account.role }
+}
+
 // ## Tables
-// Each has a line that says whose its rows are. Here that's one member's or nobody's. For an
-// organization's, see `stet doc POSTGRES.tables`, and for several parties', `POSTGRES.several`.
 
 pub type Accounts {}
 
@@ -50,13 +69,45 @@ Accounts is tables.OfMember {
   member_column = "id"
 }
 
-pub type Libraries {}
-Libraries is tables.Unowned { name = "library" }
-
-pub fn accounts_for_staff(staff: Staff<Text>) -> sql.Writable<Accounts, sql.Everyone> {
+pub fn accounts(staff: Staff<Text>) -> sql.Writable<Accounts, sql.Everyone> {
   Accounts.whole().for_staff(staff)
 }
 
+data Account is Row { role: Role, library_id: Int? }
+
+fn account_of(edit tx: Tx, caller: SignedIn<Text>) -> Account {
+  row.required(tx.one<Account>("select role, library_id from {Accounts.readable(caller.owner())}"))
+}
+
+pub type Libraries {}
+Libraries is tables.Unowned { name = "library" }
+
 pub fn libraries(staff: Staff<Text>) -> sql.Writable<Libraries, sql.Everyone> {
   Libraries.whole().for_staff(staff)
+}
+
+pub type Manuscripts {}
+
+Manuscripts is tables.Shared {
+  name = "manuscript"
+  fixed = ["library_id"]
+}
+
+pub fn all_manuscripts(_: Staff<Text>) -> sql.Writable<Manuscripts, sql.Everyone> {
+  Manuscripts.rows()
+}
+
+pub fn visible_manuscripts(edit tx: Tx, caller: SignedIn<Text>) -> sql.Rows<Manuscripts> {
+  account_of(edit tx, caller).manuscripts()
+}
+
+fn Account.manuscripts(self) -> sql.Rows<Manuscripts> {
+  match @role {
+    :librarian => Manuscripts.rows().where("library_id = {@library_id}").read_only()
+    :assistant | :historian => Manuscripts.rows().read_only()
+  }
+}
+
+pub fn Reader.manuscript(self) -> sql.Writable<Manuscripts, sql.Everyone> {
+  Manuscripts.rows().where("id = {@manuscript_id}")
 }

@@ -22,9 +22,21 @@ pub Migrations is db.Schema {
         create table account (
           id bigserial primary key,
           name text not null,
-          role text not null,
-          token_hash bytea unique);
-        insert into account (name, role) values ('admin', 'staff')
+          role text not null check (role in ('librarian', 'assistant', 'historian')),
+          library_id bigint references library,
+          token_hash bytea unique,
+          check ((role = 'librarian') = (library_id is not null)));
+        insert into account (name, role) values ('historian', 'historian')
+        """,
+    ),
+    db.step(
+      "create_manuscript",
+      """
+        create table manuscript (
+          id bigserial primary key,
+          library_id bigint not null references library,
+          shelfmark text not null,
+          unique (library_id, shelfmark))
         """,
     ),
   ]

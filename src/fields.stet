@@ -1,6 +1,7 @@
 // The parts of requests and replies that several routes share.
 import json { Json }
 import sql { Row }
+import server/owned
 
 // One line that a person typed, such as a shelfmark, a title or a file's name.
 pub type Name = Text where is_name(it), "must be one line of 1 to 200 characters"
@@ -12,3 +13,6 @@ fn is_name(text: Str) -> Bool {
 pub data Added { id: Int }
 pub Added is Json
 pub Added is Row
+
+// Reads a list's `after` and `limit` from the query string.
+pub type Paging = owned.Wanted<200>

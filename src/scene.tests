@@ -1,0 +1,42 @@
+// Helpers for the tests that run the real server beside an empty database.
+import json
+import keys { FakeKeys }
+import server/db { Schema }
+import server/scenarios { Reply, TestClient, as_user }
+import server/test_db
+import ./database
+import ./main
+
+const admin_token: Str = "the historian's token for tests"
+
+// The test database accepts any client, so its password is empty.
+pub fn test_keys() -> FakeKeys {
+  FakeKeys.with_keys([("DATABASE_URL", "".bytes), ("ADMIN_TOKEN", admin_token.bytes)])
+}
+
+pub fn with_server(scene: fn()) { test_db.run(main.main, database.Migrations.steps, scene) }
+
+fn with_token(name: Str, token: Str) -> TestClient {
+  as_user(name).with_header("authorization", "Bearer {token}")
+}
+
+pub fn historian() -> TestClient { with_token("historian", admin_token) }
+
+pub fn add_account(name: Str, role: Str, library_id: Int? = none) -> TestClient {
+  body = json.object().put("name", name).put("role", role).put("library_id", library_id).finish()
+  id = historian().post("/accounts", body).int_at("id")
+  with_token(name, historian().post("/accounts/{id}/token", "").text_at("token"))
+}
+
+// One manuscript, at `path`, and the people who work on it.
+pub data Study { path: Text, librarian: TestClient, assistant: TestClient }
+
+pub fn Study.new(name: Str) -> Study {
+  library = historian().post("/libraries", json.object().put("name", name).finish()).int_at("id")
+  manuscript = json.object().put("library_id", library).put("shelfmark", "{name} 214").finish()
+  Study {
+    path: "/manuscripts/{historian().post("/manuscripts", manuscript).int_at("id")}",
+    librarian: add_account("{name} librarian", "librarian", library),
+    assistant: add_account("{name} assistant", "assistant"),
+  }
+}
