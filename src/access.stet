@@ -43,21 +43,32 @@ pub fn sign_in(request: http.SignInRequest, admin_token: keys.Key) -> auth.SignI
 // ## Callers of a route under /manuscripts/:manuscript
 
 // Anyone who may see the manuscript. For the others it doesn't exist.
-pub check Reader { pub manuscript_id: Int, role: Role }
+pub check Reader { manuscript_id: Int }
 
 data InManuscript { manuscript: Int }
 
 pub Reader is verbs.Caller<Text> {
   checks = ["sees the manuscript"]
   fn admit(take by: SignedIn<Text>, given: InManuscript, edit tx: Tx) -> Reader {
-    admit_reader(edit tx, by, given.manuscript)
+    admit_reader(edit tx, by, given.manuscript, Role.all)
   }
 }
 
-fn admit_reader(edit tx: Tx, caller: SignedIn<Text>, id: Int) -> Reader {
+// Someone who enters what the library sends. The historian may stand in for a librarian.
+pub check Supplier { pub reader: Reader }
+
+pub Supplier is verbs.Caller<Text> {
+  checks = ["sees the manuscript", "not an assistant"]
+  fn admit(take by: SignedIn<Text>, given: InManuscript, edit tx: Tx) -> Supplier {
+    Supplier { reader: admit_reader(edit tx, by, given.manuscript, [:librarian, :historian]) }
+  }
+}
+
+fn admit_reader(edit tx: Tx, caller: SignedIn<Text>, id: Int, roles: [Role]) -> Reader {
   account = account_of(edit tx, caller)
-  found = tx.one<Int>("select id from {account.manuscripts()} where id = {id}")
-  Reader { manuscript_id: error.found(found), role: account.role }
+  manuscript_id = error.found(tx.one<Int>("select id from {account.manuscripts()} where id = {id}"))
+  if not roles.has(account.role) { fail error.forbidden("That's another role's job.") }
+  Reader { manuscript_id }
 }
 
 // ## Tables
@@ -111,3 +122,19 @@ fn Account.manuscripts(self) -> sql.Rows<Manuscripts> {
 pub fn Reader.manuscript(self) -> sql.Writable<Manuscripts, sql.Everyone> {
   Manuscripts.rows().where("id = {@manuscript_id}")
 }
+
+// ## The rows that belong to one manuscript
+
+fn Reader.rows_of<T: tables.OfParent of Manuscripts>(self) -> sql.Writable<T> {
+  T.under(@manuscript().as_parents()).writable().under_parent(@manuscript_id)
+}
+
+pub type Leaves {}
+
+Leaves is tables.OfParent {
+  Parent = Manuscripts
+  name = "leaf"
+  parent_column = "manuscript_id"
+}
+
+pub fn Reader.leaves(self) -> sql.Writable<Leaves> { @rows_of<Leaves>() }

@@ -39,5 +39,16 @@ pub Migrations is db.Schema {
           unique (library_id, shelfmark))
         """,
     ),
+    db.step(
+      "create_leaf",
+      """
+        alter table manuscript add column library_numbering text;
+        create table leaf (
+          manuscript_id bigint not null references manuscript,
+          position bigint not null check (position >= 1),
+          numbers jsonb not null,
+          primary key (manuscript_id, position))
+        """,
+    ),
   ]
 }

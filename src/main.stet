@@ -11,6 +11,7 @@ import server/http
 import ./access { Role }
 import ./accounts
 import ./database
+import ./numbering_tables
 import ./manuscripts
 import ./libraries
 
@@ -18,6 +19,7 @@ fn add_routes(edit router: http.Router<Text>) {
   accounts.add_routes(edit router)
   libraries.add_routes(edit router)
   manuscripts.add_routes(edit router)
+  numbering_tables.add_routes(edit router)
   router.health("/healthz", () => true)
 }
 

@@ -7,6 +7,7 @@ import server/http { Created, SignedIn, Staff }
 import server/row
 import server/verbs { Verbs }
 import ./access { Reader }
+import ./concordance { Numbering }
 import ./fields { Added, Name, Paging }
 import ./libraries
 
@@ -16,7 +17,13 @@ pub fn add_routes(edit router: http.Router<Text>) {
   router.query("GET /manuscripts/:manuscript", load)
 }
 
-pub data Manuscript is Json, Row { id: Int, library_id: Int, shelfmark: Text }
+// The library's own numbering comes with the numbering table.
+pub data Manuscript is Json, Row {
+  id: Int,
+  library_id: Int,
+  shelfmark: Text,
+  library_numbering: Numbering?,
+}
 
 fn list_manuscripts(caller: SignedIn<Text>, edit tx: Tx, paging: Paging) -> Page<Manuscript> {
   visible = access.visible_manuscripts(edit tx, caller)
@@ -37,5 +44,5 @@ fn add_manuscript(staff: Staff<Text>, edit tx: Tx, new: NewManuscript) -> Create
 }
 
 pub fn load(reader: Reader, edit tx: Tx) -> Manuscript {
-  row.required(tx.one<Manuscript>("select id, library_id, shelfmark from {reader.manuscript()}"))
+  row.required(tx.one<Manuscript>("select * from {reader.manuscript()}"))
 }

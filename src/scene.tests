@@ -6,6 +6,7 @@ import server/scenarios { Reply, TestClient, as_user }
 import server/test_db
 import ./database
 import ./main
+import ./sample
 
 const admin_token: Str = "the historian's token for tests"
 
@@ -39,4 +40,11 @@ pub fn Study.new(name: Str) -> Study {
     librarian: add_account("{name} librarian", "librarian", library),
     assistant: add_account("{name} assistant", "assistant"),
   }
+}
+
+// The leaves are written as for `sample.bound_as`, and the library uses the pencil numbers.
+pub fn Study.enter_table(self, words: Str) {
+  leaves = sample.bound_as(words).leaves
+  body = json.object().put("library_numbering", "pencil").put("leaves", leaves).finish()
+  expect @librarian.put("{@path}/table", body).status() == 204
 }
