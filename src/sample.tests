@@ -1,6 +1,7 @@
 // Short ways to write the values that the tests of the matching use.
-import ./concordance { Concordance, Numbers }
-import ./folio { Number }
+import ./concordance { Concordance, Numbers, Side }
+import ./folio { Label, Number }
+import ./images { Image }
 
 pub fn number(text: Str) -> Number { Number.read(text) else panic("that's a number") }
 
@@ -10,7 +11,17 @@ pub fn bound_as(words: Str) -> Concordance {
     (catalog, pencil) = word.cut('/')
     var numbers: Numbers = Map()
     if not catalog.is_empty() { numbers["catalog"] = number(catalog) }
-    if pencil is some(text) { numbers["pencil"] = number(text) }
+    if pencil is some(text) and not text.is_empty() { numbers["pencil"] = number(text) }
     numbers
   }))
+}
+
+// A readable image, labeled in the pencil numbering.
+pub fn photo(label: Str) -> Image {
+  Image { numbering: "pencil", label: Label.read(label) else panic("that's a label") }
+}
+
+// Physical sides, by their positions, as in "1v 2r".
+pub fn spelled(sides: [Side]) -> Text {
+  sides.map(side => "{side.position}{side.face.letter}").join(" ")
 }
