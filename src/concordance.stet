@@ -110,6 +110,23 @@ pub fn Concordance.only_leaf(self, citation: Citation) -> Int? {
   if candidates.all(position => position == first) { first } else { none }
 }
 
+pub fn Concordance.number_of(self, position: Int, numbering: Numbering) -> Number? {
+  if 1 <= position <= @leaves.size { @leaves[position - 1].get(numbering) } else { none }
+}
+
+pub fn Concordance.numbers_in(self, numbering: Numbering) -> Set<Number> {
+  claim every number: Number {
+    result.has(number) == any numbers in @leaves { numbers.get(numbering) == number }
+  }
+
+  var found = Set<Number>()
+  for numbers in @leaves {
+    if numbers.get(numbering) is some(number) { found.add(number) }
+  }
+
+  found
+}
+
 // Every side, in the order of the binding.
 pub fn Concordance.sides(self) -> List<Side> {
   claim every side: Side { result.has(side) == (1 <= side.position <= @leaves.size) }

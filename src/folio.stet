@@ -82,6 +82,20 @@ spec fn precedes(a: Folio, b: Folio) -> Bool {
   a.face == :recto and b.face == :verso
 }
 
+// Its two ends, and the plain numbers from the one's to the other's.
+pub spec fn Range.names(self, number: Number) -> Bool {
+  is_between = number.suffix == :plain and @first.number.whole <= number.whole <= @last.number.whole
+  is_between or number == @first.number or number == @last.number
+}
+
+pub fn Range.numbers(self) -> List<Number> {
+  claim every number: Number { result.has(number) == @names(number) }
+
+  var numbers: List<Number> = [@first.number, @last.number]
+  for whole in @first.number.whole..@last.number.whole + 1 { numbers.push(Number { whole }) }
+  numbers
+}
+
 pub Range is Shown {
   fn text(self) -> Text {
     if @first == @last { "{@first}" } else { "{@first}-{@last}" }

@@ -1,7 +1,8 @@
 // Short ways to write the values that the tests of the matching use.
 import ./concordance { Concordance, Numbers, Side }
-import ./folio { Label, Number }
+import ./folio { Label, Number, Range }
 import ./images { Image }
+import ./passages { Passage }
 
 pub fn number(text: Str) -> Number { Number.read(text) else panic("that's a number") }
 
@@ -24,4 +25,10 @@ pub fn photo(label: Str) -> Image {
 // Physical sides, by their positions, as in "1v 2r".
 pub fn spelled(sides: [Side]) -> Text {
   sides.map(side => "{side.position}{side.face.letter}").join(" ")
+}
+
+// Each word is a range in the catalog's numbering.
+pub fn passage(words: Str) -> Passage {
+  ranges = words.words().map(word => Range.read(word) else panic("that's a range"))
+  Passage { numbering: "catalog", ranges }
 }

@@ -1,0 +1,158 @@
+// Which physical sides a passage asks for, and whether the historian holds them all.
+import json { Json }
+import ./concordance { Citation, Concordance, Numbering, Numbers, Side }
+import ./folio { Folio, Number, Range }
+
+pub data Passage {
+  numbering: Numbering,
+  ranges: List<Range>,
+  // The leaves that a person says a number means here. There are none if the numbering skipped it.
+  settled: Map<Number, List<Int>> = Map(),
+}
+
+pub fn Passage.cite(self, number: Number) -> Citation { Citation { numbering: @numbering, number } }
+
+fn Passage.covers(self, folio: Folio) -> Bool { @ranges.any(range => range.covers(folio)) }
+
+fn Passage.touches(self, number: Number) -> Bool {
+  @covers(Folio { number, face: :recto }) or @covers(Folio { number, face: :verso })
+}
+
+// ## The sides that it asks for
+
+// If a number is settled as several leaves, the text runs from one into the next. So both sides of
+// each are wanted, even where a range stops halfway through that number.
+pub spec fn Passage.requests(self, leaves: [Numbers], side: Side) -> Bool {
+  if not (1 <= side.position <= leaves.size) { return false }
+  number = leaves[side.position - 1].get(@numbering) else return false
+  is_in_range = any range in @ranges { range.covers(Folio { number, face: side.face }) }
+  if @cite(number).fits_only(leaves, side.position) { return is_in_range }
+
+  chosen = @settled.get(number) else return false
+  chosen.has(side.position) and (is_in_range or (chosen.size > 1 and @reaches(number)))
+}
+
+spec fn Passage.reaches(self, number: Number) -> Bool {
+  any range in @ranges {
+    range.covers(Folio { number, face: :recto }) or range.covers(Folio { number, face: :verso })
+  }
+}
+
+pub fn Passage.asks_for(self, book: Concordance, side: Side) -> Bool {
+  claim result == @requests(book.leaves, side)
+
+  number = book.number_of(side.position, @numbering) else return false
+  if not @touches(number) { return false }
+
+  is_covered = @covers(Folio { number, face: side.face })
+  if book.only_leaf(@cite(number)) == side.position { return is_covered }
+
+  chosen = @settled.get(number) else return false
+  chosen.has(side.position) and (is_covered or chosen.size > 1)
+}
+
+// They're in the order of the binding.
+pub fn Passage.sides(self, book: Concordance) -> List<Side> {
+  claim every side: Side { result.has(side) == @requests(book.leaves, side) }
+
+  book.sides().filter(side => @asks_for(book, side))
+}
+
+// ## The numbers that are in doubt
+
+// A range implies every plain number in it, even one that the table lacks, as that leaf may be
+// lost.
+spec fn Passage.implies(self, leaves: [Numbers], number: Number) -> Bool {
+  is_named = any range in @ranges { range.names(number) }
+  is_on_a_leaf = any numbers in leaves { numbers.get(@numbering) == number }
+  @reaches(number) and (is_named or is_on_a_leaf)
+}
+
+fn Passage.numbers(self, book: Concordance) -> List<Number> {
+  claim every number: Number { result.has(number) == @implies(book.leaves, number) }
+
+  var known = book.numbers_in(@numbering)
+  spec on_leaves = known
+  for at, range in @ranges {
+    invariant every number: Number {
+      known.has(number)
+        == (on_leaves.has(number) or any done in @ranges[..at] { done.names(number) })
+    }
+
+    known.extend(range.numbers())
+  }
+
+  known.keys().filter(number => @touches(number))
+}
+
+spec fn Passage.doubts(self, leaves: [Numbers], number: Number) -> Bool {
+  @implies(leaves, number) and every position: Int { not @cite(number).fits_only(leaves, position) }
+}
+
+// The numbers that fit no leaf or several, whether or not they've been settled.
+pub fn Passage.doubtful_numbers(self, book: Concordance) -> List<Number> {
+  claim every number: Number { result.has(number) == @doubts(book.leaves, number) }
+
+  doubtful = @numbers(book).filter(number => book.only_leaf(@cite(number)) is none)
+  doubtful.sorted_by(number => number.rank())
+}
+
+pub spec fn Passage.awaits_a_person(self, leaves: [Numbers], number: Number) -> Bool {
+  @doubts(leaves, number) and not @settled.has(number)
+}
+
+pub fn Passage.unsettled_numbers(self, book: Concordance) -> List<Number> {
+  claim every number: Number { result.has(number) == @awaits_a_person(book.leaves, number) }
+
+  @doubtful_numbers(book).filter(number => not @settled.has(number))
+}
+
+// ## Whether it's complete
+
+// A passage is empty if all of its numbers have been settled as skipped.
+pub type Status = complete | incomplete | flagged | empty
+pub Status is Json
+
+pub data Progress { status: Status, held: List<Side>, missing: List<Side>, unsettled: List<Number> }
+
+pub fn Passage.progress(self, book: Concordance, all_held: Set<Side>) -> Progress {
+  claim every side: Side {
+    result.held.has(side) == (@requests(book.leaves, side) and all_held.has(side))
+  }
+
+  claim every side: Side {
+    result.missing.has(side) == (@requests(book.leaves, side) and not all_held.has(side))
+  }
+
+  claim every number: Number {
+    result.unsettled.has(number) == @awaits_a_person(book.leaves, number)
+  }
+
+  claim (result.status == :flagged) == (result.unsettled.size > 0)
+  claim (result.status == :complete)
+    == (result.held.size > 0 and result.missing.size == 0 and result.unsettled.size == 0)
+
+  // The historian is never told to stop while a side in the range is lacking, unless a person has
+  // said that it isn't on the leaf that was meant.
+  claim every side: Side, number: Number {
+    if result.status == :complete
+        and @cite(number).fits(book.leaves, side.position)
+        and @ranges.any(range => range.covers(Folio { number, face: side.face })) {
+      all_held.has(side) or (@settled.get(number) is some(chosen) and not chosen.has(side.position))
+    }
+  }
+
+  sides = @sides(book)
+  held = sides.filter(side => all_held.has(side))
+  missing = sides.filter(side => not all_held.has(side))
+  unsettled = @unsettled_numbers(book)
+  status = status_of(unsettled.size > 0, missing.size > 0, held.size > 0)
+  Progress { status, held, missing, unsettled }
+}
+
+table status_of(has_unsettled: Bool, has_missing: Bool, has_held: Bool) -> Status {
+  true  | _     | _     => :flagged
+  false | true  | _     => :incomplete
+  false | false | true  => :complete
+  false | false | false => :empty
+}
