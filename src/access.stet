@@ -64,6 +64,15 @@ pub Supplier is verbs.Caller<Text> {
   }
 }
 
+pub check Historian { pub reader: Reader }
+
+pub Historian is verbs.Caller<Text> {
+  checks = ["sees the manuscript", "not an assistant", "not a librarian"]
+  fn admit(take by: SignedIn<Text>, given: InManuscript, edit tx: Tx) -> Historian {
+    Historian { reader: admit_reader(edit tx, by, given.manuscript, [:historian]) }
+  }
+}
+
 fn admit_reader(edit tx: Tx, caller: SignedIn<Text>, id: Int, roles: [Role]) -> Reader {
   account = account_of(edit tx, caller)
   manuscript_id = error.found(tx.one<Int>("select id from {account.manuscripts()} where id = {id}"))
@@ -138,3 +147,24 @@ Leaves is tables.OfParent {
 }
 
 pub fn Reader.leaves(self) -> sql.Writable<Leaves> { @rows_of<Leaves>() }
+
+pub type Orders {}
+
+Orders is tables.OfParent {
+  Parent = Manuscripts
+  name = "image_order"
+  parent_column = "manuscript_id"
+}
+
+pub fn Reader.orders(self) -> sql.Writable<Orders> { @rows_of<Orders>() }
+
+pub type Passages {}
+
+Passages is tables.OfParent {
+  Parent = Manuscripts
+  name = "passage"
+  mentions = ["order_id"]
+  parent_column = "manuscript_id"
+}
+
+pub fn Reader.passages(self) -> sql.Writable<Passages> { @rows_of<Passages>() }

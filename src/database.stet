@@ -50,5 +50,25 @@ pub Migrations is db.Schema {
           primary key (manuscript_id, position))
         """,
     ),
+    db.step(
+      "create_order",
+      """
+        create table image_order (
+          id bigserial primary key,
+          manuscript_id bigint not null references manuscript,
+          reference text not null,
+          numbering text not null,
+          unique (manuscript_id, id),
+          unique (manuscript_id, reference));
+        create table passage (
+          id bigserial primary key,
+          manuscript_id bigint not null references manuscript,
+          order_id bigint not null,
+          title text not null,
+          ranges text[] not null,
+          unique (manuscript_id, id),
+          foreign key (manuscript_id, order_id) references image_order (manuscript_id, id))
+        """,
+    ),
   ]
 }

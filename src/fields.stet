@@ -16,3 +16,7 @@ pub Added is Row
 
 // Reads a list's `after` and `limit` from the query string.
 pub type Paging = owned.Wanted<200>
+
+// A list that's short enough to send whole.
+pub data Items<T> { items: List<T> }
+pub Items<T: Json> is Json

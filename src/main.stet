@@ -11,6 +11,7 @@ import server/http
 import ./access { Role }
 import ./accounts
 import ./database
+import ./orders
 import ./numbering_tables
 import ./manuscripts
 import ./libraries
@@ -20,6 +21,7 @@ fn add_routes(edit router: http.Router<Text>) {
   libraries.add_routes(edit router)
   manuscripts.add_routes(edit router)
   numbering_tables.add_routes(edit router)
+  orders.add_routes(edit router)
   router.health("/healthz", () => true)
 }
 

@@ -10,7 +10,7 @@ import ./access { Reader, Supplier }
 import ./concordance { Citation, Concordance, Numbering, Numbers }
 import ./manuscripts
 
-const max_leaves = 2000
+pub const max_leaves = 2000
 const max_numberings = 8
 
 // A volume of several treatises may start again from 1 in each.

@@ -48,3 +48,25 @@ pub fn Study.enter_table(self, words: Str) {
   body = json.object().put("library_numbering", "pencil").put("leaves", leaves).finish()
   expect @librarian.put("{@path}/table", body).status() == 204
 }
+
+fn ids_at(reply: Reply, field: Str) -> List<Int> { json.decode<List<Int>>(reply.json_at(field)) }
+
+data SentPassage is json.Json { title: Text, ranges: List<Text> }
+
+// Each passage is its ranges in the catalog's numbering, with spaces between them.
+pub fn order_of(reference: Str, passages: [Str]) -> Text {
+  sent = passages.map(ranges => {
+    SentPassage { title: "{reference} {ranges}", ranges: ranges.words().map(word => "{word}") }
+  })
+
+  json.object()
+    .put("reference", reference)
+    .put("numbering", "catalog")
+    .put("passages", sent)
+    .finish()
+}
+
+// Returns the passages' ids.
+pub fn Study.order(self, reference: Str, passages: [Str]) -> List<Int> {
+  ids_at(historian().post("{@path}/orders", order_of(reference, passages)), "passage_ids")
+}
