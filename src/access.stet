@@ -168,3 +168,24 @@ Passages is tables.OfParent {
 }
 
 pub fn Reader.passages(self) -> sql.Writable<Passages> { @rows_of<Passages>() }
+
+pub type Deliveries {}
+
+Deliveries is tables.OfParent {
+  Parent = Manuscripts
+  name = "delivery"
+  parent_column = "manuscript_id"
+}
+
+pub fn Reader.deliveries(self) -> sql.Writable<Deliveries> { @rows_of<Deliveries>() }
+
+pub type Images {}
+
+Images is tables.OfParent {
+  Parent = Manuscripts
+  name = "image"
+  mentions = ["delivery_id"]
+  parent_column = "manuscript_id"
+}
+
+pub fn Reader.images(self) -> sql.Writable<Images> { @rows_of<Images>() }

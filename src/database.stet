@@ -70,5 +70,28 @@ pub Migrations is db.Schema {
           foreign key (manuscript_id, order_id) references image_order (manuscript_id, id))
         """,
     ),
+    db.step(
+      "create_delivery",
+      """
+        create table delivery (
+          id bigserial primary key,
+          manuscript_id bigint not null references manuscript,
+          reference text not null,
+          entered_at timestamptz not null default now(),
+          unique (manuscript_id, id),
+          unique (manuscript_id, reference));
+        create table image (
+          id bigserial primary key,
+          manuscript_id bigint not null references manuscript,
+          delivery_id bigint not null,
+          file text not null,
+          numbering text,
+          label text not null,
+          unique (manuscript_id, id),
+          unique (manuscript_id, delivery_id, file),
+          foreign key (manuscript_id, delivery_id) references delivery (manuscript_id, id)
+            on delete cascade)
+        """,
+    ),
   ]
 }

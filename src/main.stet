@@ -11,6 +11,7 @@ import server/http
 import ./access { Role }
 import ./accounts
 import ./database
+import ./deliveries
 import ./orders
 import ./numbering_tables
 import ./manuscripts
@@ -22,6 +23,7 @@ fn add_routes(edit router: http.Router<Text>) {
   manuscripts.add_routes(edit router)
   numbering_tables.add_routes(edit router)
   orders.add_routes(edit router)
+  deliveries.add_routes(edit router)
   router.health("/healthz", () => true)
 }
 

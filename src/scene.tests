@@ -70,3 +70,17 @@ pub fn order_of(reference: Str, passages: [Str]) -> Text {
 pub fn Study.order(self, reference: Str, passages: [Str]) -> List<Int> {
   ids_at(historian().post("{@path}/orders", order_of(reference, passages)), "passage_ids")
 }
+
+data SentImage is json.Json { file: Text, label: Text }
+
+pub fn delivery_of(reference: Str, labels: [Str], numbering: Str? = "pencil") -> Text {
+  sent =
+    List.filled_by(labels.size, at => SentImage { file: "{reference}-{at}.tif", label: labels[at] })
+  json.object().put("reference", reference).put("numbering", numbering).put("images", sent).finish()
+}
+
+// Returns the images' ids.
+pub fn Study.deliver(self, reference: Str, labels: [Str], numbering: Str? = "pencil") -> List<Int> {
+  sent = delivery_of(reference, labels, numbering)
+  ids_at(@librarian.post("{@path}/deliveries", sent), "image_ids")
+}

@@ -1,0 +1,102 @@
+// What the library has sent. The images themselves are kept elsewhere: this has their files' names,
+// and what the library says that each one shows.
+import error
+import json { Json }
+import sql { Row }
+import server/db { Page, Tx }
+import server/http { Created }
+import server/row
+import server/verbs { Verbs }
+import ./access { Reader, Supplier }
+import ./concordance { Numbering }
+import ./fields { Name, Paging }
+import ./folio { Label }
+
+const max_images = 20_000  // for each manuscript, which is five for each side of the largest
+
+pub fn add_routes(edit router: http.Router<Text>) {
+  router.query("GET /manuscripts/:manuscript/deliveries", list_deliveries)
+  router.change("DELETE /manuscripts/:manuscript/deliveries/:id", remove_delivery)
+  router.with(http.Options { max_body: 8 << 20 }, large => {
+    large.change("POST /manuscripts/:manuscript/deliveries", add_delivery)
+  })
+
+  router.query("GET /manuscripts/:manuscript/images", list_images)
+  router.change("PUT /manuscripts/:manuscript/images/:id/label", correct_label)
+}
+
+data NewImage { file: Name, label: Label }
+type NewImages = List<NewImage> where 1 <= it.size <= max_images
+
+// The numbering is left out if the library didn't say which one it used.
+data NewDelivery is Json { reference: Name, numbering: Numbering?, images: NewImages }
+data AddedDelivery is Json { id: Int, image_ids: List<Int> }
+data NewImageRow is Row { delivery_id: Int, file: Text, numbering: Numbering?, label: Label }
+
+fn add_delivery(supplier: Supplier, edit tx: Tx, new: NewDelivery) -> Created<AddedDelivery> {
+  files = Set.of(new.images.map(image => image.file))
+  error.check(files.size == new.images.size, "A delivery lists each file once.")
+
+  reader = supplier.reader
+  id = tx.execute_one<Int>("""
+    insert into {reader.deliveries()} (reference) values ({new.reference})
+    on conflict (manuscript_id, reference) do nothing returning id
+    """)
+    else fail error.conflict("That delivery has been entered already.", code: "reference_taken")
+
+  stored = row.required(tx.one<Int>("select count(*) from {reader.images()}"))
+  if stored > max_images - new.images.size {
+    fail error.conflict("A manuscript has at most {max_images} images.", code: "too_many")
+  }
+
+  _ = tx.insert_all(
+    reader.images(),
+    new.images.map(image => {
+      NewImageRow {
+        delivery_id: id,
+        file: image.file,
+        numbering: new.numbering,
+        label: image.label,
+      }
+    }),
+  )
+
+  image_ids = tx.all<Int>("select id from {reader.images()} where delivery_id = {id} order by id")
+  Created(AddedDelivery { id, image_ids })
+}
+
+// This is for one that was entered by mistake. Its images go with it.
+fn remove_delivery(supplier: Supplier, edit tx: Tx, id: Int) {
+  tx.must_change("delete from {supplier.reader.deliveries()} where id = {id}")
+}
+
+data Delivery is Json, Row { id: Int, reference: Text, entered_at: Moment }
+
+fn list_deliveries(reader: Reader, edit tx: Tx, paging: Paging) -> Page<Delivery> {
+  tx.page<Delivery>(reader.deliveries(), "id", paging.page())
+}
+
+pub data ImageRow is Json, Row {
+  id: Int,
+  delivery_id: Int,
+  file: Text,
+  numbering: Numbering?,
+  label: Label,
+}
+
+data Filter is http.Query { delivery_id: Int? = none }
+
+fn list_images(reader: Reader, edit tx: Tx, filter: Filter, paging: Paging) -> Page<ImageRow> {
+  var rows = reader.images()
+  if filter.delivery_id is some(id) { rows = rows.where("delivery_id = {id}") }
+  tx.page<ImageRow>(rows, "id", paging.page())
+}
+
+data NewLabel is Json { numbering: Numbering?, label: Label }
+
+fn correct_label(supplier: Supplier, edit tx: Tx, id: Int, new: NewLabel) {
+  tx.must_change("""
+    update {supplier.reader.images()} set numbering = {new.numbering}, label = {new.label}
+    where id = {id}
+    """)
+}
