@@ -64,6 +64,16 @@ pub Supplier is verbs.Caller<Text> {
   }
 }
 
+// Someone who reads the images. A library can't overrule what they find.
+pub check Researcher { pub reader: Reader }
+
+pub Researcher is verbs.Caller<Text> {
+  checks = ["sees the manuscript", "not a librarian"]
+  fn admit(take by: SignedIn<Text>, given: InManuscript, edit tx: Tx) -> Researcher {
+    Researcher { reader: admit_reader(edit tx, by, given.manuscript, [:assistant, :historian]) }
+  }
+}
+
 pub check Historian { pub reader: Reader }
 
 pub Historian is verbs.Caller<Text> {

@@ -93,5 +93,6 @@ pub Migrations is db.Schema {
             on delete cascade)
         """,
     ),
+    db.step("mark_unreadable", "alter table image add column unreadable_because text"),
   ]
 }

@@ -7,7 +7,7 @@ import server/db { Page, Tx }
 import server/http { Created }
 import server/row
 import server/verbs { Verbs }
-import ./access { Reader, Supplier }
+import ./access { Reader, Researcher, Supplier }
 import ./concordance { Numbering }
 import ./fields { Name, Paging }
 import ./folio { Label }
@@ -23,6 +23,8 @@ pub fn add_routes(edit router: http.Router<Text>) {
 
   router.query("GET /manuscripts/:manuscript/images", list_images)
   router.change("PUT /manuscripts/:manuscript/images/:id/label", correct_label)
+  router.change("PUT /manuscripts/:manuscript/images/:id/unreadable", mark_unreadable)
+  router.change("DELETE /manuscripts/:manuscript/images/:id/unreadable", clear_mark)
 }
 
 data NewImage { file: Name, label: Label }
@@ -82,6 +84,7 @@ pub data ImageRow is Json, Row {
   file: Text,
   numbering: Numbering?,
   label: Label,
+  unreadable_because: Text?,
 }
 
 data Filter is http.Query { delivery_id: Int? = none }
@@ -99,4 +102,16 @@ fn correct_label(supplier: Supplier, edit tx: Tx, id: Int, new: NewLabel) {
     update {supplier.reader.images()} set numbering = {new.numbering}, label = {new.label}
     where id = {id}
     """)
+}
+
+data Mark is Json { reason: Name }
+
+fn mark_unreadable(researcher: Researcher, edit tx: Tx, id: Int, mark: Mark) {
+  images = researcher.reader.images()
+  tx.must_change("update {images} set unreadable_because = {mark.reason} where id = {id}")
+}
+
+fn clear_mark(researcher: Researcher, edit tx: Tx, id: Int) {
+  images = researcher.reader.images()
+  tx.must_change("update {images} set unreadable_because = null where id = {id}")
 }

@@ -58,3 +58,19 @@ test "a retry gets the first reply, even if that was lost" {
     expect librarian.get("{study.path}/images").int_at("items.size") == 2
   })
 }
+
+test "an assistant marks an image unreadable, and the library can't clear the mark" {
+  with_server(() => {
+    study = Study("Hunt")
+    image = "{study.path}/images/{study.deliver("first", ["1r"])[0]}"
+    expect study.librarian.put("{image}/unreadable", `{"reason":"blurred"}`).status() == 403
+    expect study.assistant.put("{image}/unreadable", `{"reason":"blurred"}`).status() == 204
+
+    expect study.librarian.delete("{image}/unreadable").status() == 403
+    expect study.librarian.put("{image}/label", `{"label":"1v"}`).status() == 204
+    expect study.librarian.get("{study.path}/images").contains("blurred")
+
+    expect study.assistant.delete("{image}/unreadable").status() == 204
+    expect not study.librarian.get("{study.path}/images").contains("blurred")
+  })
+}
