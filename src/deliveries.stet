@@ -11,6 +11,7 @@ import ./access { Reader, Researcher, Supplier }
 import ./concordance { Numbering }
 import ./fields { Name, Paging }
 import ./folio { Label }
+import ./images { Image }
 
 const max_images = 20_000  // for each manuscript, which is five for each side of the largest
 
@@ -85,6 +86,14 @@ pub data ImageRow is Json, Row {
   numbering: Numbering?,
   label: Label,
   unreadable_because: Text?,
+}
+
+pub fn ImageRow.image(self) -> Image {
+  Image { numbering: @numbering, label: @label, is_readable: @unreadable_because is none }
+}
+
+pub fn load_images(reader: Reader, edit tx: Tx) -> List<ImageRow> {
+  tx.all<ImageRow>("select * from {reader.images()} order by id")
 }
 
 data Filter is http.Query { delivery_id: Int? = none }

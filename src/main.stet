@@ -11,6 +11,7 @@ import server/http
 import ./access { Role }
 import ./accounts
 import ./database
+import ./reports
 import ./deliveries
 import ./orders
 import ./numbering_tables
@@ -24,6 +25,7 @@ fn add_routes(edit router: http.Router<Text>) {
   numbering_tables.add_routes(edit router)
   orders.add_routes(edit router)
   deliveries.add_routes(edit router)
+  reports.add_routes(edit router)
   router.health("/healthz", () => true)
 }
 

@@ -12,6 +12,7 @@ import ./concordance { Numbering }
 import ./fields { Items, Name }
 import ./folio { Range }
 import ./numbering_tables { max_leaves }
+import ./passages { Passage }
 
 const max_passages = 200  // for each manuscript
 
@@ -71,6 +72,8 @@ pub data PassageRow {
 }
 
 PassageRow is Row
+
+pub fn PassageRow.passage(self) -> Passage { Passage { numbering: @numbering, ranges: @ranges } }
 
 pub fn load_passages(reader: Reader, edit tx: Tx) -> List<PassageRow> {
   tx.all<PassageRow>("""

@@ -84,3 +84,16 @@ pub fn Study.deliver(self, reference: Str, labels: [Str], numbering: Str? = "pen
   sent = delivery_of(reference, labels, numbering)
   ids_at(@librarian.post("{@path}/deliveries", sent), "image_ids")
 }
+
+pub fn Study.mark_unreadable(self, id: Int) {
+  expect @assistant.put("{@path}/images/{id}/unreadable", `{"reason":"blurred"}`).status() == 204
+}
+
+// One field of each item in a reply's list.
+pub fn column(reply: Reply, list: Str, field: Str) -> List<Text> {
+  List.filled_by(reply.int_at("{list}.size"), at => reply.text_at("{list}.{at}.{field}"))
+}
+
+pub fn Study.statuses(self) -> List<Text> {
+  column(historian().get("{@path}/passages"), "items", "status")
+}
