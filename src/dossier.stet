@@ -22,3 +22,4 @@ pub fn Dossier.load(reader: Reader, edit tx: Tx) -> Dossier {
 }
 
 pub fn Dossier.images(self) -> List<Image> { @delivered.map(each => each.image) }
+pub fn Dossier.passages(self) -> List<Passage> { @requested.map(each => each.passage) }

@@ -1,4 +1,5 @@
-// How far the passages have got. Each report is worked out afresh, so none can be out of date.
+// How far the passages have got, and what to order next. Each report is worked out afresh, so none
+// can be out of date.
 import error
 import json { Json }
 import server/db { Tx }
@@ -8,13 +9,16 @@ import ./access { Reader }
 import ./concordance { Numbers, Side }
 import ./dossier { Dossier, Requested }
 import ./fields { Items }
-import ./folio { Face, Number }
+import ./folio { Face, Folio, Number }
+import ./follow_up
+import ./manuscripts
 import ./images { held_sides }
 import ./passages { Status }
 
 pub fn add_routes(edit router: http.Router<Text>) {
   router.query("GET /manuscripts/:manuscript/passages", list_passages)
   router.query("GET /manuscripts/:manuscript/passages/:id/sides", list_sides)
+  router.query("GET /manuscripts/:manuscript/follow-up", draft_follow_up)
 }
 
 data Summary is Json {
@@ -82,4 +86,54 @@ fn shots_by_side(known: Dossier) -> Map<Side, List<Shot>> {
   }
 
   shots
+}
+
+data LineView { position: Int, face: Face, folio: Folio?, wording: Text }
+
+data Draft is Json {
+  numbering: Text,
+  sides: List<LineView>,
+  letter: Text?,  // There's none if there's nothing to ask for.
+  // Settling a flagged passage may add sides, and settling a flagged image may take some away.
+  is_final: Bool,
+  flagged_passages: List<Int>,
+  flagged_images: List<Int>,
+}
+
+fn draft_follow_up(reader: Reader, edit tx: Tx) -> Draft {
+  manuscript = manuscripts.load(reader, edit tx)
+  numbering = manuscript.library_numbering
+    else fail error.conflict("The library's numbering table is needed first.", code: "no_table")
+
+  known = Dossier.load(reader, edit tx)
+  sides = follow_up.lines(known.book, numbering, known.passages(), known.images()).map(line => {
+    wording = line.wording(known.book, numbering)
+    LineView { position: line.side.position, face: line.side.face, folio: line.folio, wording }
+  })
+
+  letter: Text? = if sides.is_empty() {
+    none
+  } else {
+    follow_up.letter(manuscript.shelfmark, numbering, sides.map(side => side.wording))
+  }
+
+  (flagged_passages, flagged_images) = (flagged_passage_ids(known), flagged_image_ids(known))
+  is_final = flagged_passages.is_empty() and flagged_images.is_empty()
+  Draft { numbering, sides, letter, is_final, flagged_passages, flagged_images }
+}
+
+fn flagged_passage_ids(known: Dossier) -> List<Int> {
+  flagged = known.requested.filter(each => each.passage.unsettled_numbers(known.book).size > 0)
+  flagged.map(each => each.row.id)
+}
+
+// An unreadable image is left out, since it makes no difference which leaf it shows.
+fn flagged_image_ids(known: Dossier) -> List<Int> {
+  known.delivered.filter_map(each => {
+    if each.image.is_readable and each.image.sides(known.book).is_empty() {
+      some(each.row.id)
+    } else {
+      none
+    }
+  })
 }
