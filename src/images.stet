@@ -12,6 +12,13 @@ pub data Image {
 
 fn Image.cite(self, number: Number) -> Citation { Citation { numbering: @numbering, number } }
 
+pub fn Image.citations(self) -> List<Citation> {
+  match @label {
+    :single(folio) => [@cite(folio.number)]
+    :opening(verso, recto) => [@cite(verso), @cite(recto)]
+  }
+}
+
 // Whether the label is true of the leaf at this position, and for an opening, of the next one
 // bound.
 spec fn Image.could_start_at(self, leaves: [Numbers], position: Int) -> Bool {

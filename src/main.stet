@@ -11,6 +11,7 @@ import server/http
 import ./access { Role }
 import ./accounts
 import ./database
+import ./flags
 import ./reports
 import ./deliveries
 import ./orders
@@ -26,6 +27,7 @@ fn add_routes(edit router: http.Router<Text>) {
   orders.add_routes(edit router)
   deliveries.add_routes(edit router)
   reports.add_routes(edit router)
+  flags.add_routes(edit router)
   router.health("/healthz", () => true)
 }
 

@@ -1,0 +1,39 @@
+// What a flag asks a person: which of these leaves does this number or label mean?
+import json { Json }
+import ./concordance { Citation, Concordance, Numbering, Numbers }
+import ./images { Image }
+
+pub type Reason = ambiguous | no_such_leaf | not_facing
+pub data Candidate { position: Int, numbers: Numbers }
+
+pub data Question {
+  numbering: Numbering?,
+  cited: Text,
+  reason: Reason,
+  candidates: List<Candidate>,
+}
+
+pub Question is Json
+
+fn describe(book: Concordance, positions: [Int]) -> List<Candidate> {
+  positions.map(position => Candidate { position, numbers: book.leaves[position - 1] })
+}
+
+pub fn about_number(book: Concordance, citation: Citation) -> Question {
+  candidates = describe(book, book.candidates(citation))
+  reason: Reason = if candidates.is_empty() { :no_such_leaf } else { :ambiguous }
+  Question { numbering: citation.numbering, cited: "{citation.number}", reason, candidates }
+}
+
+pub fn about_image(book: Concordance, image: Image) -> Question {
+  candidates = describe(book, image.candidates(book))
+  reason: Reason = if not candidates.is_empty() {
+    :ambiguous
+  } else if image.citations().any(citation => book.candidates(citation).is_empty()) {
+    :no_such_leaf
+  } else {
+    :not_facing
+  }
+
+  Question { numbering: image.numbering, cited: "{image.label}", reason, candidates }
+}
