@@ -43,7 +43,7 @@ pub fn sign_in(request: http.SignInRequest, admin_token: keys.Key) -> auth.SignI
 // ## Callers of a route under /manuscripts/:manuscript
 
 // Anyone who may see the manuscript. For the others it doesn't exist.
-pub check Reader { manuscript_id: Int }
+pub check Reader { manuscript_id: Int, me: auth.Owner }
 
 data InManuscript { manuscript: Int }
 
@@ -87,7 +87,7 @@ fn admit_reader(edit tx: Tx, caller: SignedIn<Text>, id: Int, roles: [Role]) -> 
   account = account_of(edit tx, caller)
   manuscript_id = error.found(tx.one<Int>("select id from {account.manuscripts()} where id = {id}"))
   if not roles.has(account.role) { fail error.forbidden("That's another role's job.") }
-  Reader { manuscript_id }
+  Reader { manuscript_id, me: caller.owner() }
 }
 
 // ## Tables
@@ -199,3 +199,27 @@ Images is tables.OfParent {
 }
 
 pub fn Reader.images(self) -> sql.Writable<Images> { @rows_of<Images>() }
+
+pub type Settlements {}
+
+Settlements is tables.OfParent {
+  Parent = Manuscripts
+  name = "settlement"
+  mentions = ["passage_id", "image_id"]
+  author_column = "settled_by"
+  parent_column = "manuscript_id"
+}
+
+fn Reader.all_settlements(self) -> tables.Under<Settlements> {
+  Settlements.under(@manuscript().as_parents())
+}
+
+pub fn Reader.settlements(self) -> sql.Rows<Settlements> { @all_settlements().readable() }
+
+pub fn Reader.own_settlements(self) -> sql.Writable<Settlements> {
+  @all_settlements().mine(@me).under_parent(@manuscript_id)
+}
+
+pub fn Reader.settlements_to_remove(self) -> tables.ByAnyone<Settlements> {
+  @all_settlements().by_anyone()
+}

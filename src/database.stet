@@ -94,5 +94,29 @@ pub Migrations is db.Schema {
         """,
     ),
     db.step("mark_unreadable", "alter table image add column unreadable_because text"),
+    db.step(
+      "create_settlement",
+      """
+        create table settlement (
+          id bigserial primary key,
+          manuscript_id bigint not null references manuscript,
+          passage_id bigint,
+          number text,
+          image_id bigint,
+          basis text not null,
+          positions bigint[] not null,
+          settled_by bigint not null references account,
+          settled_at timestamptz not null default now(),
+          check ((passage_id is null) = (number is null)),
+          check ((passage_id is null) <> (image_id is null)),
+          check (image_id is null or cardinality(positions) = 1),
+          unique (manuscript_id, passage_id, number),
+          unique (manuscript_id, image_id),
+          foreign key (manuscript_id, passage_id) references passage (manuscript_id, id)
+            on delete cascade,
+          foreign key (manuscript_id, image_id) references image (manuscript_id, id)
+            on delete cascade)
+        """,
+    ),
   ]
 }

@@ -1,64 +1,101 @@
 // The numbers and labels that need a person, because they fit no leaf or several.
+import error
 import format
 import json { Json }
 import server/db { Tx }
 import server/http
 import server/verbs { Verbs }
-import ./access { Reader }
+import ./access { Reader, Researcher }
 import ./dossier { Dossier }
 import ./folio { Number }
 import ./questions { Question }
+import ./settlements { Settlement, Subject }
 
 const page_size = 50
 
 pub fn add_routes(edit router: http.Router<Text>) {
   router.query("GET /manuscripts/:manuscript/flags", list_flags)
-}
-
-// Each has its index in the dossier's list.
-type Doubt = passage(at: Int, number: Number) | image(at: Int)
-
-fn doubts(known: Dossier) -> List<Doubt> {
-  var found = List<Doubt>()
-  for at, each in known.requested {
-    for number in each.passage.doubtful_numbers(known.book) { found.push(:passage(at, number)) }
-  }
-
-  for at, each in known.delivered {
-    if each.image.certain_position(known.book) is none { found.push(:image(at)) }
-  }
-
-  found
+  router.change("PUT /manuscripts/:manuscript/passages/:id/settlements/:number", settle_number)
+  router.change("DELETE /manuscripts/:manuscript/passages/:id/settlements/:number", reopen_number)
+  router.change("PUT /manuscripts/:manuscript/images/:id/settlement", settle_image)
+  router.change("DELETE /manuscripts/:manuscript/images/:id/settlement", reopen_image)
 }
 
 data Flag is Json {
-  passage_id: Int? = none,
-  image_id: Int? = none,
+  about: format.Flat<settlements.SubjectFields>,
   name: Text,  // the passage's title, or the image's file
   question: format.Flat<Question>,
+  basis: Text,
+  settlement: Settlement?,
 }
 
-fn Doubt.flag(self, known: Dossier) -> Flag {
-  match self {
-    :passage(at, number) => {
-      each = known.requested[at]
-      question = questions.about_number(known.book, each.passage.cite(number))
-      Flag { passage_id: each.row.id, name: each.row.title, question: format.Flat(question) }
-    }
-    :image(at) => {
-      each = known.delivered[at]
-      question = questions.about_image(known.book, each.image)
-      Flag { image_id: each.row.id, name: each.row.file, question: format.Flat(question) }
-    }
+fn flag_for(known: Dossier, subject: Subject) -> Flag {
+  question = known.question(subject)
+  Flag {
+    about: format.Flat(subject.fields()),
+    name: match subject {
+      :passage(id, _) => known.requested[id].row.title
+      :image(id) => known.delivered[id].row.file
+    },
+    basis: question.basis(),
+    question: format.Flat(question),
+    settlement: known.settled.get(subject),
   }
 }
 
-data Wanted is http.Query { offset: Size = 0 }
+data Wanted is http.Query { settled: Bool = false, offset: Size = 0 }
 data Flags is Json { total: Int, items: List<Flag> }
 
 fn list_flags(reader: Reader, edit tx: Tx, wanted: Wanted) -> Flags {
   known = Dossier.load(reader, edit tx)
-  found = doubts(known)
+  found = known.doubts().filter(subject => known.settled.has(subject) == wanted.settled)
   page = found[min(wanted.offset, found.size)..].first_items(page_size)
-  Flags { total: found.size, items: page.map(doubt => doubt.flag(known)) }
+  Flags { total: found.size, items: page.map(subject => flag_for(known, subject)) }
+}
+
+data NumberAnswer is Json { basis: Text, positions: List<Int> }
+
+// What an order meant is for those who read the text to say.
+fn settle_number(
+  researcher: Researcher,
+  edit tx: Tx,
+  id: Int,
+  number: Number,
+  answer: NumberAnswer,
+) {
+  settle(researcher.reader, edit tx, :passage(id, number), answer.basis, answer.positions)
+}
+
+fn reopen_number(researcher: Researcher, edit tx: Tx, id: Int, number: Number) {
+  settlements.remove(researcher.reader, edit tx, :passage(id, number))
+}
+
+data ImageAnswer is Json { basis: Text, position: Int }
+
+// A librarian may do this too, having the manuscript at hand.
+fn settle_image(reader: Reader, edit tx: Tx, id: Int, answer: ImageAnswer) {
+  settle(reader, edit tx, :image(id), answer.basis, [answer.position])
+}
+
+fn reopen_image(reader: Reader, edit tx: Tx, id: Int) {
+  settlements.remove(reader, edit tx, :image(id))
+}
+
+fn settle(reader: Reader, edit tx: Tx, subject: Subject, basis: Str, positions: [Int]) {
+  known = Dossier.load(reader, edit tx)
+  if not known.doubts().has(subject) { fail error.not_found("There's no such flag.") }
+
+  question = known.question(subject)
+  if basis != question.basis() {
+    fail error.conflict("That flag has changed, so look at it again.", code: "flag_changed")
+  }
+
+  // The sizes differ if a position is repeated, or isn't a candidate's.
+  chosen = question.candidates.map(each => each.position).filter(each => positions.has(each))
+  error.check(
+    chosen.size == positions.size,
+    "Choose among the flag's candidates, each at most once.",
+  )
+  error.check(chosen.size > 0 or question.candidates.is_empty(), "Choose at least one leaf.")
+  settlements.save(reader, edit tx, subject, basis, chosen)
 }

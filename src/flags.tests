@@ -1,4 +1,5 @@
 import keys
+import tasks
 import server/scenarios
 import ./scene { Study, column, historian, with_server }
 
@@ -16,6 +17,9 @@ test "an ordered number that's on two leaves is flagged, with both of them" {
     expect flags.json_at("items.0.candidates")
       == `[{"position":2,"numbers":{"pencil":"2","catalog":"2"}},`
         + `{"position":3,"numbers":{"pencil":"3","catalog":"2"}}]`
+
+    // Saved settlements depend on this staying the same.
+    expect flags.text_at("items.0.basis") == "ee6361372cb7bf3bb5ab551dea1290f5"
   })
 }
 
@@ -40,5 +44,81 @@ test "flags come fifty at a time" {
     expect column(historian().get("{study.path}/flags?offset=50"), "items", "cited") == ["51", "52"]
     expect historian().get("{study.path}/flags?offset=99").body == `{"total":52,"items":[]}`
     expect historian().get("{study.path}/flags?offset=-1").status() == 400
+  })
+}
+
+test "settling an ordered number adds its leaf to the follow-up, for that passage alone" {
+  with_server(() => {
+    study = Study("Hunt")
+    study.enter_table("1/1 2/2 2/3")
+    _ = study.order("first", ["1v-2r", "2v"])
+    expect study.settle(study.librarian, [3]).status() == 403
+    expect study.settle(study.assistant, []).status() == 400
+    expect study.settle(study.assistant, [1]).status() == 400
+    expect study.settle(study.assistant, [3, 3]).status() == 400
+    expect study.follow_up() == ["1v"]
+
+    expect study.settle(study.assistant, [3]).status() == 204
+    expect study.follow_up() == ["1v", "3r"] and study.statuses() == ["incomplete", "flagged"]
+    settled = historian().get("{study.path}/flags?settled=true")
+    expect settled.int_at("total") == 1 and settled.int_at("items.0.settlement.settled_by") == 3
+
+    expect historian().delete("{study.path}/passages/1/settlements/2").status() == 204
+    expect study.statuses() == ["flagged", "flagged"]
+  })
+}
+
+test "a number is settled as skipped only until its leaf turns up" {
+  with_server(() => {
+    study = Study("Hunt")
+    study.enter_table("1/1 3/2")
+    _ = study.order("first", ["1v-3r"])
+    _ = study.deliver("first", ["1v-2r"])
+    expect study.settle(historian(), []).status() == 204 and study.statuses() == ["complete"]
+
+    study.enter_table("1/1 3/2 2/3")
+    expect study.follow_up() == ["3r", "3v"]
+    study.enter_table("1/1 3/2 2/3 2/4")
+    expect study.statuses() == ["flagged"]
+  })
+}
+
+test "a settlement lapses if its leaves or its label change, and outlasts other corrections" {
+  with_server(() => {
+    study = Study("Hunt")
+    study.enter_table("1/7 2/7")
+    _ = study.order("first", ["1r", "2r"])
+    _ = study.deliver("first", ["7r"])
+    expect study.settle(study.librarian, [2]).status() == 204
+    study.enter_table("1/7 2/7 3/8")
+    expect study.statuses() == ["incomplete", "complete"]
+
+    // In each of these, the chosen position has become the other leaf's.
+    for corrected in ["/ 1/7 2/7", "2/7 1/7"] {
+      study.enter_table(corrected)
+      expect study.statuses() == ["incomplete", "incomplete"]
+    }
+
+    expect study.settle(study.librarian, [1]).status() == 204
+    _ = study.librarian.put("{study.path}/images/1/label", `{"numbering":"pencil","label":"7v"}`)
+    expect column(historian().get("{study.path}/flags"), "items", "cited") == ["7v"]
+  })
+}
+
+test "an answer that races a correction never lands on the other leaf" {
+  with_server(() => {
+    study = Study("Hunt")
+    study.enter_table("1/7 2/7")
+    _ = study.order("first", ["1r"])
+    _ = study.deliver("first", ["7r"])
+    basis = historian().get("{study.path}/flags").text_at("items.0.basis")
+    answer = json.object().put("basis", basis).put("position", 2).finish()
+    path = "{study.path}/images/1/settlement"
+    _ = tasks.map_index(2, i => {
+      if i == 0 { _ = study.assistant.put(path, answer) } else { study.enter_table("/ 1/7 2/7") }
+    })
+
+    expect study.statuses() == ["incomplete"]
+    expect study.assistant.put(path, answer).text_at("code") == "flag_changed"
   })
 }

@@ -1,5 +1,7 @@
 // What a flag asks a person: which of these leaves does this number or label mean?
+import codec
 import json { Json }
+import sha256
 import ./concordance { Citation, Concordance, Numbering, Numbers }
 import ./images { Image }
 
@@ -36,4 +38,16 @@ pub fn about_image(book: Concordance, image: Image) -> Question {
   }
 
   Question { numbering: image.numbering, cited: "{image.label}", reason, candidates }
+}
+
+// A fingerprint of all that a person goes by in answering. It's saved with each settlement, so
+// changing how it's made would reopen every flag.
+pub fn Question.basis(self) -> Text {
+  var text = "{@numbering else ""}:{@cited}"
+  for candidate in @candidates {
+    numbers = candidate.numbers.map((numbering, number) => "{numbering}:{number}")
+    text.add("\n{candidate.position} {numbers.sorted().join(" ")}")
+  }
+
+  codec.hex(sha256.sha256(text)[..16])
 }

@@ -34,10 +34,10 @@ data Summary is Json {
 fn list_passages(reader: Reader, edit tx: Tx) -> Items<Summary> {
   known = Dossier.load(reader, edit tx)
   held = held_sides(known.book, known.images())
-  items = known.requested.map(each => {
+  items = known.requested.map((id, each) => {
     progress = each.passage.progress(known.book, held)
     Summary {
-      id: each.row.id,
+      id,
       order_id: each.row.order_id,
       title: each.row.title,
       status: progress.status,
@@ -62,7 +62,7 @@ data SideView is Json {
 
 fn list_sides(reader: Reader, edit tx: Tx, id: Int) -> Items<SideView> {
   known = Dossier.load(reader, edit tx)
-  found = known.requested.first_where(each => each.row.id == id) else fail error.not_found()
+  found = known.requested.get(id) else fail error.not_found()
   held = held_sides(known.book, known.images())
   shots = shots_by_side(known)
   items = found.passage.sides(known.book).map(side => {
@@ -80,8 +80,8 @@ fn list_sides(reader: Reader, edit tx: Tx, id: Int) -> Items<SideView> {
 
 fn shots_by_side(known: Dossier) -> Map<Side, List<Shot>> {
   var shots = Map<Side, List<Shot>>()
-  for each in known.delivered {
-    shot = Shot { id: each.row.id, file: each.row.file, is_readable: each.image.is_readable }
+  for id, each in known.delivered {
+    shot = Shot { id, file: each.row.file, is_readable: each.image.is_readable }
     for side in each.image.sides(known.book) { shots.get_or_insert(side, []).push(shot) }
   }
 
@@ -123,17 +123,15 @@ fn draft_follow_up(reader: Reader, edit tx: Tx) -> Draft {
 }
 
 fn flagged_passage_ids(known: Dossier) -> List<Int> {
-  flagged = known.requested.filter(each => each.passage.unsettled_numbers(known.book).size > 0)
-  flagged.map(each => each.row.id)
+  known.requested.filter_map((id, each) => {
+    if each.passage.unsettled_numbers(known.book).size > 0 { some(id) } else { none }
+  })
 }
 
 // An unreadable image is left out, since it makes no difference which leaf it shows.
 fn flagged_image_ids(known: Dossier) -> List<Int> {
-  known.delivered.filter_map(each => {
-    if each.image.is_readable and each.image.sides(known.book).is_empty() {
-      some(each.row.id)
-    } else {
-      none
-    }
+  known.delivered.filter_map((id, each) => {
+    is_flagged = each.image.sides(known.book).is_empty()
+    if is_flagged and each.image.is_readable { some(id) } else { none }
   })
 }

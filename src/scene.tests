@@ -97,3 +97,21 @@ pub fn column(reply: Reply, list: Str, field: Str) -> List<Text> {
 pub fn Study.statuses(self) -> List<Text> {
   column(historian().get("{@path}/passages"), "items", "status")
 }
+
+// Answers the first open flag.
+pub fn Study.settle(self, who: TestClient, positions: [Int]) -> Reply {
+  flags = who.get("{@path}/flags")
+  answer = json.object().put("basis", flags.text_at("items.0.basis"))
+  if flags.json_at("items.0").contains(`"image_id"`) {
+    image = "{@path}/images/{flags.int_at("items.0.image_id")}"
+    return who.put("{image}/settlement", answer.put("position", positions[0]).finish())
+  }
+
+  passage = "{@path}/passages/{flags.int_at("items.0.passage_id")}"
+  number = flags.text_at("items.0.number")
+  who.put("{passage}/settlements/{number}", answer.put("positions", positions).finish())
+}
+
+pub fn Study.follow_up(self) -> List<Text> {
+  column(historian().get("{@path}/follow-up"), "sides", "wording")
+}
