@@ -223,3 +223,13 @@ pub fn Reader.own_settlements(self) -> sql.Writable<Settlements> {
 pub fn Reader.settlements_to_remove(self) -> tables.ByAnyone<Settlements> {
   @all_settlements().by_anyone()
 }
+
+pub type Bills {}
+
+Bills is tables.OfParent {
+  Parent = Manuscripts
+  name = "bill"
+  parent_column = "manuscript_id"
+}
+
+pub fn Supplier.bills(self) -> sql.Writable<Bills> { @reader.rows_of<Bills>() }

@@ -118,5 +118,18 @@ pub Migrations is db.Schema {
             on delete cascade)
         """,
     ),
+    db.step(
+      "create_bill",
+      """
+        create table bill (
+          id bigserial primary key,
+          manuscript_id bigint not null references manuscript,
+          reference text not null,
+          issued_on date not null,
+          amount numeric(15, 3) not null check (amount >= 0),
+          currency text not null,
+          unique (manuscript_id, reference))
+        """,
+    ),
   ]
 }

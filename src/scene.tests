@@ -115,3 +115,9 @@ pub fn Study.settle(self, who: TestClient, positions: [Int]) -> Reply {
 pub fn Study.follow_up(self) -> List<Text> {
   column(historian().get("{@path}/follow-up"), "sides", "wording")
 }
+
+pub fn bill_of(reference: Str, amount: Str, currency: Str = "EUR") -> Text {
+  """
+    \{"reference":"{reference}","issued_on":"2027-02-01","amount":{amount},"currency":"{currency}"}
+    """
+}

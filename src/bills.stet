@@ -1,0 +1,57 @@
+// What a library has charged for a manuscript's images.
+import error
+import json { Json }
+import sql { Row }
+import time { Date }
+import server/db { Tx }
+import server/http { Created }
+import server/row
+import server/verbs { Verbs }
+import ./access { Supplier }
+import ./fields { Added, Name }
+
+const max_bills = 1000  // for each manuscript
+
+pub fn add_routes(edit router: http.Router<Text>) {
+  router.query("GET /manuscripts/:manuscript/bills", list_bills)
+  router.change("POST /manuscripts/:manuscript/bills", add_bill)
+  router.change("DELETE /manuscripts/:manuscript/bills/:id", remove_bill)
+}
+
+// Several dinars have three decimal places.
+type Amount = Decimal(3)
+type Charge = Amount where 0 <= it <= 100_000_000_000
+type Currency = Text where is_currency(it), "must be three capital letters, such as EUR"
+
+fn is_currency(code: Str) -> Bool { code.size == 3 and code.bytes.all(byte => byte is 'A'..='Z') }
+
+data NewBill is Json { reference: Name, issued_on: Date, amount: Charge, currency: Currency }
+
+fn add_bill(supplier: Supplier, edit tx: Tx, new: NewBill) -> Created<Added> {
+  added = tx.execute_one<Added>("""
+    insert into {supplier.bills()} (reference, issued_on, amount, currency)
+    values ({new.reference}, {new.issued_on}, {new.amount}, {new.currency})
+    on conflict (manuscript_id, reference) do nothing returning id
+    """)
+    else fail error.conflict("That bill has been entered already.", code: "reference_taken")
+
+  if row.required(tx.one<Int>("select count(*) from {supplier.bills()}")) > max_bills {
+    fail error.conflict("A manuscript has at most {max_bills} bills.", code: "too_many")
+  }
+
+  Created(added)
+}
+
+fn remove_bill(supplier: Supplier, edit tx: Tx, id: Int) {
+  tx.must_change("delete from {supplier.bills()} where id = {id}")
+}
+
+data Bill is Row { id: Int, reference: Text, issued_on: Date, amount: Amount, currency: Text }
+data Bills is Json { items: List<Bill>, totals: Map<Text, Amount> }
+
+fn list_bills(supplier: Supplier, edit tx: Tx) -> Bills {
+  items = tx.all<Bill>("select * from {supplier.bills()} order by issued_on, id")
+  var totals = Map<Text, Amount>()
+  for bill in items { totals.get_or_insert(bill.currency, 0) += bill.amount }
+  Bills { items, totals }
+}

@@ -1,0 +1,43 @@
+import keys
+import tasks
+import server/scenarios
+import ./scene { Study, bill_of, historian, with_server }
+
+with scenarios
+with Keys, keys.KeyChecks = scene.test_keys()
+
+test "bills add up exactly, each currency by itself" {
+  with_server(() => {
+    study = Study("Hunt")
+    path = "{study.path}/bills"
+    for sent in [bill_of("a", "0.10"), bill_of("b", "0.20"), bill_of("c", "7.125", "TND")] {
+      expect study.librarian.post(path, sent).status() == 201
+    }
+
+    expect historian().get(path).json_at("totals") == `{"EUR":0.300,"TND":7.125}`
+    expect study.assistant.get(path).status() == 403
+    expect study.librarian.delete("{path}/3").status() == 204
+    expect historian().get(path).json_at("totals") == `{"EUR":0.300}`
+  })
+}
+
+test "an amount is never rounded, negative or absurd" {
+  with_server(() => {
+    path = "{Study("Hunt").path}/bills"
+    for amount in ["-1", "0.0001", "100000000001"] {
+      expect historian().post(path, bill_of("a", amount)).text_at("field") == "amount"
+    }
+
+    expect historian().post(path, bill_of("a", "1", "eur")).text_at("field") == "currency"
+  })
+}
+
+test "when two people enter one bill at once, it's counted once" {
+  with_server(() => {
+    study = Study("Hunt")
+    (path, people) = ("{study.path}/bills", [study.librarian, historian()])
+    statuses = tasks.map_index(2, i => people[i].post(path, bill_of("a", "40")).status())
+    expect statuses.has(201) and statuses.has(409)
+    expect historian().get(path).json_at("totals") == `{"EUR":40.000}`
+  })
+}
