@@ -49,7 +49,9 @@ pub fn Study.enter_table(self, words: Str) {
   expect @librarian.put("{@path}/table", body).status() == 204
 }
 
-fn ids_at(reply: Reply, field: Str) -> List<Int> { json.decode<List<Int>>(reply.json_at(field)) }
+fn ids_at(reply: Reply, field: Str) -> List<Int> {
+  List.filled_by(reply.int_at("{field}.size"), at => reply.int_at("{field}.{at}"))
+}
 
 data SentPassage is json.Json { title: Text, ranges: List<Text> }
 

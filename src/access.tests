@@ -1,0 +1,63 @@
+import server/access_test { Customer }
+import server/scenarios
+import server/test_db
+import ./scene { Study, bill_of, historian, with_server }
+
+with scenarios
+with Keys, keys.KeyChecks = scene.test_keys()
+
+fn set_up_library(name: Str) -> Customer {
+  study = Study(name)
+  study.enter_table("1/1 2/2 2/2")
+  passage = study.order(name, ["1r-2v", "2r"])[0]
+  study.mark_unreadable(study.deliver(name, ["1r", "2r", "2v"])[0])
+  for who in [study.assistant, study.assistant, study.librarian] {
+    expect study.settle(who, [2]).status() == 204
+  }
+
+  expect study.assistant.delete("{study.path}/passages/{passage}/settlements/2").status() == 204
+  expect study.librarian.post("{study.path}/bills", bill_of("{name} invoice", "40")).status() == 201
+  Customer {
+    people: [study.librarian],
+    staff: [historian(), scene.add_account("{name} colleague", "historian"), study.assistant],
+    staff_only: [
+      "/accounts/*",
+      "/libraries",
+      "POST /manuscripts",
+      "POST /manuscripts/:manuscript/orders",
+      "PUT DELETE /manuscripts/:manuscript/passages/*",
+      "/manuscripts/:manuscript/images/:id/unreadable",
+    ],
+    refused: [
+      (study.assistant, "/accounts/*"),
+      (study.assistant, "/manuscripts/:manuscript/bills/*"),
+      (
+        study.assistant,
+        "POST PUT DELETE /* except /manuscripts/:manuscript/images/:id/unreadable"
+          + " /manuscripts/:manuscript/images/:id/settlement"
+          + " /manuscripts/:manuscript/passages/:id/settlements/:number",
+      ),
+    ],
+    never_sees: [([study.assistant], "select reference from bill")],
+  }
+}
+
+// This finds each route by itself, including any that's added later.
+test "each route keeps libraries apart, and each role to its own jobs" {
+  set_time_limit(5m)
+  access_test.run(with_server, set_up_library, read_rows: test_db.rows)
+}
+
+// The test above can't make up a valid table.
+test "a librarian can't replace another library's numbering table" {
+  with_server(() => {
+    (oxford, leiden) = (Study("Hunt"), Study("Or."))
+    oxford.enter_table("1/1 2/2")
+    sent = `{"library_numbering":"ink","leaves":[{"ink":1}]}`
+    expect leiden.librarian.put("{oxford.path}/table", sent).status() == 404
+    expect leiden.librarian.put("{leiden.path}/table", sent).status() == 204
+
+    kept = historian().get("{oxford.path}/table")
+    expect kept.int_at("leaves.size") == 2 and kept.text_at("library_numbering") == "pencil"
+  })
+}
