@@ -18,7 +18,7 @@ const max_images = 20_000  // for each manuscript, which is five for each side o
 pub fn add_routes(edit router: http.Router<Text>) {
   router.query("GET /manuscripts/:manuscript/deliveries", list_deliveries)
   router.change("DELETE /manuscripts/:manuscript/deliveries/:id", remove_delivery)
-  router.with(http.Options { max_body: 8 << 20 }, large => {
+  router.with(http.Options { max_body: 8 << 20, cpu: 2s }, large => {
     large.change("POST /manuscripts/:manuscript/deliveries", add_delivery)
   })
 

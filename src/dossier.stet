@@ -1,9 +1,12 @@
 // Everything that has been entered about one manuscript, in the form that the matching takes.
+import error
 import server/db { Tx }
+import server/http
 import ./access { Reader }
 import ./concordance { Concordance }
 import ./deliveries { ImageRow }
 import ./images { Image }
+import ./manuscripts { Manuscript }
 import ./numbering_tables
 import ./orders { PassageRow }
 import ./passages { Passage }
@@ -14,27 +17,48 @@ pub data Requested { row: PassageRow, passage: Passage }
 pub data Delivered { row: ImageRow, image: Image }
 
 pub data Dossier {
+  manuscript: Manuscript,
   book: Concordance,
   requested: Map<Int, Requested>,             // by the passage's id
   delivered: Map<Int, Delivered>,             // by the image's id
   settled: Map<Subject, Settlement> = Map(),  // only those that haven't lapsed
 }
 
-pub fn Dossier.load(reader: Reader, edit tx: Tx) -> Dossier {
+// Routes that read a dossier need these, as the largest has some tens of thousands of rows.
+pub const limits = http.Options { cpu: 2s }
+
+pub fn Dossier.load_unsettled(reader: Reader, edit tx: Tx) -> Dossier {
+  manuscript = manuscripts.load(reader, edit tx)
   book = numbering_tables.load(reader, edit tx)
   passage_rows = orders.load_passages(reader, edit tx)
   image_rows = deliveries.load_images(reader, edit tx)
-  var known = Dossier {
+  Dossier {
+    manuscript,
     book,
     requested: Map.of(passage_rows, row => (row.id, Requested { row, passage: row.passage() })),
     delivered: Map.of(image_rows, row => (row.id, Delivered { row, image: row.image() })),
   }
+}
 
-  for subject, settlement in settlements.load(reader, edit tx) {
-    if settlement.basis == known.question(subject).basis() { known.apply(subject, settlement) }
-  }
+// Reads the dossier as it is at one moment, and makes a report of it. That can take seconds, so it
+// happens after the database's connection has been given back, and in turns with other requests.
+pub fn report<R: Copy + Owned>(
+  reader: Reader,
+  request: http.Request,
+  make: pure fn(Dossier) -> R fails error.Error,
+) -> R {
+  (unsettled, answers) = db.snapshot(tx => {
+    (Dossier.load_unsettled(reader, edit tx), settlements.load(reader, edit tx))
+  })
 
-  known
+  request.compute(() => {
+    var known = copy unsettled
+    for subject, settlement in answers {
+      if settlement.basis == known.question(subject).basis() { known.apply(subject, settlement) }
+    }
+
+    make(known)
+  })
 }
 
 fn Dossier.apply(edit self, subject: Subject, settlement: Settlement) {
@@ -60,6 +84,14 @@ pub fn Dossier.doubts(self) -> List<Subject> {
   }
 
   found
+}
+
+pub fn Dossier.is_in_doubt(self, subject: Subject) -> Bool {
+  match subject {
+    :passage(id, number) =>
+      @requested.get(id) is some(each) and each.passage.doubtful_numbers(@book).has(number)
+    :image(id) => @delivered.get(id) is some(each) and each.image.certain_position(@book) is none
+  }
 }
 
 pub fn Dossier.question(self, subject: Subject) -> Question {

@@ -14,10 +14,13 @@ import ./settlements { Settlement, Subject }
 const page_size = 50
 
 pub fn add_routes(edit router: http.Router<Text>) {
-  router.query("GET /manuscripts/:manuscript/flags", list_flags)
-  router.change("PUT /manuscripts/:manuscript/passages/:id/settlements/:number", settle_number)
+  router.with(dossier.limits, slow => {
+    slow.read("GET /manuscripts/:manuscript/flags", list_flags)
+    slow.change("PUT /manuscripts/:manuscript/passages/:id/settlements/:number", settle_number)
+    slow.change("PUT /manuscripts/:manuscript/images/:id/settlement", settle_image)
+  })
+
   router.change("DELETE /manuscripts/:manuscript/passages/:id/settlements/:number", reopen_number)
-  router.change("PUT /manuscripts/:manuscript/images/:id/settlement", settle_image)
   router.change("DELETE /manuscripts/:manuscript/images/:id/settlement", reopen_image)
 }
 
@@ -46,11 +49,12 @@ fn flag_for(known: Dossier, subject: Subject) -> Flag {
 data Wanted is http.Query { settled: Bool = false, offset: Size = 0 }
 data Flags is Json { total: Int, items: List<Flag> }
 
-fn list_flags(reader: Reader, edit tx: Tx, wanted: Wanted) -> Flags {
-  known = Dossier.load(reader, edit tx)
-  found = known.doubts().filter(subject => known.settled.has(subject) == wanted.settled)
-  page = found[min(wanted.offset, found.size)..].first_items(page_size)
-  Flags { total: found.size, items: page.map(subject => flag_for(known, subject)) }
+fn list_flags(reader: Reader, request: http.Request, wanted: Wanted) -> Flags {
+  dossier.report(reader, request, known => {
+    found = known.doubts().filter(subject => known.settled.has(subject) == wanted.settled)
+    page = found[min(wanted.offset, found.size)..].first_items(page_size)
+    Flags { total: found.size, items: page.map(subject => flag_for(known, subject)) }
+  })
 }
 
 data NumberAnswer is Json { basis: Text, positions: List<Int> }
@@ -82,8 +86,8 @@ fn reopen_image(reader: Reader, edit tx: Tx, id: Int) {
 }
 
 fn settle(reader: Reader, edit tx: Tx, subject: Subject, basis: Str, positions: [Int]) {
-  known = Dossier.load(reader, edit tx)
-  if not known.doubts().has(subject) { fail error.not_found("There's no such flag.") }
+  known = Dossier.load_unsettled(reader, edit tx)
+  if not known.is_in_doubt(subject) { fail error.not_found("There's no such flag.") }
 
   question = known.question(subject)
   if basis != question.basis() {

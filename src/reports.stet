@@ -2,7 +2,6 @@
 // can be out of date.
 import error
 import json { Json }
-import server/db { Tx }
 import server/http
 import server/verbs { Verbs }
 import ./access { Reader }
@@ -11,14 +10,15 @@ import ./dossier { Dossier, Requested }
 import ./fields { Items }
 import ./folio { Face, Folio, Number }
 import ./follow_up
-import ./manuscripts
 import ./images { held_sides }
 import ./passages { Status }
 
 pub fn add_routes(edit router: http.Router<Text>) {
-  router.query("GET /manuscripts/:manuscript/passages", list_passages)
-  router.query("GET /manuscripts/:manuscript/passages/:id/sides", list_sides)
-  router.query("GET /manuscripts/:manuscript/follow-up", draft_follow_up)
+  router.with(dossier.limits, slow => {
+    slow.read("GET /manuscripts/:manuscript/passages", list_passages)
+    slow.read("GET /manuscripts/:manuscript/passages/:id/sides", list_sides)
+    slow.read("GET /manuscripts/:manuscript/follow-up", show_follow_up)
+  })
 }
 
 data Summary is Json {
@@ -31,8 +31,11 @@ data Summary is Json {
   unsettled: List<Number>,
 }
 
-fn list_passages(reader: Reader, edit tx: Tx) -> Items<Summary> {
-  known = Dossier.load(reader, edit tx)
+fn list_passages(reader: Reader, request: http.Request) -> Items<Summary> {
+  dossier.report(reader, request, summaries)
+}
+
+fn summaries(known: Dossier) -> Items<Summary> {
   held = held_sides(known.book, known.images())
   items = known.requested.map((id, each) => {
     progress = each.passage.progress(known.book, held)
@@ -60,8 +63,11 @@ data SideView is Json {
   images: List<Shot>,
 }
 
-fn list_sides(reader: Reader, edit tx: Tx, id: Int) -> Items<SideView> {
-  known = Dossier.load(reader, edit tx)
+fn list_sides(reader: Reader, request: http.Request, id: Int) -> Items<SideView> {
+  dossier.report(reader, request, known => sides_of(known, id))
+}
+
+fn sides_of(known: Dossier, id: Int) -> Items<SideView> {
   found = known.requested.get(id) else fail error.not_found()
   held = held_sides(known.book, known.images())
   shots = shots_by_side(known)
@@ -100,12 +106,15 @@ data Draft is Json {
   flagged_images: List<Int>,
 }
 
-fn draft_follow_up(reader: Reader, edit tx: Tx) -> Draft {
-  manuscript = manuscripts.load(reader, edit tx)
+fn show_follow_up(reader: Reader, request: http.Request) -> Draft {
+  dossier.report(reader, request, draft_follow_up)
+}
+
+fn draft_follow_up(known: Dossier) -> Draft {
+  manuscript = known.manuscript
   numbering = manuscript.library_numbering
     else fail error.conflict("The library's numbering table is needed first.", code: "no_table")
 
-  known = Dossier.load(reader, edit tx)
   sides = follow_up.lines(known.book, numbering, known.passages(), known.images()).map(line => {
     wording = line.wording(known.book, numbering)
     LineView { position: line.side.position, face: line.side.face, folio: line.folio, wording }

@@ -1,0 +1,111 @@
+#!/usr/bin/env python3
+"""Runs the built server on manuscripts that are as large as its limits allow."""
+import json
+import os
+import subprocess
+import time
+import urllib.error
+import urllib.request
+
+TOKEN = "the-historians-token-for-scripts"
+LEAVES, PASSAGES, IMAGES = 2000, 200, 20_000
+NUMBERINGS = [letter * 32 for letter in "abcdefgh"]
+CATALOG, LIBRARY = NUMBERINGS[0], NUMBERINGS[-1]
+
+
+def call(method, path, body=None, status=200):
+    headers = {"Authorization": f"Bearer {TOKEN}", "Content-Type": "application/json"}
+    data = None if body is None else json.dumps(body).encode()
+    request = urllib.request.Request(os.environ["URL"] + path, data, headers, method=method)
+    began = time.monotonic()
+    try:
+        reply = urllib.request.urlopen(request, timeout=60)
+    except urllib.error.HTTPError as refusal:
+        reply = refusal
+    text = reply.read()
+    print(f"{time.monotonic() - began:5.2f} s {len(text):8} bytes  {method} {path}")
+    assert reply.status == status, (reply.status, text[:200])
+    return json.loads(text) if text else None
+
+
+def wait_until_ready():
+    for _ in range(300):
+        try:
+            return call("GET", "/libraries")
+        except urllib.error.URLError:
+            time.sleep(0.1)
+    raise SystemExit("the server didn't start")
+
+
+def fill(library_id, shelfmark, leaves, numbering, labels):
+    """Adds a manuscript whose passages each ask for every number from 1 to 2000."""
+    added = call("POST", "/manuscripts", {"library_id": library_id, "shelfmark": shelfmark}, 201)
+    path = f"/manuscripts/{added['id']}"
+    call("PUT", f"{path}/table", {"library_numbering": LIBRARY, "leaves": leaves}, 204)
+    assert call("GET", f"{path}/table")["leaves"] == leaves
+
+    ranges = [f"{first}r-{first + 99}v" for first in range(1, LEAVES, 100)]
+    passages = [{"title": "ج" * 200, "ranges": ranges}] * PASSAGES
+    order = {"reference": "all", "numbering": CATALOG, "passages": passages}
+    passage_id = call("POST", f"{path}/orders", order, 201)["passage_ids"][0]
+    assert len(call("GET", f"{path}/orders")["items"][0]["passages"]) == PASSAGES
+
+    images = [{"file": f"{n:0200}", "label": labels[n % len(labels)]} for n in range(IMAGES)]
+    delivery = {"reference": "all", "numbering": numbering, "images": images}
+    call("POST", f"{path}/deliveries", delivery, 201)
+    extra = {"reference": "one more", "images": images[:1]}
+    assert call("POST", f"{path}/deliveries", extra, 409)["code"] == "too_many"
+    assert len(call("GET", f"{path}/images")["items"]) == 200
+    return path, passage_id
+
+
+def statuses(path):
+    return {passage["status"] for passage in call("GET", f"{path}/passages")["items"]}
+
+
+def bound_backward(library_id):
+    """The catalog counts from the other end, and only the first hundred openings have come."""
+    leaves = [
+        {name: str(LEAVES + 1 - n if name == CATALOG else n) for name in NUMBERINGS}
+        for n in range(1, LEAVES + 1)
+    ]
+    labels = [f"{n}v-{n + 1}r" for n in range(1, 101)]
+    path, passage_id = fill(library_id, "backward", leaves, LIBRARY, labels)
+    assert statuses(path) == {"incomplete"}
+    assert call("GET", f"{path}/flags")["total"] == 0
+    assert len(call("GET", f"{path}/passages/{passage_id}/sides")["items"]) == 2 * LEAVES
+
+    missing = ["1r", "101v"] + [f"{n}{face}" for n in range(102, LEAVES + 1) for face in "rv"]
+    assert [side["wording"] for side in call("GET", f"{path}/follow-up")["sides"]] == missing
+
+
+def all_in_doubt(library_id):
+    """Each number is on a hundred leaves or on none, and the numberings all disagree."""
+    leaves = [
+        {name: str((n + shift) % 20 + 1) for shift, name in enumerate(NUMBERINGS)}
+        for n in range(LEAVES)
+    ]
+    path, _ = fill(library_id, "in doubt", leaves, None, ["1v-2r"])
+    assert statuses(path) == {"flagged"}
+    assert len(call("GET", f"{path}/follow-up")["flagged_images"]) == IMAGES
+
+    flags = call("GET", f"{path}/flags?offset={PASSAGES * LEAVES}")
+    assert flags["total"] == PASSAGES * LEAVES + IMAGES
+    flag = flags["items"][0]
+    answer = {"basis": flag["basis"], "position": flag["candidates"][0]["position"]}
+    call("PUT", f"{path}/images/{flag['image_id']}/settlement", answer, 204)
+    assert call("GET", f"{path}/flags?settled=true")["total"] == 1
+
+    delivery_id = call("GET", f"{path}/deliveries")["items"][0]["id"]
+    call("DELETE", f"{path}/deliveries/{delivery_id}", status=204)
+    assert call("GET", f"{path}/flags?settled=true")["total"] == 0
+
+
+with subprocess.Popen([os.environ["PROGRAM"]], env={**os.environ, "ADMIN_TOKEN": TOKEN}) as server:
+    try:
+        wait_until_ready()
+        library = call("POST", "/libraries", {"name": "Bodleian"}, 201)
+        bound_backward(library["id"])
+        all_in_doubt(library["id"])
+    finally:
+        server.terminate()
