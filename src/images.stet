@@ -10,7 +10,11 @@ pub data Image {
   settled_on: Int? = none,
 }
 
-fn Image.cite(self, number: Number) -> Citation { Citation { numbering: @numbering, number } }
+fn Image.cite(self, number: Number) -> Citation {
+  claim result.numbering == @numbering and result.number == number
+
+  Citation { numbering: @numbering, number }
+}
 
 pub fn Image.citations(self) -> List<Citation> {
   match @label {

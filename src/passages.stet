@@ -10,7 +10,11 @@ pub data Passage {
   settled: Map<Number, List<Int>> = Map(),
 }
 
-pub fn Passage.cite(self, number: Number) -> Citation { Citation { numbering: @numbering, number } }
+pub fn Passage.cite(self, number: Number) -> Citation {
+  claim result.numbering == @numbering and result.number == number
+
+  Citation { numbering: @numbering, number }
+}
 
 fn Passage.covers(self, folio: Folio) -> Bool { @ranges.any(range => range.covers(folio)) }
 
