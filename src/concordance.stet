@@ -45,6 +45,7 @@ pub fn Concordance.new(take leaves: List<Numbers>) -> Concordance {
 
   var index: Index = Map()
   for at, numbers in leaves {
+    // The index is exact for the leaves so far, and has none of the others.
     invariant every citation: Citation, position: Int {
       lists(index, citation, position) == (position <= at and citation.fits(leaves, position))
     }

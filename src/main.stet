@@ -10,15 +10,15 @@ import server/db { Db, Tx }
 import server/http
 import ./access { Role }
 import ./accounts
-import ./database
 import ./bills
-import ./flags
-import ./reports
+import ./database
 import ./deliveries
-import ./orders
-import ./numbering_tables
-import ./manuscripts
+import ./flags
 import ./libraries
+import ./manuscripts
+import ./numbering_tables
+import ./orders
+import ./reports
 
 fn add_routes(edit router: http.Router<Text>) {
   accounts.add_routes(edit router)
