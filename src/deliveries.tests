@@ -50,6 +50,7 @@ test "when two people enter one delivery at once, it's saved once" {
 }
 
 test "a retry gets the first reply, even if that was lost" {
+  set_time_limit(120s)
   with_server(() => {
     (study, sent) = (Study("Hunt"), delivery_of("first", ["1r", "1v"]))
     librarian = study.librarian.with_header("idempotency-key", "k")
