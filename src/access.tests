@@ -1,3 +1,4 @@
+import json
 import server/access_test { Customer }
 import server/scenarios
 import server/test_db
@@ -8,14 +9,20 @@ with Keys, keys.KeyChecks = scene.test_keys()
 
 fn set_up_library(name: Str) -> Customer {
   study = Study(name)
-  study.enter_table("1/1 2/2 2/2")
-  passage = study.order(name, ["1r-2v", "2r"])[0]
-  study.mark_unreadable(study.deliver(name, ["1r", "2r", "2v"])[0])
+
+  // The test copies this table. It would take a small number for an id, and it makes up more leaves
+  // from a leaf's first numbering, so that has to be the library's.
+  leaves = [101, 102, 102].map(n => json.object().put("pencil", n).put("catalog", n).finish())
+  sent = `{"library_numbering":"pencil","leaves":[` + leaves.join(",") + "]}"
+  expect study.librarian.put("{study.path}/table", sent).status() == 204
+
+  passage = study.order(name, ["101r-102v", "102r"])[0]
+  study.mark_unreadable(study.deliver(name, ["101r", "102r", "102v"])[0])
   for who in [study.assistant, study.assistant, study.librarian] {
     expect study.settle(who, [2]).status() == 204
   }
 
-  expect study.assistant.delete("{study.path}/passages/{passage}/settlements/2").status() == 204
+  expect study.assistant.delete("{study.path}/passages/{passage}/settlements/102").status() == 204
   expect study.librarian.post("{study.path}/bills", bill_of("{name} invoice", "40")).status() == 201
   Customer {
     people: [study.librarian],
@@ -48,7 +55,6 @@ test "each route keeps libraries apart, and each role to its own jobs" {
   access_test.run(with_server, set_up_library, read_rows: test_db.rows)
 }
 
-// The test above can't make up a valid table.
 test "a librarian can't replace another library's numbering table" {
   with_server(() => {
     (oxford, leiden) = (Study("Hunt"), Study("Or."))
