@@ -105,6 +105,27 @@ test "a settlement lapses if its leaves or its label change, and outlasts other 
   })
 }
 
+test "a two-page image's settlement lapses if its recto's leaf changes" {
+  with_server(() => {
+    study = Study("Hunt")
+    study.enter_table("1/7 2/8 3/7 4/8")
+    _ = study.order("first", ["2r", "4r"])
+    _ = study.deliver("first", ["7v-8r"])
+    flag = historian().get("{study.path}/flags")
+    expect study.settle(study.assistant, [1]).status() == 204
+    expect study.statuses() == ["complete", "incomplete"]
+
+    // The versos' leaves are as they were, but nobody has said that it shows the catalog's 4.
+    study.enter_table("1/7 4/8 3/7 2/8")
+    expect study.statuses() == ["incomplete", "incomplete"]
+
+    expect flag.json_at("items.0.candidates.0")
+      == `{"position":1,"numbers":{"pencil":"7","catalog":"1"},`
+        + `"facing":{"pencil":"8","catalog":"2"}}`
+    expect flag.text_at("items.0.basis") == "94d3fb9167b434991910beef1894e938"
+  })
+}
+
 test "an answer that races a correction never lands on the other leaf" {
   with_server(() => {
     study = Study("Hunt")

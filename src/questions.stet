@@ -6,7 +6,9 @@ import ./concordance { Citation, Concordance, Numbering, Numbers }
 import ./images { Image }
 
 pub type Reason = ambiguous | no_such_leaf | not_facing
-pub data Candidate { position: Int, numbers: Numbers }
+
+// For an opening, this is the verso's leaf, and `facing` has the numbers of the recto's.
+pub data Candidate { position: Int, numbers: Numbers, facing: Numbers? = none }
 
 pub data Question {
   numbering: Numbering?,
@@ -17,8 +19,11 @@ pub data Question {
 
 pub Question is Json
 
-fn describe(book: Concordance, positions: [Int]) -> List<Candidate> {
-  positions.map(position => Candidate { position, numbers: book.leaves[position - 1] })
+fn describe(book: Concordance, positions: [Int], is_opening: Bool = false) -> List<Candidate> {
+  positions.map(position => {
+    facing: Numbers? = if is_opening { book.leaves[position] } else { none }
+    Candidate { position, numbers: book.leaves[position - 1], facing }
+  })
 }
 
 pub fn about_number(book: Concordance, citation: Citation) -> Question {
@@ -28,7 +33,7 @@ pub fn about_number(book: Concordance, citation: Citation) -> Question {
 }
 
 pub fn about_image(book: Concordance, image: Image) -> Question {
-  candidates = describe(book, image.candidates(book))
+  candidates = describe(book, image.candidates(book), is_opening: image.label is :opening(_, _))
   reason: Reason = if not candidates.is_empty() {
     :ambiguous
   } else if image.citations().any(citation => book.candidates(citation).is_empty()) {
@@ -45,9 +50,13 @@ pub fn about_image(book: Concordance, image: Image) -> Question {
 pub fn Question.basis(self) -> Text {
   var text = "{@numbering else ""}:{@cited}"
   for candidate in @candidates {
-    numbers = candidate.numbers.map((numbering, number) => "{numbering}:{number}")
-    text.add("\n{candidate.position} {numbers.sorted().join(" ")}")
+    text.add("\n{candidate.position} {spell(candidate.numbers)}")
+    if candidate.facing is some(numbers) { text.add(" / {spell(numbers)}") }
   }
 
   codec.hex(sha256.sha256(text)[..16])
+}
+
+fn spell(numbers: Numbers) -> Text {
+  numbers.map((numbering, number) => "{numbering}:{number}").sorted().join(" ")
 }
