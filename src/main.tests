@@ -1,20 +1,24 @@
 // Compares the whole server with a plain model, which uses none of the program's code. It has only
-// four numbers, so that they're often repeated, skipped and out of order.
+// five numbers, so that they're often repeated, skipped and out of order.
+import json
 import keys
 import random
-import server/scenarios
+import server/scenarios { Reply }
 import ./scene { Study, column, historian, with_server }
 
 with scenarios
 with Keys, keys.KeyChecks = scene.test_keys()
 
+// The model knows a number by its index in this list.
+const numbers: [Str] = ["1", "2", "2bis", "3", "4"]
+
 data Leaf { catalog: Int?, pencil: Int? }
 
 // A name or a place is twice a leaf's number or position, and one more for its verso.
-fn spell(side: Int) -> Text { "{side / 2}{if side % 2 == 0 { "r" } else { "v" }}" }
+fn spell(name: Int) -> Text { "{numbers[name / 2]}{if name % 2 == 0 { "r" } else { "v" }}" }
 
-data Photo { numbering: Text?, names: List<Int>, is_readable: Bool, chosen: Int? = none }
-data Wish { first: Int, last: Int, chosen: Map<Int, List<Int>> = Map() }
+data Photo { id: Int, numbering: Text?, names: List<Int>, is_readable: Bool, chosen: Int? = none }
+data Wish { id: Int, ranges: List<(Int, Int)>, chosen: Map<Int, List<Int>> = Map() }
 data Model { leaves: List<Leaf>, wishes: List<Wish> = [], photos: List<Photo> = [] }
 
 fn Model.positions(self, numbering: Str?, number: Int) -> List<Int> {
@@ -46,15 +50,33 @@ fn Model.start(self, photo: Photo) -> Int? {
   if is_clear { @starts(photo).first() } else { photo.chosen }
 }
 
-fn Model.holds(self, place: Int) -> Bool {
-  @photos.any(photo => {
-    photo.is_readable and @start(photo) is some(start) and start <= place < start + photo.names.size
+fn Model.photos_of(self, place: Int) -> List<Photo> {
+  @photos.filter(photo => {
+    @start(photo) is some(start) and start <= place < start + photo.names.size
   })
 }
 
+fn Model.holds(self, place: Int) -> Bool { @photos_of(place).any(photo => photo.is_readable) }
+
+// An inserted leaf's number is only expected where a range ends on it, or a leaf has it.
+fn Model.names(self, wish: Wish) -> List<Int> {
+  var names = List<Int>()
+  for (first, last) in wish.ranges {
+    for name in first..=last {
+      number = name / 2
+      is_expected = number == first / 2 or number == last / 2 or numbers[number] != "2bis"
+      if is_expected or @positions("catalog", number).size > 0 { names.push(name) }
+    }
+  }
+
+  names
+}
+
+fn in_order(items: [Int]) -> List<Int> { Set.of(items).keys().sorted() }
+
 fn Model.places(self, wish: Wish) -> List<Int> {
   var places = List<Int>()
-  for name in wish.first..=wish.last {
+  for name in @names(wish) {
     fitting = @positions("catalog", name / 2)
     meant: List<Int> = if fitting.size == 1 { fitting } else { wish.chosen.get(name / 2) else [] }
     for position in meant {
@@ -63,12 +85,11 @@ fn Model.places(self, wish: Wish) -> List<Int> {
     }
   }
 
-  places
+  in_order(places)
 }
 
 fn Model.open_numbers(self, wish: Wish) -> List<Int> {
-  List
-    .filled_by(wish.last / 2 - wish.first / 2 + 1, at => wish.first / 2 + at)
+  in_order(@names(wish).map(name => name / 2))
     .filter(number => @positions("catalog", number).size != 1 and not wish.chosen.has(number))
 }
 
@@ -78,33 +99,81 @@ fn Model.status(self, wish: Wish) -> Text {
   if @places(wish).all(place => @holds(place)) { "complete" } else { "incomplete" }
 }
 
-fn Model.expect_agreement(self, study: Study) {
-  expect study.statuses() == @wishes.map(wish => @status(wish))
+// ## What the server has to say
+
+fn places_at(reply: Reply, list: Str) -> List<Int> {
+  List.filled_by(reply.int_at("{list}.size"), at => {
+    face = if reply.text_at("{list}.{at}.face") == "recto" { 0 } else { 1 }
+    reply.int_at("{list}.{at}.position") * 2 + face
+  })
+}
+
+fn Model.expect_passages(self, study: Study) {
+  listed = historian().get("{study.path}/passages")
+  expect column(listed, "items", "id") == @wishes.map(wish => "{wish.id}")
+  for at, wish in @wishes {
+    (places, unsettled) = (@places(wish), @open_numbers(wish).map(number => "{numbers[number]}"))
+    expect listed.text_at("items.{at}.status") == @status(wish)
+    expect listed.int_at("items.{at}.sides_held") == places.count(place => @holds(place))
+    expect listed.int_at("items.{at}.sides_missing") == places.count(place => not @holds(place))
+    expect listed.json_at("items.{at}.unsettled") == json.encode(unsettled)
+  }
+}
+
+fn Model.expect_sides(self, study: Study, wish: Wish) {
+  listed = historian().get("{study.path}/passages/{wish.id}/sides")
+  expect places_at(listed, "items") == @places(wish)
+  for at, place in @places(wish) {
+    expect listed.json_at("items.{at}.is_held") == "{@holds(place)}"
+    expect column(listed, "items.{at}.images", "id") == @photos_of(place).map(each => "{each.id}")
+    expect column(listed, "items.{at}.images", "is_readable")
+      == @photos_of(place).map(each => "{each.is_readable}")
+  }
+}
+
+fn Model.expect_follow_up(self, study: Study) {
+  missing = in_order(@wishes.flat_map(wish => @places(wish))).filter(place => not @holds(place))
+  draft = historian().get("{study.path}/follow-up")
+  expect places_at(draft, "sides") == missing
+
+  wordings = column(draft, "sides", "wording")
+  for at, place in missing {
+    number = @leaves[place / 2 - 1].pencil else continue
+    name = spell(number * 2 + place % 2)
+    expect wordings[at].starts_with(name)
+    expect (wordings[at] == name) == (@positions("pencil", number).size == 1)
+  }
+
+  if missing.size > 0 {
+    items = wordings.map(wording => "- {wording}\n").join("")
+    expect draft.text_at("letter").cut_text("\n\n").1 == items
+  }
+
+  wishes = @wishes.filter(wish => @status(wish) == "flagged").map(wish => wish.id)
+  photos = @photos.filter(each => each.is_readable and @start(each) is none).map(each => each.id)
+  expect draft.json_at("flagged_passages") == json.encode(wishes)
+  expect draft.json_at("flagged_images") == json.encode(photos)
+  expect draft.json_at("is_final") == "{wishes.size + photos.size == 0}"
+}
+
+fn Model.expect_agreement(self, edit rng: random.Rng, study: Study) {
+  @expect_passages(study)
+  if rng.choice(@wishes) is some(wish) { @expect_sides(study, wish) }
+  @expect_follow_up(study)
 
   unplaced = @photos.count(photo => @start(photo) is none)
   expect historian().get("{study.path}/flags").int_at("total")
     == @wishes.sum(wish => @open_numbers(wish).size) + unplaced
-
-  wanted = Set.of(@wishes.flat_map(wish => @places(wish))).keys().sorted()
-  missing = wanted.filter(place => not @holds(place))
-  draft = historian().get("{study.path}/follow-up")
-  expect column(draft, "sides", "position") == missing.map(place => "{place / 2}")
-  for at, place in missing {
-    expect draft.text_at("sides.{at}.face") == if place % 2 == 0 { "recto" } else { "verso" }
-    if @leaves[place / 2 - 1].pencil is some(number) {
-      expect draft.text_at("sides.{at}.wording").starts_with(spell(number * 2 + place % 2))
-    }
-  }
 }
 
 // ## Steps, each taken in both the server and the model
 
 fn some_number(edit rng: random.Rng) -> Int? {
-  if rng.below(6) == 0 { none } else { 1 + rng.below(4) }
+  if rng.below(6) == 0 { none } else { rng.below(numbers.size) }
 }
 
 fn written(number: Int?) -> Text {
-  if number is some(found) { "{found}" } else { "" }
+  if number is some(found) { numbers[found] } else { "" }
 }
 
 fn Model.bind(edit rng: random.Rng, study: Study) -> Model {
@@ -119,15 +188,19 @@ fn Model.bind(edit rng: random.Rng, study: Study) -> Model {
 }
 
 fn Model.order(edit self, edit rng: random.Rng, study: Study) {
-  first = 2 + rng.below(8)
-  last = first + rng.below(4)
-  _ = study.order("{@wishes.size}", ["{spell(first)}-{spell(last)}"])
-  @wishes.push(Wish { first, last })
+  var ranges = List<(Int, Int)>()
+  for _ in 0..=rng.below(3) {
+    first = rng.below(2 * numbers.size)
+    ranges.push((first, min(first + rng.below(6), 2 * numbers.size - 1)))
+  }
+
+  spelled = ranges.map(((first, last)) => "{spell(first)}-{spell(last)}").join(" ")
+  @wishes.push(Wish { id: study.order("{@wishes.size}", [spelled])[0], ranges })
 }
 
 fn Model.deliver(edit self, edit rng: random.Rng, study: Study) {
-  var names: List<Int> = [2 + rng.below(8)]
-  if names[0] % 2 == 1 and rng.below(3) > 0 { names.push(2 + 2 * rng.below(4)) }
+  var names: List<Int> = [rng.below(2 * numbers.size)]
+  if names[0] % 2 == 1 and rng.below(3) > 0 { names.push(2 * rng.below(numbers.size)) }
 
   numbering: Text? = match rng.below(4) {
     0 => none
@@ -139,7 +212,7 @@ fn Model.deliver(edit self, edit rng: random.Rng, study: Study) {
   id = study.deliver("{@photos.size}", [label], numbering)[0]
   is_readable = rng.below(4) > 0
   if not is_readable { study.mark_unreadable(id) }
-  @photos.push(Photo { numbering, names, is_readable })
+  @photos.push(Photo { id, numbering, names, is_readable })
 }
 
 // Settles the first flag that can be settled.
@@ -180,7 +253,7 @@ test "the server agrees with a plain model, after every step" {
         else => model.deliver(edit rng, study)
       }
 
-      model.expect_agreement(study)
+      model.expect_agreement(edit rng, study)
     }
   })
 }
