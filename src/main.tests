@@ -4,7 +4,7 @@ import json
 import keys
 import random
 import server/scenarios { Reply }
-import ./scene { Study, column, historian, with_server }
+import ./scene { Study, column, delivery_of, historian, with_server }
 
 with scenarios
 with Keys, keys.KeyChecks = scene.test_keys()
@@ -16,10 +16,30 @@ data Leaf { catalog: Int?, pencil: Int? }
 
 // A name or a place is twice a leaf's number or position, and one more for its verso.
 fn spell(name: Int) -> Text { "{numbers[name / 2]}{if name % 2 == 0 { "r" } else { "v" }}" }
+fn label_of(names: [Int]) -> Text { names.map(name => spell(name)).join("-") }
 
-data Photo { id: Int, numbering: Text?, names: List<Int>, is_readable: Bool, chosen: Int? = none }
-data Wish { id: Int, ranges: List<(Int, Int)>, chosen: Map<Int, List<Int>> = Map() }
-data Model { leaves: List<Leaf>, wishes: List<Wish> = [], photos: List<Photo> = [] }
+data Photo { id: Int, delivery: Int, numbering: Text?, names: List<Int>, is_readable: Bool = true }
+data Wish { id: Int, ranges: List<(Int, Int)> }
+type Flag = number(wish: Int, number: Int) | photo(Photo)
+
+// What a person had in front of them: a label, and each choice with the leaves that it stands for.
+data Seen { label: Text, choices: Map<Int, List<Leaf>> }
+data Answer { seen: Seen, positions: List<Int> }
+
+data Model {
+  leaves: List<Leaf> = [],
+  last_table: List<Leaf> = [],
+  wishes: List<Wish> = [],
+  photos: List<Photo> = [],
+  answers: Map<Text, Answer> = Map(),  // by the flag's path
+}
+
+fn Flag.path(self) -> Text {
+  match self {
+    :number(wish, number) => "passages/{wish}/settlements/{numbers[number]}"
+    :photo(photo) => "images/{photo.id}/settlement"
+  }
+}
 
 fn Model.positions(self, numbering: Str?, number: Int) -> List<Int> {
   var found = List<Int>()
@@ -45,9 +65,34 @@ fn Model.starts(self, photo: Photo) -> List<Int> {
   })
 }
 
+fn Model.seen(self, flag: Flag) -> Seen {
+  match flag {
+    :number(_, number) => Seen {
+      label: numbers[number],
+      choices: Map.of(@positions("catalog", number), at => (at, copy @leaves[at - 1..at])),
+    }
+    :photo(photo) => Seen {
+      label: "{label_of(photo.names)} in {photo.numbering else "any"}",
+      choices: Map.of(@starts(photo), start => {
+        (start / 2, copy @leaves[start / 2 - 1..start / 2 - 1 + photo.names.size])
+      }),
+    }
+  }
+}
+
+fn Model.chosen(self, flag: Flag) -> List<Int>? {
+  answer = try @answers.get(flag.path())
+  if answer.seen == @seen(flag) { answer.positions } else { none }
+}
+
+fn Model.is_clear(self, photo: Photo) -> Bool {
+  photo.names.all(name => @positions(photo.numbering, name / 2).size == 1)
+    and @starts(photo).size == 1
+}
+
 fn Model.start(self, photo: Photo) -> Int? {
-  is_clear = photo.names.all(name => @positions(photo.numbering, name / 2).size == 1)
-  if is_clear { @starts(photo).first() } else { photo.chosen }
+  if @is_clear(photo) { return @starts(photo)[0] }
+  @chosen(:photo(photo)).map(positions => positions[0] * 2 + photo.names[0] % 2)
 }
 
 fn Model.photos_of(self, place: Int) -> List<Photo> {
@@ -78,7 +123,8 @@ fn Model.places(self, wish: Wish) -> List<Int> {
   var places = List<Int>()
   for name in @names(wish) {
     fitting = @positions("catalog", name / 2)
-    meant: List<Int> = if fitting.size == 1 { fitting } else { wish.chosen.get(name / 2) else [] }
+    chosen = @chosen(:number(wish.id, name / 2))
+    meant: List<Int> = if fitting.size == 1 { fitting } else { chosen else [] }
     for position in meant {
       places.push(position * 2 + name % 2)
       if meant.size > 1 { places.push(position * 2 + 1 - name % 2) }
@@ -88,9 +134,26 @@ fn Model.places(self, wish: Wish) -> List<Int> {
   in_order(places)
 }
 
-fn Model.open_numbers(self, wish: Wish) -> List<Int> {
+fn Model.unclear_numbers(self, wish: Wish) -> List<Int> {
   in_order(@names(wish).map(name => name / 2))
-    .filter(number => @positions("catalog", number).size != 1 and not wish.chosen.has(number))
+    .filter(number => @positions("catalog", number).size != 1)
+}
+
+fn Model.open_numbers(self, wish: Wish) -> List<Int> {
+  @unclear_numbers(wish).filter(number => @chosen(:number(wish.id, number)) is none)
+}
+
+fn Model.flags(self, is_settled: Bool) -> List<Flag> {
+  var flags = List<Flag>()
+  for wish in @wishes {
+    for number in @unclear_numbers(wish) { flags.push(:number(wish.id, number)) }
+  }
+
+  for photo in @photos {
+    if not @is_clear(photo) { flags.push(:photo(photo)) }
+  }
+
+  flags.filter(flag => (@chosen(flag) is not none) == is_settled)
 }
 
 fn Model.status(self, wish: Wish) -> Text {
@@ -156,14 +219,29 @@ fn Model.expect_follow_up(self, study: Study) {
   expect draft.json_at("is_final") == "{wishes.size + photos.size == 0}"
 }
 
+fn Model.expect_flags(self, study: Study, is_settled: Bool) {
+  listed = historian().get("{study.path}/flags?settled={is_settled}")
+  flags = @flags(is_settled)
+  expect listed.int_at("total") == flags.size
+  for at, flag in flags.first_items(50) {
+    match flag {
+      :number(wish, number) => {
+        expect listed.int_at("items.{at}.passage_id") == wish
+        expect listed.text_at("items.{at}.number") == numbers[number]
+      }
+      :photo(photo) => expect listed.int_at("items.{at}.image_id") == photo.id
+    }
+
+    expect column(listed, "items.{at}.candidates", "position")
+      == @seen(flag).choices.map((position, _) => "{position}")
+  }
+}
+
 fn Model.expect_agreement(self, edit rng: random.Rng, study: Study) {
   @expect_passages(study)
   if rng.choice(@wishes) is some(wish) { @expect_sides(study, wish) }
   @expect_follow_up(study)
-
-  unplaced = @photos.count(photo => @start(photo) is none)
-  expect historian().get("{study.path}/flags").int_at("total")
-    == @wishes.sum(wish => @open_numbers(wish).size) + unplaced
+  @expect_flags(study, is_settled: rng.below(2) == 0)
 }
 
 // ## Steps, each taken in both the server and the model
@@ -176,18 +254,37 @@ fn written(number: Int?) -> Text {
   if number is some(found) { numbers[found] } else { "" }
 }
 
-fn Model.bind(edit rng: random.Rng, study: Study) -> Model {
-  var leaves = List<Leaf>()
-  for _ in 0..4 {
-    leaves.push(Leaf { catalog: some_number(edit rng), pencil: some_number(edit rng) })
-  }
-
-  leaves.insert(rng.below(5), Leaf { catalog: some_number(edit rng), pencil: 1 })
-  study.enter_table(leaves.map(leaf => "{written(leaf.catalog)}/{written(leaf.pencil)}").join(" "))
-  Model { leaves }
+fn some_leaf(edit rng: random.Rng) -> Leaf {
+  Leaf { catalog: some_number(edit rng), pencil: some_number(edit rng) }
 }
 
-fn Model.order(edit self, edit rng: random.Rng, study: Study) {
+// A table needs a leaf that the library has numbered.
+fn Model.enter_table(edit self, edit rng: random.Rng, study: Study, take leaves: List<Leaf>) {
+  if leaves.all(leaf => leaf.pencil is none) {
+    leaves.insert(rng.below(leaves.size + 1), Leaf { ..some_leaf(edit rng), pencil: 0 })
+  }
+
+  study.enter_table(leaves.map(leaf => "{written(leaf.catalog)}/{written(leaf.pencil)}").join(" "))
+  @last_table = replace(edit @leaves, leaves)
+}
+
+// Each correction is small, so that some settlements outlast it. One undoes the last.
+fn Model.correct_table(edit self, edit rng: random.Rng, study: Study) {
+  var leaves = copy @leaves
+  at = rng.below(leaves.size)
+  match rng.below(6) {
+    0 => leaves.swap(at, rng.below(leaves.size))
+    1 => leaves[at].catalog = some_number(edit rng)
+    2 => leaves[at].pencil = some_number(edit rng)
+    3 => leaves.insert(at + rng.below(2), some_leaf(edit rng))
+    4 => _ = leaves.remove(at)
+    else => leaves = copy @last_table
+  }
+
+  @enter_table(edit rng, study, leaves)
+}
+
+fn Model.order(edit self, edit rng: random.Rng, study: Study, reference: Str) {
   var ranges = List<(Int, Int)>()
   for _ in 0..=rng.below(3) {
     first = rng.below(2 * numbers.size)
@@ -195,62 +292,127 @@ fn Model.order(edit self, edit rng: random.Rng, study: Study) {
   }
 
   spelled = ranges.map(((first, last)) => "{spell(first)}-{spell(last)}").join(" ")
-  @wishes.push(Wish { id: study.order("{@wishes.size}", [spelled])[0], ranges })
+  @wishes.push(Wish { id: study.order(reference, [spelled])[0], ranges })
 }
 
-fn Model.deliver(edit self, edit rng: random.Rng, study: Study) {
-  var names: List<Int> = [rng.below(2 * numbers.size)]
-  if names[0] % 2 == 1 and rng.below(3) > 0 { names.push(2 * rng.below(numbers.size)) }
+fn Model.withdraw(edit self, edit rng: random.Rng, study: Study) {
+  if @wishes.is_empty() { return }
+  wish = @wishes.remove(rng.below(@wishes.size))
+  expect historian().delete("{study.path}/passages/{wish.id}").status() == 204
+}
 
-  numbering: Text? = match rng.below(4) {
+fn some_numbering(edit rng: random.Rng) -> Text? {
+  match rng.below(4) {
     0 => none
     1 => "catalog"
     else => "pencil"
   }
-
-  label = names.map(name => spell(name)).join("-")
-  id = study.deliver("{@photos.size}", [label], numbering)[0]
-  is_readable = rng.below(4) > 0
-  if not is_readable { study.mark_unreadable(id) }
-  @photos.push(Photo { id, numbering, names, is_readable })
 }
 
-// Settles the first flag that can be settled.
-fn Model.settle(edit self, edit rng: random.Rng, study: Study) {
-  for at in 0..@wishes.size {
-    number = @open_numbers(@wishes[at]).first() else continue
-    var chosen = @positions("catalog", number)
-    rng.shuffle(edit chosen)
-    chosen.truncate(1 + rng.below(2))
-    expect study.settle(study.assistant, chosen).status() == 204
-    @wishes[at].chosen[number] = chosen
-    return
+// Most openings are of two leaves that do face each other, which chance alone would seldom give.
+fn Model.some_names(self, edit rng: random.Rng, numbering: Str?) -> List<Int> {
+  if rng.below(2) == 0 { return [rng.below(2 * numbers.size)] }
+  if rng.below(4) == 0 {
+    return [2 * rng.below(numbers.size) + 1, 2 * rng.below(numbers.size)]
   }
 
-  var offset = 0
-  for at in 0..@photos.size {
-    if @start(@photos[at]) is not none { continue }
-    if rng.choice(@starts(@photos[at])) is some(start) {
-      expect study.settle(study.librarian, [start / 2], offset).status() == 204
-      @photos[at].chosen = start
-      return
-    }
+  at = rng.below(@leaves.size)
+  pair = [@leaves.get(at), @leaves.get(at + 1)].map(leaf => {
+    (if numbering == "catalog" { leaf?.catalog } else { leaf?.pencil }) else rng.below(numbers.size)
+  })
 
-    offset += 1
+  [pair[0] * 2 + 1, pair[1] * 2]
+}
+
+fn Model.deliver(edit self, edit rng: random.Rng, study: Study, reference: Str) {
+  numbering = some_numbering(edit rng)
+  sent = List.filled_by(1 + rng.below(3), _ => @some_names(edit rng, numbering))
+  labels = sent.map(names => label_of(names))
+  body = delivery_of(reference, labels.map(label => label[..]), numbering)
+  reply = study.librarian.post("{study.path}/deliveries", body)
+  for at, names in sent {
+    id = reply.int_at("image_ids.{at}")
+    @photos.push(Photo { id, delivery: reply.int_at("id"), numbering, names })
   }
+}
+
+fn Model.remove_delivery(edit self, edit rng: random.Rng, study: Study) {
+  delivery = rng.choice(@photos)?.delivery else return
+  expect study.librarian.delete("{study.path}/deliveries/{delivery}").status() == 204
+  @photos.retain(photo => photo.delivery != delivery)
+}
+
+// Some corrections change only the numbering, or only the face, and so keep the same candidates.
+fn Model.correct_label(edit self, edit rng: random.Rng, study: Study) {
+  if @photos.is_empty() { return }
+  at = rng.below(@photos.size)
+  var photo = @photos[at]
+  match rng.below(3) {
+    0 => photo.numbering = some_numbering(edit rng)
+    1 => photo.names = [photo.names[0] ^ 1]
+    else => photo.names = @some_names(edit rng, photo.numbering)
+  }
+
+  body = json.object().put("numbering", photo.numbering).put("label", label_of(photo.names))
+  expect study.librarian.put("{study.path}/images/{photo.id}/label", body.finish()).status() == 204
+  @photos[at] = photo
+}
+
+fn Model.mark(edit self, edit rng: random.Rng, study: Study) {
+  if @photos.is_empty() { return }
+  edit photo = @photos[rng.below(@photos.size)]
+  study.mark_unreadable(photo.id)
+  photo.is_readable = false
+}
+
+fn Model.clear_mark(edit self, study: Study) {
+  edit photo = @photos.first_where(each => not each.is_readable) else return
+  expect study.assistant.delete("{study.path}/images/{photo.id}/unreadable").status() == 204
+  photo.is_readable = true
+}
+
+// Answers a flag. An image that fits no leaf has no answer.
+fn Model.settle(edit self, edit rng: random.Rng, study: Study, is_settled: Bool) {
+  flags = @flags(is_settled)
+  if flags.is_empty() { return }
+  offset = rng.below(flags.size)
+  (flag, seen) = (flags[offset], @seen(flags[offset]))
+  var positions = seen.choices.keys()
+  rng.shuffle(edit positions)
+  positions.truncate(if flag is :photo(_) { 1 } else { 1 + rng.below(2) })
+  if flag is :photo(_) and positions.is_empty() { return }
+
+  who = if flag is :photo(_) { study.librarian } else { study.assistant }
+  expect study.settle(who, positions, offset, is_settled).status() == 204
+  @answers[flag.path()] = Answer { seen, positions }
+}
+
+fn Model.reopen(edit self, edit rng: random.Rng, study: Study) {
+  path = (rng.choice(@flags(is_settled: true)) else return).path()
+  expect study.assistant.delete("{study.path}/{path}").status() == 204
+  _ = @answers.swap_remove(path)
 }
 
 test "the server agrees with a plain model, after every step" {
-  set_time_limit(120s)
+  set_time_limit(240s)
   var rng = random.new(u64(each(0..24)))
   with_server(() => {
     study = Study("Hunt")
-    var model = Model.bind(edit rng, study)
-    for _ in 0..30 {
-      match rng.below(6) {
-        0 => model.order(edit rng, study)
-        1 | 2 => model.settle(edit rng, study)
-        else => model.deliver(edit rng, study)
+    var model = Model {}
+    model.enter_table(edit rng, study, List.filled_by(6, _ => some_leaf(edit rng)))
+    for step in 0..60 {
+      match rng.below(26) {
+        0..=2 => model.order(edit rng, study, "{step}")
+        3..=5 => model.deliver(edit rng, study, "{step}")
+        6..=14 => model.settle(edit rng, study, is_settled: false)
+        15 => model.settle(edit rng, study, is_settled: true)
+        16 => model.reopen(edit rng, study)
+        17..=19 => model.correct_table(edit rng, study)
+        20 | 21 => model.correct_label(edit rng, study)
+        22 => model.mark(edit rng, study)
+        23 => model.clear_mark(study)
+        24 => model.withdraw(edit rng, study)
+        else => model.remove_delivery(edit rng, study)
       }
 
       model.expect_agreement(edit rng, study)

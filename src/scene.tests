@@ -100,9 +100,15 @@ pub fn Study.statuses(self) -> List<Text> {
   column(historian().get("{@path}/passages"), "items", "status")
 }
 
-// Answers the open flag that's at this offset in the list.
-pub fn Study.settle(self, who: TestClient, positions: [Int], offset: Int = 0) -> Reply {
-  flags = who.get("{@path}/flags?offset={offset}")
+// Answers the flag that's at this offset in the list of open flags, or of settled ones.
+pub fn Study.settle(
+  self,
+  who: TestClient,
+  positions: [Int],
+  offset: Int = 0,
+  is_settled: Bool = false,
+) -> Reply {
+  flags = who.get("{@path}/flags?offset={offset}&settled={is_settled}")
   answer = json.object().put("basis", flags.text_at("items.0.basis"))
   if flags.json_at("items.0").contains(`"image_id"`) {
     image = "{@path}/images/{flags.int_at("items.0.image_id")}"
