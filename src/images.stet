@@ -25,7 +25,7 @@ pub fn Image.citations(self) -> List<Citation> {
 
 // Whether the label is true of the leaf at this position, and for an opening, of the next one
 // bound.
-spec fn Image.could_start_at(self, leaves: [Numbers], position: Int) -> Bool {
+pub spec fn Image.could_start_at(self, leaves: [Numbers], position: Int) -> Bool {
   match @label {
     :single(folio) => @cite(folio.number).fits(leaves, position)
     :opening(verso, recto) =>

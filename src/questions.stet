@@ -26,13 +26,44 @@ fn describe(book: Concordance, positions: [Int], is_opening: Bool = false) -> Li
   })
 }
 
+pub spec fn Question.offers(self, position: Int) -> Bool {
+  any candidate in @candidates { candidate.position == position }
+}
+
 pub fn about_number(book: Concordance, citation: Citation) -> Question {
+  claim result.numbering == citation.numbering and result.cited == "{citation.number}"
+
+  // It offers every leaf that has the number and no other, each with all of its numbers.
+  claim every position: Int {
+    result.offers(position) == citation.fits(book.leaves, position)
+  }
+
+  claim every each in result.candidates {
+    book.leaves.get(each.position - 1) is some(numbers) and identical(each.numbers, numbers)
+  }
+
   candidates = describe(book, book.candidates(citation))
   reason: Reason = if candidates.is_empty() { :no_such_leaf } else { :ambiguous }
   Question { numbering: citation.numbering, cited: "{citation.number}", reason, candidates }
 }
 
 pub fn about_image(book: Concordance, image: Image) -> Question {
+  claim result.numbering == image.numbering and result.cited == "{image.label}"
+
+  // It offers every leaf that the label fits and no other, with the numbers of each leaf that the
+  // image would then count for.
+  claim every position: Int {
+    result.offers(position) == image.could_start_at(book.leaves, position)
+  }
+
+  claim every each in result.candidates {
+    book.leaves.get(each.position - 1) is some(numbers) and identical(each.numbers, numbers)
+  }
+
+  claim every each in result.candidates {
+    if image.label is :opening(_, _) { identical(each.facing, book.leaves.get(each.position)) }
+  }
+
   candidates = describe(book, image.candidates(book), is_opening: image.label is :opening(_, _))
   reason: Reason = if not candidates.is_empty() {
     :ambiguous
