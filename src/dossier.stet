@@ -5,6 +5,7 @@ import server/http
 import ./access { Reader }
 import ./concordance { Concordance }
 import ./deliveries { ImageRow }
+import ./folio { Number }
 import ./images { Image }
 import ./manuscripts { Manuscript }
 import ./numbering_tables
@@ -16,28 +17,79 @@ import ./settlements { Settlement, Subject }
 pub data Requested { row: PassageRow, passage: Passage }
 pub data Delivered { row: ImageRow, image: Image }
 
-pub data Dossier {
-  manuscript: Manuscript,
-  book: Concordance,
-  requested: Map<Int, Requested>,             // by the passage's id
-  delivered: Map<Int, Delivered>,             // by the image's id
-  settled: Map<Subject, Settlement> = Map(),  // only those that haven't lapsed
+pub type Dossier {
+  pub readonly manuscript: Manuscript,
+  pub readonly book: Concordance,
+  pub readonly requested: Map<Int, Requested>,             // by the passage's id
+  pub readonly delivered: Map<Int, Delivered>,             // by the image's id
+  pub readonly settled: Map<Subject, Settlement> = Map(),  // only those that haven't lapsed
 }
+  // The matching is given each passage and image as it was entered, and no choice but those in
+  // `settled`.
+  claim every _, each in @requested {
+    each.passage.numbering == each.row.numbering and each.passage.ranges == each.row.ranges
+  }
+  claim every _, each in @delivered {
+    each.image.numbering == each.row.numbering
+      and each.image.label == each.row.label
+      and each.image.is_readable == (each.row.unreadable_because is none)
+  }
+  claim every id, each in @requested {
+    every number: Number {
+      each.passage.settled.get(number) == @settled.get(:passage(id, number))?.positions
+    }
+  }
+  claim every id, each in @delivered {
+    each.image.settled_on == @settled.get(:image(id))?.positions.first()
+  }
+  // Each of those answers the question that would be asked now.
+  claim every id, each in @requested {
+    every number: Number {
+      if @settled.get(:passage(id, number)) is some(settlement) {
+        settlement.basis == questions.about_number(@book, each.row.passage().cite(number)).basis()
+      }
+    }
+  }
+  claim every id, each in @delivered {
+    if @settled.get(:image(id)) is some(settlement) {
+      settlement.basis == questions.about_image(@book, each.row.image()).basis()
+    }
+  }
+  // A number is only settled as leaves that have it, and as none only if no leaf does.
+  claim every _, each in @requested { each.passage.has_sound_choices(@book.leaves) }
 
 // Routes that read a dossier need these, as the largest has some tens of thousands of rows.
 pub const limits = http.Options { cpu: 2s }
 
-pub fn Dossier.load_unsettled(reader: Reader, edit tx: Tx) -> Dossier {
-  manuscript = manuscripts.load(reader, edit tx)
-  book = numbering_tables.load(reader, edit tx)
-  passage_rows = orders.load_passages(reader, edit tx)
-  image_rows = deliveries.load_images(reader, edit tx)
+fn Dossier.new(
+  take manuscript: Manuscript,
+  take book: Concordance,
+  passage_rows: [PassageRow],
+  image_rows: [ImageRow],
+) -> Dossier {
+  claim identical(result.book, old book) and result.settled.is_empty()
+
+  // It has each row under its id, and no other.
+  claim every row in passage_rows { result.requested.has(row.id) }
+  claim every row in image_rows { result.delivered.has(row.id) }
+  claim every id, each in result.requested { each.row.id == id and passage_rows.has(each.row) }
+  claim every id, each in result.delivered { each.row.id == id and image_rows.has(each.row) }
+
   Dossier {
     manuscript,
     book,
     requested: Map.of(passage_rows, row => (row.id, Requested { row, passage: row.passage() })),
     delivered: Map.of(image_rows, row => (row.id, Delivered { row, image: row.image() })),
   }
+}
+
+pub fn Dossier.load_unsettled(reader: Reader, edit tx: Tx) -> Dossier {
+  claim if succeeds { result.settled.is_empty() }
+
+  manuscript = manuscripts.load(reader, edit tx)
+  book = numbering_tables.load(reader, edit tx)
+  passage_rows = orders.load_passages(reader, edit tx)
+  Dossier(manuscript, book, passage_rows, deliveries.load_images(reader, edit tx))
 }
 
 // Reads the dossier as it is at one moment, and makes a report of it. That can take seconds, so it
@@ -51,22 +103,55 @@ pub fn report<R: Copy + Owned>(
     (Dossier.load_unsettled(reader, edit tx), settlements.load(reader, edit tx))
   })
 
-  request.compute(() => {
-    var known = copy unsettled
-    for subject, settlement in answers {
-      if settlement.basis == known.question(subject).basis() { known.apply(subject, settlement) }
-    }
-
-    make(known)
-  })
+  request.compute(() => make(unsettled.with_answers(answers)))
 }
 
-fn Dossier.apply(edit self, subject: Subject, settlement: Settlement) {
-  @settled[subject] = settlement
-  match subject {
-    :passage(id, number) => @requested[id].passage.settled[number] = settlement.positions
-    :image(id) => @delivered[id].image.settled_on = settlement.positions[0]
+fn Dossier.is_answered_by(self, subject: Subject, settlement: Settlement) -> Bool {
+  question = @question(subject)
+  settlement.basis == question.basis() and question.accepts(settlement.positions)
+}
+
+fn Dossier.with_answers(self, answers: Map<Subject, Settlement>) -> Dossier {
+  claim identical(result.book, @book)
+  claim every id: Int { result.requested.get(id)?.row == @requested.get(id)?.row }
+  claim every id: Int { result.delivered.get(id)?.row == @delivered.get(id)?.row }
+
+  // A saved answer is put in force exactly when its question is the one that would be asked now.
+  claim every subject: Subject {
+    result.settled.get(subject)
+      == if answers.get(subject) is some(answer) and @is_answered_by(subject, answer) {
+        some(answer)
+      } else {
+        @settled.get(subject)
+      }
   }
+
+  var known = copy self
+  for subject, settlement in answers {
+    invariant identical(known.book, @book)
+    invariant every id: Int { known.requested.get(id)?.row == @requested.get(id)?.row }
+    invariant every id: Int { known.delivered.get(id)?.row == @delivered.get(id)?.row }
+    invariant every done: Subject {
+      known.settled.get(done)
+        == if not _rest.has(done)
+            and answers.get(done) is some(answer)
+            and @is_answered_by(done, answer) {
+              some(answer)
+            } else {
+              @settled.get(done)
+            }
+    }
+
+    if @is_answered_by(subject, settlement) {
+      known.settled[subject] = settlement
+      match subject {
+        :passage(id, number) => known.requested[id].passage.settled[number] = settlement.positions
+        :image(id) => known.delivered[id].image.settled_on = settlement.positions[0]
+      }
+    }
+  }
+
+  known
 }
 
 pub fn Dossier.images(self) -> List<Image> { @delivered.map((_, each) => each.image) }
@@ -96,7 +181,7 @@ pub fn Dossier.is_in_doubt(self, subject: Subject) -> Bool {
 
 pub fn Dossier.question(self, subject: Subject) -> Question {
   match subject {
-    :passage(id, number) => questions.about_number(@book, @requested[id].passage.cite(number))
-    :image(id) => questions.about_image(@book, @delivered[id].image)
+    :passage(id, number) => questions.about_number(@book, @requested[id].row.passage().cite(number))
+    :image(id) => questions.about_image(@book, @delivered[id].row.image())
   }
 }

@@ -100,6 +100,6 @@ fn settle(reader: Reader, edit tx: Tx, subject: Subject, basis: Str, positions: 
     chosen.size == positions.size,
     "Choose among the flag's candidates, each at most once.",
   )
-  error.check(chosen.size > 0 or question.candidates.is_empty(), "Choose at least one leaf.")
+  error.check(question.accepts(chosen), "Choose at least one leaf.")
   settlements.save(reader, edit tx, subject, basis, chosen)
 }

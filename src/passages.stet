@@ -111,6 +111,14 @@ pub fn Passage.unsettled_numbers(self, book: Concordance) -> List<Number> {
   @doubtful_numbers(book).filter(number => not @settled.has(number))
 }
 
+// Each number is settled as leaves that have it, and as none only if no leaf does.
+pub spec fn Passage.has_sound_choices(self, leaves: [Numbers]) -> Bool {
+  every number, chosen in @settled {
+    (every position in chosen { @cite(number).fits(leaves, position) })
+      and (chosen.size > 0 or every position: Int { not @cite(number).fits(leaves, position) })
+  }
+}
+
 // ## Whether it's complete
 
 // A passage is empty if all of its numbers have been settled as skipped.

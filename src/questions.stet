@@ -76,6 +76,17 @@ pub fn about_image(book: Concordance, image: Image) -> Question {
   Question { numbering: image.numbering, cited: "{image.label}", reason, candidates }
 }
 
+// An answer is some of the candidates. It's none of them only if there's none to choose.
+pub fn Question.accepts(self, positions: [Int]) -> Bool {
+  claim result
+    == ((every position in positions { @offers(position) })
+      and (positions.size > 0 or every position: Int { not @offers(position) }))
+
+  offered = Set.of(@candidates.map(each => each.position))
+  positions.all(position => offered.has(position))
+    and (positions.size > 0 or @candidates.is_empty())
+}
+
 // A fingerprint of all that a person goes by in answering. It's saved with each settlement, so
 // changing how it's made would reopen every flag.
 pub fn Question.basis(self) -> Text {
