@@ -157,14 +157,35 @@ fn Dossier.with_answers(self, answers: Map<Subject, Settlement>) -> Dossier {
 pub fn Dossier.images(self) -> List<Image> { @delivered.map((_, each) => each.image) }
 pub fn Dossier.passages(self) -> List<Passage> { @requested.map((_, each) => each.passage) }
 
+pub spec fn Dossier.needs_a_person(self, subject: Subject) -> Bool {
+  match subject {
+    :passage(id, number) =>
+      @requested.get(id) is some(each) and each.passage.doubts(@book.leaves, number)
+    :image(id) => @delivered.get(id) is some(each)
+      and every position: Int { not each.image.must_start_at(@book.leaves, position) }
+  }
+}
+
 // Everything that needs a person, whether or not it has been settled.
 pub fn Dossier.doubts(self) -> List<Subject> {
+  claim every subject: Subject { result.has(subject) == @needs_a_person(subject) }
+
   var found = List<Subject>()
   for id, each in @requested {
+    invariant every subject: Subject {
+      found.has(subject)
+        == (@needs_a_person(subject) and subject is :passage(other, _) and not _rest.has(other))
+    }
+
     for number in each.passage.doubtful_numbers(@book) { found.push(:passage(id, number)) }
   }
 
   for id, each in @delivered {
+    invariant every subject: Subject {
+      found.has(subject)
+        == (@needs_a_person(subject) and not (subject is :image(other) and _rest.has(other)))
+    }
+
     if each.image.certain_position(@book) is none { found.push(:image(id)) }
   }
 
@@ -172,6 +193,8 @@ pub fn Dossier.doubts(self) -> List<Subject> {
 }
 
 pub fn Dossier.is_in_doubt(self, subject: Subject) -> Bool {
+  claim result == @needs_a_person(subject)
+
   match subject {
     :passage(id, number) =>
       @requested.get(id) is some(each) and each.passage.doubtful_numbers(@book).has(number)

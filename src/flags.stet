@@ -51,10 +51,19 @@ data Flags is Json { total: Int, items: List<Flag> }
 
 fn list_flags(reader: Reader, request: http.Request, wanted: Wanted) -> Flags {
   dossier.report(reader, request, known => {
-    found = known.doubts().filter(subject => known.settled.has(subject) == wanted.settled)
+    found = subjects(known, wanted.settled)
     page = found[min(wanted.offset, found.size)..].first_items(page_size)
     Flags { total: found.size, items: page.map(subject => flag_for(known, subject)) }
   })
+}
+
+fn subjects(known: Dossier, is_settled: Bool) -> List<Subject> {
+  claim every subject: Subject {
+    result.has(subject)
+      == (known.needs_a_person(subject) and known.settled.has(subject) == is_settled)
+  }
+
+  known.doubts().filter(subject => known.settled.has(subject) == is_settled)
 }
 
 data NumberAnswer is Json { basis: Text, positions: List<Int> }
@@ -86,7 +95,23 @@ fn reopen_image(reader: Reader, edit tx: Tx, id: Int) {
 }
 
 fn settle(reader: Reader, edit tx: Tx, subject: Subject, basis: Str, positions: [Int]) {
-  known = Dossier.load_unsettled(reader, edit tx)
+  chosen = check_answer(Dossier.load_unsettled(reader, edit tx), subject, basis, positions)
+  settlements.save(reader, edit tx, subject, basis, chosen)
+}
+
+// Returns the positions in the order of the binding.
+fn check_answer(known: Dossier, subject: Subject, basis: Str, positions: [Int]) -> List<Int> {
+  // What's saved is what the person chose, for the question that they saw.
+  claim if succeeds {
+    known.needs_a_person(subject)
+      and basis == known.question(subject).basis()
+      and known.question(subject).accepts(result)
+  }
+
+  claim if succeeds {
+    every position: Int { result.has(position) == positions.has(position) }
+  }
+
   if not known.is_in_doubt(subject) { fail error.not_found("There's no such flag.") }
 
   question = known.question(subject)
@@ -94,12 +119,12 @@ fn settle(reader: Reader, edit tx: Tx, subject: Subject, basis: Str, positions: 
     fail error.conflict("That flag has changed, so look at it again.", code: "flag_changed")
   }
 
-  // The sizes differ if a position is repeated, or isn't a candidate's.
+  // The sizes differ if a position is repeated.
   chosen = question.candidates.map(each => each.position).filter(each => positions.has(each))
   error.check(
-    chosen.size == positions.size,
+    chosen.size == positions.size and positions.all(each => chosen.has(each)),
     "Choose among the flag's candidates, each at most once.",
   )
   error.check(question.accepts(chosen), "Choose at least one leaf.")
-  settlements.save(reader, edit tx, subject, basis, chosen)
+  chosen
 }

@@ -34,7 +34,7 @@ pub spec fn Image.could_start_at(self, leaves: [Numbers], position: Int) -> Bool
 }
 
 // Whether that's so, and none of the label's numbers could mean another leaf.
-spec fn Image.must_start_at(self, leaves: [Numbers], position: Int) -> Bool {
+pub spec fn Image.must_start_at(self, leaves: [Numbers], position: Int) -> Bool {
   match @label {
     :single(folio) => @cite(folio.number).fits_only(leaves, position)
     :opening(verso, recto) =>

@@ -89,7 +89,7 @@ fn Passage.numbers(self, book: Concordance) -> List<Number> {
   known.keys().filter(number => @touches(number))
 }
 
-spec fn Passage.doubts(self, leaves: [Numbers], number: Number) -> Bool {
+pub spec fn Passage.doubts(self, leaves: [Numbers], number: Number) -> Bool {
   @implies(leaves, number) and every position: Int { not @cite(number).fits_only(leaves, position) }
 }
 
