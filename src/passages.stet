@@ -58,6 +58,7 @@ pub fn Passage.asks_for(self, book: Concordance, side: Side) -> Bool {
 // They're in the order of the binding.
 pub fn Passage.sides(self, book: Concordance) -> List<Side> {
   claim every side: Side { result.has(side) == @requests(book.leaves, side) }
+  claim every side: Side { result.count(each => each == side) <= 1 }
 
   book.sides().filter(side => @asks_for(book, side))
 }
@@ -119,6 +120,25 @@ pub spec fn Passage.has_sound_choices(self, leaves: [Numbers]) -> Bool {
   }
 }
 
+// No settlement can make a side vanish. If a range has it and some leaf has its number, then either
+// that number is flagged, or the side is asked for on a leaf that has it.
+pub proof fn never_drops_a_side(passage: Passage, leaves: [Numbers], folio: Folio, position: Int) {
+  require passage.has_sound_choices(leaves)
+  require passage.cite(folio.number).fits(leaves, position)
+  require any range in passage.ranges { range.covers(folio) }
+  claim passage.awaits_a_person(leaves, folio.number) or any side: Side {
+    side.face == folio.face
+      and passage.cite(folio.number).fits(leaves, side.position)
+      and passage.requests(leaves, side)
+  }
+
+  if passage.cite(folio.number).fits_only(leaves, position) {
+    prove passage.requests(leaves, Side { position, face: folio.face })
+  } else if passage.settled.get(folio.number) is some(chosen) {
+    prove passage.requests(leaves, Side { position: chosen[0], face: folio.face })
+  }
+}
+
 // ## Whether it's complete
 
 // A passage is empty if all of its numbers have been settled as skipped.
@@ -136,6 +156,10 @@ pub fn Passage.progress(self, book: Concordance, all_held: Set<Side>) -> Progres
     result.missing.has(side) == (@requests(book.leaves, side) and not all_held.has(side))
   }
 
+  claim every side: Side {
+    (result.held + result.missing).count(each => each == side) <= 1
+  }
+
   claim every number: Number {
     result.unsettled.has(number) == @awaits_a_person(book.leaves, number)
   }
@@ -143,6 +167,20 @@ pub fn Passage.progress(self, book: Concordance, all_held: Set<Side>) -> Progres
   claim (result.status == :flagged) == (result.unsettled.size > 0)
   claim (result.status == :complete)
     == (result.held.size > 0 and result.missing.size == 0 and result.unsettled.size == 0)
+  claim (result.status == :incomplete) == (result.missing.size > 0 and result.unsettled.size == 0)
+  claim (result.status == :empty)
+    == (result.held.size == 0 and result.missing.size == 0 and result.unsettled.size == 0)
+
+  // The historian is never told that there's nothing to get while a leaf has a number in the range.
+  claim every position: Int, folio: Folio {
+    if @has_sound_choices(book.leaves)
+        and @cite(folio.number).fits(book.leaves, position)
+        and @ranges.any(range => range.covers(folio)) {
+      result.status != :empty
+    }
+  } by {
+    never_drops_a_side(self, book.leaves, folio, position)
+  }
 
   // The historian is never told to stop while a side in the range is lacking, unless a person has
   // said that it isn't on the leaf that was meant.
