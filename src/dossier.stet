@@ -3,10 +3,10 @@ import error
 import server/db { Tx }
 import server/http
 import ./access { Reader }
-import ./concordance { Concordance }
+import ./concordance { Concordance, Side }
 import ./deliveries { ImageRow }
 import ./folio { Number }
-import ./images { Image }
+import ./images { Image, is_held }
 import ./manuscripts { Manuscript }
 import ./numbering_tables
 import ./orders { PassageRow }
@@ -154,8 +154,29 @@ fn Dossier.with_answers(self, answers: Map<Subject, Settlement>) -> Dossier {
   known
 }
 
-pub fn Dossier.images(self) -> List<Image> { @delivered.map((_, each) => each.image) }
-pub fn Dossier.passages(self) -> List<Passage> { @requested.map((_, each) => each.passage) }
+pub spec fn Dossier.holds(self, side: Side) -> Bool {
+  any _, each in @delivered {
+    each.image.is_readable and each.image.shows(@book.leaves, side)
+  }
+}
+
+pub spec fn Dossier.wants(self, side: Side) -> Bool {
+  any _, each in @requested { each.passage.requests(@book.leaves, side) }
+}
+
+pub fn Dossier.images(self) -> List<Image> {
+  claim every side: Side { is_held(@book.leaves, result, side) == @holds(side) }
+
+  @delivered.map((_, each) => each.image)
+}
+
+pub fn Dossier.passages(self) -> List<Passage> {
+  claim every side: Side {
+    (any passage in result { passage.requests(@book.leaves, side) }) == @wants(side)
+  }
+
+  @requested.map((_, each) => each.passage)
+}
 
 pub spec fn Dossier.needs_a_person(self, subject: Subject) -> Bool {
   match subject {

@@ -11,7 +11,7 @@ import ./fields { Items }
 import ./folio { Face, Folio, Number }
 import ./follow_up
 import ./images { held_sides }
-import ./passages { Status }
+import ./passages { Passage, Status }
 
 pub fn add_routes(edit router: http.Router<Text>) {
   router.with(dossier.limits, slow => {
@@ -35,22 +35,50 @@ fn list_passages(reader: Reader, request: http.Request) -> Items<Summary> {
   dossier.report(reader, request, summaries)
 }
 
-fn summaries(known: Dossier) -> Items<Summary> {
-  held = held_sides(known.book, known.images())
-  items = known.requested.map((id, each) => {
-    progress = each.passage.progress(known.book, held)
-    Summary {
-      id,
-      order_id: each.row.order_id,
-      title: each.row.title,
-      status: progress.status,
-      sides_held: progress.held.size,
-      sides_missing: progress.missing.size,
-      unsettled: progress.unsettled,
-    }
+spec fn Summary.is_true_of(self, known: Dossier, passage: Passage) -> Bool {
+  leaves = known.book.leaves
+  is_flagged = any number: Number { passage.awaits_a_person(leaves, number) }
+  has_a_side = any side: Side { passage.requests(leaves, side) }
+  lacks_a_side = any side: Side { passage.requests(leaves, side) and not known.holds(side) }
+  (every number: Number {
+    @unsettled.has(number) == passage.awaits_a_person(leaves, number)
   })
+    and (@sides_missing > 0) == lacks_a_side
+    and match @status {
+      :flagged => is_flagged
+      :incomplete => not is_flagged and lacks_a_side
+      :complete => not is_flagged and has_a_side and not lacks_a_side
+      :empty => not is_flagged and not has_a_side
+    }
+}
 
-  Items { items }
+fn summaries(known: Dossier) -> Items<Summary> {
+  // Each passage is listed once, with the status that the manuscript's images give it.
+  claim result.items.map(item => item.id) == known.requested.keys()
+  claim every item in result.items {
+    known.requested.get(item.id) is some(each) and item.is_true_of(known, each.passage)
+  }
+
+  held = held_sides(known.book, known.images())
+  Items { items: known.requested.map((id, each) => summarize(known, held, id, each)) }
+}
+
+fn summarize(known: Dossier, held: Set<Side>, id: Int, each: Requested) -> Summary {
+  claim result.id == id
+  claim if (every side: Side { held.has(side) == known.holds(side) }) {
+    result.is_true_of(known, each.passage)
+  }
+
+  progress = each.passage.progress(known.book, held)
+  Summary {
+    id,
+    order_id: each.row.order_id,
+    title: each.row.title,
+    status: progress.status,
+    sides_held: progress.held.size,
+    sides_missing: progress.missing.size,
+    unsettled: progress.unsettled,
+  }
 }
 
 data Shot { id: Int, file: Text, is_readable: Bool }
@@ -67,7 +95,34 @@ fn list_sides(reader: Reader, request: http.Request, id: Int) -> Items<SideView>
   dossier.report(reader, request, known => sides_of(known, id))
 }
 
+spec fn SideView.side(self) -> Side { Side { position: @position, face: @face } }
+
 fn sides_of(known: Dossier, id: Int) -> Items<SideView> {
+  claim succeeds == known.requested.has(id)
+
+  // It has each of the passage's sides once, and no other.
+  claim if succeeds {
+    every side: Side {
+      result.items.count(item => item.side() == side)
+        == if known.requested[id].passage.requests(known.book.leaves, side) { 1 } else { 0 }
+    }
+  }
+
+  // Each has its leaf's numbers, and is held exactly when a readable image shows it.
+  claim if succeeds {
+    every item in result.items {
+      identical(item.numbers, known.book.leaves[item.position - 1])
+        and item.is_held == known.holds(item.side())
+    }
+  }
+
+  // Its images are those that show it.
+  claim if succeeds {
+    every item in result.items {
+      every shot: Shot { item.images.has(shot) == shot.is_of(known, item.side()) }
+    }
+  }
+
   found = known.requested.get(id) else fail error.not_found()
   held = held_sides(known.book, known.images())
   shots = shots_by_side(known)
@@ -84,9 +139,26 @@ fn sides_of(known: Dossier, id: Int) -> Items<SideView> {
   Items { items }
 }
 
+spec fn Shot.is_of(self, known: Dossier, side: Side) -> Bool {
+  known.delivered.get(@id) is some(each)
+    and each.image.shows(known.book.leaves, side)
+    and @file == each.row.file
+    and @is_readable == each.image.is_readable
+}
+
+spec fn lists(shots: Map<Side, List<Shot>>, side: Side, shot: Shot) -> Bool {
+  shots.get(side) is some(found) and found.has(shot)
+}
+
 fn shots_by_side(known: Dossier) -> Map<Side, List<Shot>> {
+  claim every side: Side, shot: Shot { lists(result, side, shot) == shot.is_of(known, side) }
+
   var shots = Map<Side, List<Shot>>()
   for id, each in known.delivered {
+    invariant every side: Side, done: Shot {
+      lists(shots, side, done) == (done.is_of(known, side) and not _rest.has(done.id))
+    }
+
     shot = Shot { id, file: each.row.file, is_readable: each.image.is_readable }
     for side in each.image.sides(known.book) { shots.get_or_insert(side, []).push(shot) }
   }
