@@ -156,6 +156,9 @@ pub fn Passage.progress(self, book: Concordance, all_held: Set<Side>) -> Progres
     result.missing.has(side) == (@requests(book.leaves, side) and not all_held.has(side))
   }
 
+  claim result.held.size == @sides(book).count(side => all_held.has(side))
+  claim result.held.size + result.missing.size == @sides(book).size
+
   claim every side: Side {
     (result.held + result.missing).count(each => each == side) <= 1
   }

@@ -35,28 +35,46 @@ fn list_passages(reader: Reader, request: http.Request) -> Items<Summary> {
   dossier.report(reader, request, summaries)
 }
 
-spec fn Summary.is_true_of(self, known: Dossier, passage: Passage) -> Bool {
-  leaves = known.book.leaves
-  is_flagged = any number: Number { passage.awaits_a_person(leaves, number) }
-  has_a_side = any side: Side { passage.requests(leaves, side) }
-  lacks_a_side = any side: Side { passage.requests(leaves, side) and not known.holds(side) }
-  (every number: Number {
-    @unsettled.has(number) == passage.awaits_a_person(leaves, number)
-  })
-    and (@sides_missing > 0) == lacks_a_side
-    and match @status {
-      :flagged => is_flagged
-      :incomplete => not is_flagged and lacks_a_side
-      :complete => not is_flagged and has_a_side and not lacks_a_side
-      :empty => not is_flagged and not has_a_side
-    }
+spec fn is_flagged(known: Dossier, passage: Passage) -> Bool {
+  any number: Number { passage.awaits_a_person(known.book.leaves, number) }
+}
+
+spec fn lacks_a_side(known: Dossier, passage: Passage) -> Bool {
+  any side: Side {
+    passage.requests(known.book.leaves, side) and not known.holds(side)
+  }
+}
+
+spec fn holds_a_side(known: Dossier, passage: Passage) -> Bool {
+  any side: Side {
+    passage.requests(known.book.leaves, side) and known.holds(side)
+  }
+}
+
+spec fn true_status(known: Dossier, passage: Passage) -> Status {
+  if is_flagged(known, passage) { return :flagged }
+  if lacks_a_side(known, passage) { return :incomplete }
+  if holds_a_side(known, passage) { :complete } else { :empty }
 }
 
 fn summaries(known: Dossier) -> Items<Summary> {
   // Each passage is listed once, with the status that the manuscript's images give it.
   claim result.items.map(item => item.id) == known.requested.keys()
   claim every item in result.items {
-    known.requested.get(item.id) is some(each) and item.is_true_of(known, each.passage)
+    known.requested.get(item.id) is some(each) and item.status == true_status(known, each.passage)
+  }
+
+  claim every item in result.items {
+    every number: Number {
+      item.unsettled.has(number)
+        == known.requested[item.id].passage.awaits_a_person(known.book.leaves, number)
+    }
+  }
+
+  claim every item in result.items {
+    sides = known.requested[item.id].passage.sides(known.book)
+    item.sides_held == sides.count(side => known.holds(side))
+      and item.sides_held + item.sides_missing == sides.size
   }
 
   held = held_sides(known.book, known.images())
@@ -64,12 +82,19 @@ fn summaries(known: Dossier) -> Items<Summary> {
 }
 
 fn summarize(known: Dossier, held: Set<Side>, id: Int, each: Requested) -> Summary {
-  claim result.id == id
-  claim if (every side: Side { held.has(side) == known.holds(side) }) {
-    result.is_true_of(known, each.passage)
+  proved require every side: Side { held.has(side) == known.holds(side) }
+  claim result.id == id and result.status == true_status(known, each.passage)
+  claim every number: Number {
+    result.unsettled.has(number) == each.passage.awaits_a_person(known.book.leaves, number)
   }
 
+  claim result.sides_held == each.passage.sides(known.book).count(side => known.holds(side))
+  claim result.sides_held + result.sides_missing == each.passage.sides(known.book).size
+
   progress = each.passage.progress(known.book, held)
+  prove (progress.unsettled.size > 0) == is_flagged(known, each.passage)
+  prove (progress.missing.size > 0) == lacks_a_side(known, each.passage)
+  prove (progress.held.size > 0) == holds_a_side(known, each.passage)
   Summary {
     id,
     order_id: each.row.order_id,
@@ -182,7 +207,38 @@ fn show_follow_up(reader: Reader, request: http.Request) -> Draft {
   dossier.report(reader, request, draft_follow_up)
 }
 
+spec fn LineView.side(self) -> Side { Side { position: @position, face: @face } }
+
 fn draft_follow_up(known: Dossier) -> Draft {
+  claim succeeds == (known.manuscript.library_numbering is not none)
+
+  // It has every missing side once and no other, by the library's number for that leaf.
+  claim if succeeds {
+    every side: Side {
+      result.sides.count(line => line.side() == side)
+        == if known.wants(side) and not known.holds(side) { 1 } else { 0 }
+    }
+  }
+
+  claim if succeeds and known.manuscript.library_numbering is some(library) {
+    result.numbering == library and every line in result.sides {
+      line.folio?.number == known.book.leaves[line.position - 1].get(library)
+        and (line.folio?.face else line.face) == line.face
+    }
+  }
+
+  // It names each passage and image that's in doubt, and is final exactly when there's none.
+  claim if succeeds {
+    every id: Int {
+      result.flagged_passages.has(id) == is_flagged_passage(known, id)
+        and result.flagged_images.has(id) == is_flagged_image(known, id)
+    }
+  }
+
+  claim if succeeds {
+    result.is_final == (result.flagged_passages.is_empty() and result.flagged_images.is_empty())
+  }
+
   manuscript = known.manuscript
   numbering = manuscript.library_numbering
     else fail error.conflict("The library's numbering table is needed first.", code: "no_table")
@@ -203,16 +259,30 @@ fn draft_follow_up(known: Dossier) -> Draft {
   Draft { numbering, sides, letter, is_final, flagged_passages, flagged_images }
 }
 
+spec fn is_flagged_passage(known: Dossier, id: Int) -> Bool {
+  known.requested.get(id) is some(each) and is_flagged(known, each.passage)
+}
+
 fn flagged_passage_ids(known: Dossier) -> List<Int> {
+  claim every id: Int { result.has(id) == is_flagged_passage(known, id) }
+
   known.requested.filter_map((id, each) => {
     if each.passage.unsettled_numbers(known.book).size > 0 { some(id) } else { none }
   })
 }
 
 // An unreadable image is left out, since it makes no difference which leaf it shows.
+spec fn is_flagged_image(known: Dossier, id: Int) -> Bool {
+  known.delivered.get(id) is some(each)
+    and each.image.is_readable
+    and every side: Side { not each.image.shows(known.book.leaves, side) }
+}
+
 fn flagged_image_ids(known: Dossier) -> List<Int> {
+  claim every id: Int { result.has(id) == is_flagged_image(known, id) }
+
   known.delivered.filter_map((id, each) => {
-    is_flagged = each.image.sides(known.book).is_empty()
-    if is_flagged and each.image.is_readable { some(id) } else { none }
+    shows_nothing = each.image.sides(known.book).is_empty()
+    if shows_nothing and each.image.is_readable { some(id) } else { none }
   })
 }
