@@ -24,6 +24,12 @@ fn missing_sides(book: Concordance, passages: [Passage], images: [Image]) -> Lis
 // `folio` is the library's name for the side. It's none if the library hasn't numbered that leaf.
 pub data Line { side: Side, folio: Folio? }
 
+pub spec fn Line.is_in(self, leaves: [Numbers], library: Numbering) -> Bool {
+  1 <= @side.position <= leaves.size
+    and @folio?.number == leaves[@side.position - 1].get(library)
+    and (@folio?.face else @side.face) == @side.face
+}
+
 pub fn lines(
   book: Concordance,
   library: Numbering,
@@ -37,10 +43,7 @@ pub fn lines(
   }
 
   // Each goes by the number that the library has for that leaf.
-  claim every line in result {
-    line.folio?.number == book.leaves[line.side.position - 1].get(library)
-      and (line.folio?.face else line.side.face) == line.side.face
-  }
+  claim every line in result { line.is_in(book.leaves, library) }
 
   missing_sides(book, passages, images).map(side => {
     number = book.number_of(side.position, library)
@@ -48,8 +51,52 @@ pub fn lines(
   })
 }
 
+spec fn spelling(folio: Folio) -> [u8] {
+  signed_decimal(folio.number.whole) + folio.number.suffix.spelling.bytes + folio.face.letter.bytes
+}
+
+// Whether a photographer who has the volume would take these words to mean this side. They're
+// either a bare number that the library has on no other leaf, or they count to the leaf.
+pub spec fn leads_to(words: [u8], leaves: [Numbers], library: Numbering, side: Side) -> Bool {
+  if not (1 <= side.position <= leaves.size) { return false }
+  (name, rest) = words.cut('(')
+  number = leaves[side.position - 1].get(library)
+    else return name.starts_with("the {side.face.name} of ") and counts_to(rest, side.position)
+
+  folio = spelling(Folio { number, face: side.face })
+  if rest is none {
+    return words == folio
+      and Citation { numbering: library, number }.fits_only(leaves, side.position)
+  }
+
+  name.starts_with(folio + ",") and counts_to(rest, side.position)
+}
+
+spec fn counts_to(words: [u8]?, position: Int) -> Bool {
+  words
+    == "the "
+      + signed_decimal(position)
+      + ordinal_ending(position / 10 % 10, position % 10).bytes
+      + " leaf of the volume)"
+}
+
+// So two different sides never get the same words.
+pub proof fn leads_to_one_side(
+  words: [u8],
+  leaves: [Numbers],
+  library: Numbering,
+  a: Side,
+  b: Side,
+) {
+  require leads_to(words, leaves, library, a), leads_to(words, leaves, library, b)
+  claim a == b
+}
+
 // Words that lead a photographer to this side alone, even if the library's number doesn't.
 pub fn Line.wording(self, book: Concordance, library: Numbering) -> Text {
+  claim if @is_in(book.leaves, library) { leads_to(result, book.leaves, library, @side) }
+  claim not result.has('\n')
+
   position = @side.position
   counted = "the {ordinal(position)} leaf of the volume"
   folio = @folio
@@ -82,9 +129,34 @@ table ordinal_ending(tens: Int, units: Int) -> Str {
   _ | _ => "th"
 }
 
+// After its request and a blank line, the letter has a line for each of these, and no other.
+pub spec fn has_items(letter: [u8], wordings: [Text]) -> Bool {
+  all = letter.parts('\n')
+  all.size == wordings.size + 3
+    and all[1].is_empty()
+    and all[all.size - 1].is_empty()
+    and every at, wording in wordings { all[at + 2] == "- " + wording.bytes }
+}
+
 pub fn letter(shelfmark: Str, library: Numbering, wordings: [Text]) -> Text {
+  proved require every wording in wordings { not wording.has('\n') }
+  claim if not shelfmark.has('\n') { has_items(result, wordings) }
+
   var text = "Please photograph {wordings.size.with_noun("side", "sides")} of {shelfmark}."
-  text.add(" The numbers are those of your own numbering ({library}).\n\n")
-  for wording in wordings { text.add("- {wording}\n") }
+  text.add(" The numbers are those of your own numbering ({library}).")
+  prove shelfmark.has('\n') or not text.has('\n')
+  proof parts_join(text, '\n', "\n")
+  text.add("\n\n")
+  for at, wording in wordings {
+    invariant text.size > 0 and text[text.size - 1] == '\n'
+    invariant if not shelfmark.has('\n') { has_items(text, wordings[..at]) }
+
+    spec before = text.bytes[..text.size - 1]
+    text.add("- {wording}\n")
+    proof parts_join(before, '\n', "")
+    proof parts_join("- " + wording.bytes, '\n', "")
+    proof parts_join(before, '\n', "- " + wording.bytes + "\n")
+  }
+
   text
 }

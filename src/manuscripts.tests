@@ -23,6 +23,15 @@ test "a manuscript is added once, to a library that exists" {
   })
 }
 
+// The proof about the letter's lines relies on this.
+test "a shelfmark is one line" {
+  with_server(() => {
+    _ = Study("Hunt")
+    sent = `{"library_id":1,"shelfmark":"Hunt 1\n- 9r"}`
+    expect historian().post("/manuscripts", sent).text_at("field") == "shelfmark"
+  })
+}
+
 test "a librarian sees only their library's manuscripts, and an assistant sees all" {
   with_server(() => {
     (oxford, leiden) = (Study("Hunt"), Study("Or."))

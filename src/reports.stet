@@ -5,11 +5,11 @@ import json { Json }
 import server/http
 import server/verbs { Verbs }
 import ./access { Reader }
-import ./concordance { Numbers, Side }
+import ./concordance { Numbering, Numbers, Side }
 import ./dossier { Dossier, Requested }
 import ./fields { Items }
 import ./folio { Face, Folio, Number }
-import ./follow_up
+import ./follow_up { has_items, leads_to }
 import ./images { held_sides }
 import ./passages { Passage, Status }
 
@@ -194,7 +194,7 @@ fn shots_by_side(known: Dossier) -> Map<Side, List<Shot>> {
 data LineView { position: Int, face: Face, folio: Folio?, wording: Text }
 
 data Draft is Json {
-  numbering: Text,
+  numbering: Numbering,
   sides: List<LineView>,
   letter: Text?,  // There's none if there's nothing to ask for.
   // Settling a flagged passage may add sides, and settling a flagged image may take some away.
@@ -224,6 +224,21 @@ fn draft_follow_up(known: Dossier) -> Draft {
     result.numbering == library and every line in result.sides {
       line.folio?.number == known.book.leaves[line.position - 1].get(library)
         and (line.folio?.face else line.face) == line.face
+    }
+  }
+
+  // The letter has a line for each of those, whose words lead to that side and no other.
+  claim if succeeds {
+    every line in result.sides {
+      leads_to(line.wording, known.book.leaves, result.numbering, line.side())
+    }
+  }
+
+  claim if succeeds and not known.manuscript.shelfmark.has('\n') {
+    match result.letter {
+      some(letter) =>
+        result.sides.size > 0 and has_items(letter, result.sides.map(line => line.wording))
+      none => result.sides.is_empty()
     }
   }
 
