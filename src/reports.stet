@@ -11,7 +11,7 @@ import ./fields { Items }
 import ./folio { Face, Folio, Number }
 import ./follow_up { has_items, leads_to }
 import ./images { held_sides }
-import ./passages { Passage, Status }
+import ./passages { Passage, Status, never_drops_a_side }
 
 pub fn add_routes(edit router: http.Router<Text>) {
   router.with(dossier.limits, slow => {
@@ -252,6 +252,24 @@ fn draft_follow_up(known: Dossier) -> Draft {
 
   claim if succeeds {
     result.is_final == (result.flagged_passages.is_empty() and result.flagged_images.is_empty())
+  }
+
+  // Once a final draft is filled, the historian has every side that was ordered, unless no leaf
+  // has its number.
+  claim every id: Int, folio: Folio, position: Int {
+    if succeeds
+        and result.is_final
+        and known.requested.get(id) is some(each)
+        and each.passage.cite(folio.number).fits(known.book.leaves, position)
+        and any range in each.row.ranges { range.covers(folio) } {
+      any side: Side {
+        side.face == folio.face
+          and each.passage.cite(folio.number).fits(known.book.leaves, side.position)
+          and (known.holds(side) or result.sides.count(line => line.side() == side) == 1)
+      }
+    }
+  } by {
+    never_drops_a_side(known.requested[id].passage, known.book.leaves, folio, position)
   }
 
   manuscript = known.manuscript
