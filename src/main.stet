@@ -13,6 +13,7 @@ import ./accounts
 import ./bills
 import ./database
 import ./deliveries
+import ./drafts
 import ./flags
 import ./libraries
 import ./manuscripts
@@ -28,6 +29,7 @@ fn add_routes(edit router: http.Router<Text>) {
   orders.add_routes(edit router)
   deliveries.add_routes(edit router)
   reports.add_routes(edit router)
+  drafts.add_routes(edit router)
   flags.add_routes(edit router)
   bills.add_routes(edit router)
   router.health("/healthz", () => true)

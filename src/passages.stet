@@ -106,6 +106,10 @@ pub spec fn Passage.awaits_a_person(self, leaves: [Numbers], number: Number) -> 
   @doubts(leaves, number) and not @settled.has(number)
 }
 
+pub spec fn Passage.is_flagged(self, leaves: [Numbers]) -> Bool {
+  any number: Number { @awaits_a_person(leaves, number) }
+}
+
 pub fn Passage.unsettled_numbers(self, book: Concordance) -> List<Number> {
   claim every number: Number { result.has(number) == @awaits_a_person(book.leaves, number) }
 

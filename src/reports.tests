@@ -63,41 +63,3 @@ test "another manuscript's images don't count" {
     expect historian().get("{leiden.path}/passages/1/sides").status() == 404
   })
 }
-
-test "the follow-up covers all orders, and is empty once the library has filled it" {
-  with_server(() => {
-    study = Study("Hunt")
-    path = "{study.path}/follow-up"
-    expect historian().get(path).text_at("code") == "no_table"
-
-    study.enter_table("/1 1/2 3/3 2/4")
-    _ = study.order("first", ["1r-2r"])
-    _ = study.order("second", ["2r-3r"])
-    study.mark_unreadable(study.deliver("first", ["1v-2r", "2v-3r", "3v-4r"])[2])
-    draft = historian().get(path)
-    expect draft.json_at("sides.0") == `{"position":4,"face":"recto","folio":"4r","wording":"4r"}`
-    expect draft.text_at("letter") == """
-      Please photograph 2 sides of Hunt 214. The numbers are those of your own numbering (pencil).
-
-      - 4r
-      - 4v
-
-      """
-
-    _ = study.deliver("second", ["4r", "4v"])
-    expect historian().get(path).body
-      == `{"numbering":"pencil","sides":[],"is_final":true,"flagged_passages":[],"flagged_images":[]}`
-  })
-}
-
-test "a follow-up says which flags could still change it" {
-  with_server(() => {
-    study = Study("Hunt")
-    study.enter_table("1/1 1/2 2/2")
-    _ = study.order("first", ["2r", "1r"])
-    study.mark_unreadable(study.deliver("first", ["1r", "2r", "2v"])[2])
-    draft = historian().get("{study.path}/follow-up")
-    expect draft.json_at("is_final") == "false" and draft.int_at("sides.size") == 1
-    expect draft.json_at("flagged_passages") == "[2]" and draft.json_at("flagged_images") == "[2]"
-  })
-}

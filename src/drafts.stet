@@ -1,0 +1,146 @@
+// The draft of a follow-up order. It's worked out afresh each time, and neither saved nor sent.
+import error
+import json { Json }
+import server/http
+import server/verbs { Verbs }
+import ./access { Reader }
+import ./concordance { Numbering, Side }
+import ./dossier { Dossier }
+import ./folio { Face, Folio }
+import ./follow_up { has_items, leads_to }
+import ./passages { never_drops_a_side }
+
+pub fn add_routes(edit router: http.Router<Text>) {
+  router.with(dossier.limits, slow => {
+    slow.read("GET /manuscripts/:manuscript/follow-up", show_follow_up)
+  })
+}
+
+data LineView { position: Int, face: Face, folio: Folio?, wording: Text }
+
+data Draft is Json {
+  numbering: Numbering,
+  sides: List<LineView>,
+  letter: Text?,  // There's none if there's nothing to ask for.
+  // Settling a flagged passage may add sides, and settling a flagged image may take some away.
+  is_final: Bool,
+  flagged_passages: List<Int>,
+  flagged_images: List<Int>,
+}
+
+fn show_follow_up(reader: Reader, request: http.Request) -> Draft {
+  dossier.report(reader, request, draft_follow_up)
+}
+
+spec fn LineView.side(self) -> Side { Side { position: @position, face: @face } }
+
+fn draft_follow_up(known: Dossier) -> Draft {
+  claim succeeds == (known.manuscript.library_numbering is not none)
+
+  // It has every missing side once and no other, by the library's number for that leaf.
+  claim if succeeds {
+    every side: Side {
+      result.sides.count(line => line.side() == side)
+        == if known.wants(side) and not known.holds(side) { 1 } else { 0 }
+    }
+  }
+
+  claim if succeeds and known.manuscript.library_numbering is some(library) {
+    result.numbering == library and every line in result.sides {
+      line.folio?.number == known.book.leaves[line.position - 1].get(library)
+        and (line.folio?.face else line.face) == line.face
+    }
+  }
+
+  // The letter has a line for each of those, whose words lead to that side and no other.
+  claim if succeeds {
+    every line in result.sides {
+      leads_to(line.wording, known.book.leaves, result.numbering, line.side())
+    }
+  }
+
+  claim if succeeds and not known.manuscript.shelfmark.has('\n') {
+    match result.letter {
+      some(letter) =>
+        result.sides.size > 0 and has_items(letter, result.sides.map(line => line.wording))
+      none => result.sides.is_empty()
+    }
+  }
+
+  // It names each passage and image that's in doubt, and is final exactly when there's none.
+  claim if succeeds {
+    every id: Int {
+      result.flagged_passages.has(id) == is_flagged_passage(known, id)
+        and result.flagged_images.has(id) == is_flagged_image(known, id)
+    }
+  }
+
+  claim if succeeds {
+    result.is_final == (result.flagged_passages.is_empty() and result.flagged_images.is_empty())
+  }
+
+  // Once a final draft is filled, the historian has every side that was ordered, unless no leaf
+  // has its number.
+  claim every id: Int, folio: Folio, position: Int {
+    if succeeds
+        and result.is_final
+        and known.requested.get(id) is some(each)
+        and each.passage.cite(folio.number).fits(known.book.leaves, position)
+        and any range in each.row.ranges { range.covers(folio) } {
+      any side: Side {
+        side.face == folio.face
+          and each.passage.cite(folio.number).fits(known.book.leaves, side.position)
+          and (known.holds(side) or result.sides.count(line => line.side() == side) == 1)
+      }
+    }
+  } by {
+    never_drops_a_side(known.requested[id].passage, known.book.leaves, folio, position)
+  }
+
+  manuscript = known.manuscript
+  numbering = manuscript.library_numbering
+    else fail error.conflict("The library's numbering table is needed first.", code: "no_table")
+
+  sides = follow_up.lines(known.book, numbering, known.passages(), known.images()).map(line => {
+    wording = line.wording(known.book, numbering)
+    LineView { position: line.side.position, face: line.side.face, folio: line.folio, wording }
+  })
+
+  letter: Text? = if sides.is_empty() {
+    none
+  } else {
+    follow_up.letter(manuscript.shelfmark, numbering, sides.map(side => side.wording))
+  }
+
+  (flagged_passages, flagged_images) = (flagged_passage_ids(known), flagged_image_ids(known))
+  is_final = flagged_passages.is_empty() and flagged_images.is_empty()
+  Draft { numbering, sides, letter, is_final, flagged_passages, flagged_images }
+}
+
+spec fn is_flagged_passage(known: Dossier, id: Int) -> Bool {
+  known.requested.get(id) is some(each) and each.passage.is_flagged(known.book.leaves)
+}
+
+fn flagged_passage_ids(known: Dossier) -> List<Int> {
+  claim every id: Int { result.has(id) == is_flagged_passage(known, id) }
+
+  known.requested.filter_map((id, each) => {
+    if each.passage.unsettled_numbers(known.book).size > 0 { some(id) } else { none }
+  })
+}
+
+// An unreadable image is left out, since it makes no difference which leaf it shows.
+spec fn is_flagged_image(known: Dossier, id: Int) -> Bool {
+  known.delivered.get(id) is some(each)
+    and each.image.is_readable
+    and every side: Side { not each.image.shows(known.book.leaves, side) }
+}
+
+fn flagged_image_ids(known: Dossier) -> List<Int> {
+  claim every id: Int { result.has(id) == is_flagged_image(known, id) }
+
+  known.delivered.filter_map((id, each) => {
+    shows_nothing = each.image.sides(known.book).is_empty()
+    if shows_nothing and each.image.is_readable { some(id) } else { none }
+  })
+}
