@@ -1,8 +1,10 @@
 import json
 import server/access_test { Customer }
-import server/scenarios
+import server/request_search
+import server/scenarios { TestClient, anonymous }
 import server/test_db
-import ./scene { Study, bill_of, historian, with_server }
+import server/two_worlds
+import ./scene { Study, bill_of, delivery_of, historian, with_server }
 
 with scenarios
 with Keys, keys.KeyChecks = scene.test_keys()
@@ -65,5 +67,76 @@ test "a librarian can't replace another library's numbering table" {
 
     kept = historian().get("{oxford.path}/table")
     expect kept.int_at("leaves.size") == 2 and kept.text_at("library_numbering") == "pencil"
+  })
+}
+
+test "no sequence of requests gets a 500" (seed: request_search.Seed) {
+  set_time_limit(5m)
+  request_search.run(with_server, seed, set_up_library, requests: 100)
+}
+
+// ## What a count, an order or a refusal could give away
+
+// These are the writes that two_worlds can't make up. It compares their replies itself.
+fn try_writes(who: TestClient, path: Str) {
+  _ = who.post("{path}/deliveries", delivery_of("March", ["1r"]))
+  _ = who.post("{path}/bills", bill_of("March", "40"))
+  _ = who.put("{path}/images/1/label", `{"label":"1v"}`)
+  _ = who.put("{path}/passages/1/settlements/1", `{"basis":"","positions":[]}`)
+}
+
+test "a librarian can't tell that another library has a manuscript" {
+  set_time_limit(5m)
+  two_worlds.run(with_server, worlds => {
+    (oxford, leiden) = (Study("Hunt"), Study("Or."))
+    leiden.enter_table("1/1 2/2")
+    library_id = historian().get(oxford.path).int_at("library_id")
+    sent = json.object().put("library_id", library_id).put("shelfmark", "Marsh 667").finish()
+    added = worlds.secretly(
+      owner: oxford.librarian,
+      outsiders: [leiden.librarian, anonymous()],
+      () => historian().post("/manuscripts", sent),
+    )
+
+    path = "/manuscripts/{added.int_at("id")}"
+    worlds.also_get(["/manuscripts?limit=1", "/manuscripts?after=1", path])
+    for each in [path, leiden.path] { try_writes(leiden.librarian, each) }
+  })
+}
+
+// Ids are counted across libraries, so both worlds enter the same number of rows.
+test "a librarian can't tell what another library has delivered" {
+  set_time_limit(5m)
+  two_worlds.run(with_server, worlds => {
+    (oxford, leiden) = (Study("Hunt"), Study("Or."))
+    for study in [oxford, leiden] {
+      study.enter_table("1/1 2/2")
+      _ = study.order("first", ["1r-2v"])
+    }
+
+    path = "{oxford.path}/deliveries"
+    _ = worlds.secretly_either(
+      owner: oxford.librarian,
+      outsiders: [leiden.librarian],
+      () => oxford.librarian.post(path, delivery_of("March", ["1v-2r"])),
+      () => oxford.librarian.post(path, delivery_of("April", ["9r"])),
+    )
+
+    for study in [oxford, leiden] { try_writes(leiden.librarian, study.path) }
+  })
+}
+
+test "an assistant can't tell that a bill has been entered" {
+  set_time_limit(5m)
+  two_worlds.run(with_server, worlds => {
+    study = Study("Hunt")
+    study.enter_table("1/1")
+    _ = worlds.secretly(
+      owner: study.librarian,
+      outsiders: [study.assistant],
+      () => study.librarian.post("{study.path}/bills", bill_of("March", "40")),
+    )
+
+    try_writes(study.assistant, study.path)
   })
 }
