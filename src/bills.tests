@@ -1,7 +1,6 @@
 import keys
-import tasks
 import server/scenarios
-import ./scene { Study, bill_of, historian, with_server }
+import ./scene { Study, at_once, bill_of, historian, with_server }
 
 with scenarios
 with Keys, keys.KeyChecks = scene.test_keys()
@@ -36,7 +35,7 @@ test "when two people enter one bill at once, it's counted once" {
   with_server(() => {
     study = Study("Hunt")
     (path, people) = ("{study.path}/bills", [study.librarian, historian()])
-    statuses = tasks.map_index(2, i => people[i].post(path, bill_of("a", "40")).status())
+    statuses = at_once(2, i => people[i].post(path, bill_of("a", "40")).status())
     expect statuses.has(201) and statuses.has(409)
     expect historian().get(path).json_at("totals") == `{"EUR":40.000}`
   })

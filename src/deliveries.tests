@@ -1,7 +1,6 @@
 import keys
-import tasks
 import server/scenarios
-import ./scene { Study, delivery_of, with_server }
+import ./scene { Study, at_once, delivery_of, with_server }
 
 with scenarios
 with Keys, keys.KeyChecks = scene.test_keys()
@@ -42,8 +41,7 @@ test "a delivery with one bad image is refused whole" {
 test "when two people enter one delivery at once, it's saved once" {
   with_server(() => {
     (study, sent) = (Study("Hunt"), delivery_of("first", ["1r"]))
-    statuses =
-      tasks.map_index(2, _ => study.librarian.post("{study.path}/deliveries", sent).status())
+    statuses = at_once(2, _ => study.librarian.post("{study.path}/deliveries", sent).status())
     expect statuses.has(201) and statuses.has(409)
     expect study.librarian.get("{study.path}/images").int_at("items.size") == 1
   })

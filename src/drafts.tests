@@ -1,6 +1,6 @@
 import keys
 import server/scenarios
-import ./scene { Study, historian, with_server }
+import ./scene { Study, at_once, historian, with_server }
 
 with scenarios
 with Keys, keys.KeyChecks = scene.test_keys()
@@ -40,5 +40,23 @@ test "a follow-up says which flags could still change it" {
     draft = historian().get("{study.path}/follow-up")
     expect draft.json_at("is_final") == "false" and draft.int_at("sides.size") == 1
     expect draft.json_at("flagged_passages") == "[2]" and draft.json_at("flagged_images") == "[2]"
+  })
+}
+
+test "a follow-up that races a correction goes by the old table or the new, and never by a mix" {
+  with_server(() => {
+    study = Study("Hunt")
+    study.enter_table("1/2")
+    _ = study.order("first", ["1r"])
+    sent = `{"library_numbering":"ink","leaves":[{"catalog":1,"ink":3}]}`
+    _ = at_once(2, i => {
+      if i == 0 {
+        expect study.librarian.put("{study.path}/table", sent).status() == 204
+      } else {
+        expect study.follow_up() is ["2r"] | ["3r"]
+      }
+    })
+
+    expect study.follow_up() == ["3r"]
   })
 }

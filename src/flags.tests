@@ -1,7 +1,6 @@
 import keys
-import tasks
 import server/scenarios
-import ./scene { Study, column, historian, with_server }
+import ./scene { Study, at_once, column, historian, with_server }
 
 with scenarios
 with Keys, keys.KeyChecks = scene.test_keys()
@@ -135,7 +134,7 @@ test "an answer that races a correction never lands on the other leaf" {
     basis = historian().get("{study.path}/flags").text_at("items.0.basis")
     answer = json.object().put("basis", basis).put("position", 2).finish()
     path = "{study.path}/images/1/settlement"
-    _ = tasks.map_index(2, i => {
+    _ = at_once(2, i => {
       if i == 0 { _ = study.assistant.put(path, answer) } else { study.enter_table("/ 1/7 2/7") }
     })
 

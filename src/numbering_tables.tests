@@ -1,7 +1,6 @@
 import keys
-import tasks
 import server/scenarios
-import ./scene { Study, with_server }
+import ./scene { Study, at_once, with_server }
 
 with scenarios
 with Keys, keys.KeyChecks = scene.test_keys()
@@ -45,7 +44,7 @@ test "a bad table is refused, and the old one stays" {
 test "two tables that are entered at once aren't mixed" {
   with_server(() => {
     (study, tables) = (Study("Hunt"), ["/1 /2 /3", "/7"])
-    _ = tasks.map_index(2, i => study.enter_table(tables[i]))
+    _ = at_once(2, i => study.enter_table(tables[i]))
     expect [`[{"pencil":"1"},{"pencil":"2"},{"pencil":"3"}]`, `[{"pencil":"7"}]`].has(
       study.librarian.get("{study.path}/table").json_at("leaves")
     )

@@ -1,7 +1,6 @@
 import keys
-import tasks
 import server/scenarios
-import ./scene { Study, historian, order_of, with_server }
+import ./scene { Study, at_once, historian, order_of, with_server }
 
 with scenarios
 with Keys, keys.KeyChecks = scene.test_keys()
@@ -45,7 +44,7 @@ test "an order is withdrawn with its last passage" {
 test "two orders at once can't pass the limit on passages together" {
   with_server(() => {
     (path, passages) = ("{Study("Hunt").path}/orders", ["1r"; 101])
-    statuses = tasks.map_index(2, i => historian().post(path, order_of("{i}", passages)).status())
+    statuses = at_once(2, i => historian().post(path, order_of("{i}", passages)).status())
     expect statuses.has(201) and statuses.has(409)
   })
 }
