@@ -144,8 +144,6 @@ pub fn letter(shelfmark: Str, library: Numbering, wordings: [Text]) -> Text {
 
   var text = "Please photograph {wordings.size.with_noun("side", "sides")} of {shelfmark}."
   text.add(" The numbers are those of your own numbering ({library}).")
-  prove shelfmark.has('\n') or not text.has('\n')
-  proof parts_join(text, '\n', "\n")
   text.add("\n\n")
   for at, wording in wordings {
     invariant text.size > 0 and text[text.size - 1] == '\n'

@@ -85,6 +85,8 @@ fn summarize(known: Dossier, held: Set<Side>, id: Int, each: Requested) -> Summa
   claim result.sides_held + result.sides_missing == each.passage.sides(known.book).size
 
   progress = each.passage.progress(known.book, held)
+
+  // These are the three things that `true_status` goes by.
   prove (progress.unsettled.size > 0) == each.passage.is_flagged(known.book.leaves)
   prove (progress.missing.size > 0) == lacks_a_side(known, each.passage)
   prove (progress.held.size > 0) == holds_a_side(known, each.passage)
