@@ -5,6 +5,7 @@
 - **Can half of a two-page photograph be unreadable?** The spec marks images, so a mark takes both sides away, and both are ordered again.
 - **May the facing page decide which of two leaves a number means?** We say no. The image is flagged even if only one of those leaves faces the other page, since the label may be the thing that is wrong.
 - **Can a manuscript be rebound between deliveries?** We keep one binding, the present one. An older photograph of sides that no longer face each other is flagged, and has to be entered as two single sides.
+- **May a librarian learn how busy the other libraries are?** We allow it. Ids are counted across all libraries, so the gaps in a librarian's own ids show how many rows were entered elsewhere, though nothing of what's in them.
 
 ## Rules that must always hold
 1. A side counts as delivered only when a readable image shows that very side of that very leaf, whatever numbers the order and the delivery used.

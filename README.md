@@ -63,10 +63,45 @@ The historian may use every route. Assistants see every manuscript, and a librar
 If a list has a `next`, pass it as `?after=` for more. Flags come 50 at a time. A write that's repeated with the same `Idempotency-Key` header is done once. A refusal is JSON with an `error`.
 
 ## What's proved, and what's tested
-These are proved of the matching, for every table, passage and list of images:
+### Proved
+These hold for every table, and for any passages, images and saved settlements.
+
+**Matching**
 - A side is held exactly when a readable image shows that physical side, and a two-page image only shows sides that face each other in the binding.
 - A number that could mean two leaves counts for neither until a person has chosen, and then only for a leaf that has that number.
-- A passage is complete exactly when it has a side, all of its sides are held, and each of its numbers either means one leaf or has been settled. It's flagged exactly when a number is waiting to be settled.
-- The follow-up has each side that's requested and not held, once, with the library's number for that leaf, and has no other side.
 
-The rest is only tested: reading numbers and labels, saving the rows and feeding them to the matching, the replies, the list of flags, the letter's wording, that a settlement lapses when its leaves change, who may do what, and bills. The tests compare the whole server with a plain model, try the routes as another library and in each role, race writes against each other, and run the built server on the largest manuscripts. The database itself refuses a second order, delivery or bill with the same reference.
+**Passages**
+- The list has each passage once. It's `flagged` exactly when one of its numbers is waiting to be settled. Otherwise it's `incomplete` if one of its sides isn't held, `complete` if it has sides and all are held, and `empty` if it has none. Its counts and its unsettled numbers are right too.
+- A passage is never `empty` while some leaf has a number in its ranges, whatever was settled.
+- The list of a passage's sides has each of them once and no other, says rightly whether it's held, and names just the images that show it.
+
+**Flags**
+- The flags are exactly the numbers and labels that don't lead to one place by themselves. Each offers all the leaves that fit, and no other.
+- An answer is accepted only if it has the flag's present `basis` and chooses among its candidates, and what goes to be saved is that person's choice.
+- A settlement counts only while its `basis` is that of the question that would be asked now.
+
+**The follow-up**
+- Once there's a table, there's always a draft. It has each side that's requested and not held, once, with the library's number for that leaf, and has no other side.
+- It names exactly the flagged passages and the readable images that aren't yet placed, and `is_final` is true exactly when there are none.
+- If a final draft is filled, every side in every range is held, on a leaf that has its number, unless no leaf has that number.
+- The letter has one line for each of the draft's sides, and no other. A line is a bare number only if the library has that number on no other leaf, and otherwise gives the leaf's position in the volume. So two different sides never get the same wording.
+
+### Where the proofs stop
+They begin with the rows as they've been loaded, and end with the report before it's written as JSON. They're about calls that return, so they don't rule out a panic or a timeout. These links are only tested:
+- Reading numbers, ranges and labels, saving and loading the rows, and each route's handing them to the right report and sending it.
+- That a `basis` changes whenever the label or a candidate does. It's a hash, which is tested on the questions about every table of three leaves that uses the numbers 1 and 2.
+- That a valid answer is accepted and takes effect.
+- A flag's `reason`, the pages of flags, and the order of every list.
+- The letter's opening sentence, and the words that describe a leaf, as in "the 2nd of the 2 leaves numbered 7". The proof about its lines takes the shelfmark to be one line, and it's tested that any other is refused.
+
+### Only tested
+Who may see and do what, bills, the limits on sizes, retries, and requests that arrive together. The tests do the following:
+- Compare the whole server with a plain model after each of a series of orders, deliveries, settlements, corrections and removals.
+- Try every route as another library and in each role, and send generated requests in search of a 500.
+- Play a scene with and without a secret, and check that outsiders get the same replies, byte for byte. The secrets are another library's manuscript, what it delivered, and, for an assistant, a bill. Gaps in the ids aren't covered (see NOTES.md).
+- Race writes against each other and against a report, in a dozen or so orders each.
+- Run the built server on the largest manuscripts.
+
+### Checked at run time
+- Each report checks every saved settlement against its flag as that is now, and ignores one that no longer fits.
+- The database refuses a second order, delivery or bill with the same reference, a second settlement of one flag, and a passage, image or settlement that points into another manuscript.
