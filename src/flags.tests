@@ -82,6 +82,27 @@ test "a number is settled as skipped only until its leaf turns up" {
   })
 }
 
+test "a number can't be settled as skipped before the table has its numbering" {
+  with_server(() => {
+    study = Study("Hunt")
+    _ = study.order("first", ["1r-3v"])
+    _ = study.deliver("first", ["1r", "1v", "3r", "3v"])
+    expect study.settle(study.assistant, [], offset: 1).status() == 409
+
+    // The library enters its own numbers first, and the catalog's later.
+    study.enter_table("/1 /2 /3")
+    early = historian().get("{study.path}/flags?offset=1").text_at("items.0.basis")
+    expect study.settle(study.assistant, [], offset: 1).text_at("code") == "no_table"
+
+    study.enter_table("1/1 /2 3/3")
+    late_answer = json.object().put("basis", early).put("positions", List<Int>()).finish()
+    expect study.assistant.put("{study.path}/passages/1/settlements/2", late_answer).text_at("code")
+      == "flag_changed"
+    expect study.statuses() == ["flagged"]
+    expect study.settle(study.assistant, []).status() == 204 and study.statuses() == ["complete"]
+  })
+}
+
 test "a settlement lapses if its leaves or its label change, and outlasts other corrections" {
   with_server(() => {
     study = Study("Hunt")
