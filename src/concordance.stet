@@ -29,6 +29,11 @@ pub spec fn Citation.fits(self, leaves: [Numbers], position: Int) -> Bool {
   1 <= position <= leaves.size and @is_among(leaves[position - 1])
 }
 
+// Whether the table has this numbering at all.
+pub spec fn counts_in(leaves: [Numbers], numbering: Numbering) -> Bool {
+  any numbers in leaves { numbers.has(numbering) }
+}
+
 type Index = Map<Citation, List<Int>>
 
 spec fn lists(index: Index, citation: Citation, position: Int) -> Bool {

@@ -55,7 +55,8 @@ pub type Dossier {
       settlement.basis == questions.about_image(@book, each.row.image()).basis()
     }
   }
-  // A number is only settled as leaves that have it, and as none only if no leaf does.
+  // A number is only settled as leaves that have it, and as none only if the table has its
+  // numbering and no leaf has that number.
   claim every _, each in @requested { each.passage.has_sound_choices(@book.leaves) }
 
 // Routes that read a dossier need these, as the largest has some tens of thousands of rows.

@@ -1,6 +1,6 @@
 // Which physical sides a passage asks for, and whether the historian holds them all.
 import json { Json }
-import ./concordance { Citation, Concordance, Numbering, Numbers, Side }
+import ./concordance { Citation, Concordance, Numbering, Numbers, Side, counts_in }
 import ./folio { Folio, Number, Range }
 
 pub data Passage {
@@ -116,10 +116,12 @@ pub fn Passage.unsettled_numbers(self, book: Concordance) -> List<Number> {
   @doubtful_numbers(book).filter(number => not @settled.has(number))
 }
 
-// Each number is settled as leaves that have it, and as none only if no leaf does.
+// Each number is settled as leaves that have it, and as none only if no leaf does. Nothing is
+// settled before the table has the passage's numbering.
 pub spec fn Passage.has_sound_choices(self, leaves: [Numbers]) -> Bool {
   every number, chosen in @settled {
-    (every position in chosen { @cite(number).fits(leaves, position) })
+    counts_in(leaves, @numbering)
+      and (every position in chosen { @cite(number).fits(leaves, position) })
       and (chosen.size > 0 or every position: Int { not @cite(number).fits(leaves, position) })
   }
 }

@@ -4,7 +4,7 @@ import json { Json }
 import server/http
 import server/verbs { Verbs }
 import ./access { Reader }
-import ./concordance { Numbers, Side }
+import ./concordance { Numbers, Side, counts_in }
 import ./dossier { Dossier, Requested }
 import ./fields { Items }
 import ./folio { Face, Number }
@@ -61,6 +61,17 @@ fn summaries(known: Dossier) -> Items<Summary> {
     every number: Number {
       item.unsettled.has(number)
         == known.requested[item.id].passage.awaits_a_person(known.book.leaves, number)
+    }
+  }
+
+  // Whatever was answered, a number stays flagged until there's a table to look it up in.
+  claim every item in result.items {
+    passage = known.requested[item.id].passage
+    every number: Number {
+      if passage.doubts(known.book.leaves, number)
+          and not counts_in(known.book.leaves, passage.numbering) {
+        item.status == :flagged and item.unsettled.has(number)
+      }
     }
   }
 
