@@ -22,6 +22,7 @@
 - If the library's numbering repeats a leaf's number, or has none for it, the follow-up describes where the leaf is bound.
 - A range implies every plain number in it. One that's on no leaf is flagged, since that leaf may be lost.
 - A settlement is for one image, or one number in one passage. A later one replaces it. It's in force only while the label, and the positions and numbers of all its candidates, are as they were. For a two-page image, that includes the recto's leaves. So inserting an earlier leaf or adding a numbering reopens the flag.
+- A number that's settled as skipped has no candidates, so it stays skipped for as long as the table has its numbering and no leaf has that number.
 - Correcting an image's label keeps its unreadable mark. Removing a delivery removes its images, and withdrawing an order's last passage removes the order.
 - An amount is 0 to 100 billion, with at most three decimal places. Currencies are totaled separately.
 - A manuscript has at most 2,000 leaves, 8 numberings, 200 passages, 20,000 images and 1,000 bills. A numbering repeats a number on at most 100 leaves. A passage has at most 20 ranges, which span at most 2,000 numbers in all. One delivery's request is at most 8 MiB.

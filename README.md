@@ -37,7 +37,7 @@ api GET /manuscripts/1/passages    # "Legacies" is now complete.
 - A **number** is 0 to 9999, and may end in `*`, `a` to `h`, `bis` or `ter`. A **side** adds `r` for the front (recto) or `v` for the back (verso). So `12a` is an inserted leaf, and never a side.
 - A passage's **range**, such as `12r-15v`, follows the numbers, wherever those leaves are bound.
 - An image's **label** is one side, or a verso and the recto that faces it in the binding, as in `12v-40r`. If a delivery has no `numbering`, its numbers are looked up in all of them.
-- A **flag** is `ambiguous` if a number could mean several leaves, `no_such_leaf` if it fits none, and `not_facing` if a label's two sides don't face each other. Settle it by sending its `basis` back with your choice of its `candidates`, or else correct the label or the table. A two-page image's candidate is the verso's leaf, and has the recto's numbers as `facing`. For a passage you may choose several leaves, or none if it has no candidates because the numbering skipped that number.
+- A **flag** is `ambiguous` if a number could mean several leaves, `no_such_leaf` if it fits none, and `not_facing` if a label's two sides don't face each other. An ordered number is `no_table`, and can't be settled, until the table has its numbering. Settle any other flag by sending its `basis` back with your choice of its `candidates`, or else correct the label or the table. A two-page image's candidate is the verso's leaf, and has the recto's numbers as `facing`. For a passage you may choose several leaves, or none if it has no candidates because the numbering skipped that number.
 - A passage is `complete`, `incomplete`, `flagged`, or `empty` if all of its numbers were skipped.
 
 ## Routes
@@ -72,6 +72,7 @@ These hold for every table, and for any passages, images and saved settlements.
 
 **Passages**
 - The list has each passage once. It's `flagged` exactly when one of its numbers is waiting to be settled. Otherwise it's `incomplete` if one of its sides isn't held, `complete` if it has sides and all are held, and `empty` if it has none. Its counts and its unsettled numbers are right too.
+- Until the table has a passage's numbering, its numbers stay flagged, whatever was answered.
 - A passage is never `empty` while some leaf has a number in its ranges, whatever was settled.
 - The list of a passage's sides has each of them once and no other, says rightly whether it's held, and names just the images that show it.
 

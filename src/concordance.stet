@@ -40,7 +40,12 @@ spec fn lists(index: Index, citation: Citation, position: Int) -> Bool {
   index.get(citation) is some(positions) and positions.has(position)
 }
 
-pub type Concordance { pub readonly leaves: List<Numbers>, index: Index }
+pub type Concordance {
+  pub readonly leaves: List<Numbers>,
+  pub readonly numberings: Set<Numbering>,
+  index: Index,
+}
+  claim every numbering: Numbering { @numberings.has(numbering) == counts_in(@leaves, numbering) }
   claim every citation: Citation, position: Int {
     lists(@index, citation, position) == citation.fits(@leaves, position)
   }
@@ -58,7 +63,8 @@ pub fn Concordance.new(take leaves: List<Numbers>) -> Concordance {
     add_leaf(edit index, numbers, at + 1)
   }
 
-  Concordance { leaves, index }
+  numberings = Set.of(leaves.flat_map(numbers => numbers.keys()))
+  Concordance { leaves, numberings, index }
 }
 
 fn add_leaf(edit index: Index, numbers: Numbers, added: Int) {

@@ -119,6 +119,10 @@ fn check_answer(known: Dossier, subject: Subject, basis: Str, positions: [Int]) 
     fail error.conflict("That flag has changed, so look at it again.", code: "flag_changed")
   }
 
+  if question.reason == :no_table {
+    fail error.conflict("A table that has this numbering is needed first.", code: "no_table")
+  }
+
   // The sizes differ if a position is repeated.
   chosen = question.candidates.map(each => each.position).filter(each => positions.has(each))
   error.check(

@@ -73,6 +73,8 @@ test "a number is settled as skipped only until its leaf turns up" {
     study.enter_table("1/1 3/2")
     _ = study.order("first", ["1v-3r"])
     _ = study.deliver("first", ["1v-2r"])
+    expect historian().get("{study.path}/flags").text_at("items.0.basis")
+      == "9bdb81279d587fd1f94d96d33c3f0bec"
     expect study.settle(historian(), []).status() == 204 and study.statuses() == ["complete"]
 
     study.enter_table("1/1 3/2 2/3")

@@ -23,7 +23,7 @@ data Wish { id: Int, ranges: List<(Int, Int)> }
 type Flag = number(wish: Int, number: Int) | photo(Photo)
 
 // What a person had in front of them: a label, and each choice with the leaves that it stands for.
-data Seen { label: Text, choices: Map<Int, List<Leaf>> }
+data Seen { label: Text, choices: Map<Int, List<Leaf>>, lacks_the_catalog: Bool = false }
 data Answer { seen: Seen, positions: List<Int> }
 
 data Model {
@@ -70,6 +70,7 @@ fn Model.seen(self, flag: Flag) -> Seen {
     :number(_, number) => Seen {
       label: numbers[number],
       choices: Map.of(@positions("catalog", number), at => (at, copy @leaves[at - 1..at])),
+      lacks_the_catalog: @leaves.all(leaf => leaf.catalog is none),
     }
     :photo(photo) => Seen {
       label: "{label_of(photo.names)} in {photo.numbering else "any"}",
@@ -268,16 +269,17 @@ fn Model.enter_table(edit self, edit rng: random.Rng, study: Study, take leaves:
   @last_table = replace(edit @leaves, leaves)
 }
 
-// Each correction is small, so that some settlements outlast it. One undoes the last.
+// Most corrections are small, so that some settlements outlast them. One undoes the last.
 fn Model.correct_table(edit self, edit rng: random.Rng, study: Study) {
   var leaves = copy @leaves
   at = rng.below(leaves.size)
-  match rng.below(6) {
+  match rng.below(7) {
     0 => leaves.swap(at, rng.below(leaves.size))
     1 => leaves[at].catalog = some_number(edit rng)
     2 => leaves[at].pencil = some_number(edit rng)
     3 => leaves.insert(at + rng.below(2), some_leaf(edit rng))
     4 => _ = leaves.remove(at)
+    5 => for edit leaf in leaves { leaf.catalog = none }
     else => leaves = copy @last_table
   }
 
@@ -371,7 +373,7 @@ fn Model.clear_mark(edit self, study: Study) {
   photo.is_readable = true
 }
 
-// Answers a flag. An image that fits no leaf has no answer.
+// Answers a flag. An image that fits no leaf has no answer, nor has a number with no table.
 fn Model.settle(edit self, edit rng: random.Rng, study: Study, is_settled: Bool) {
   flags = @flags(is_settled)
   if flags.is_empty() { return }
@@ -383,8 +385,9 @@ fn Model.settle(edit self, edit rng: random.Rng, study: Study, is_settled: Bool)
   if flag is :photo(_) and positions.is_empty() { return }
 
   who = if flag is :photo(_) { study.librarian } else { study.assistant }
-  expect study.settle(who, positions, offset, is_settled).status() == 204
-  @answers[flag.path()] = Answer { seen, positions }
+  status = study.settle(who, positions, offset, is_settled).status()
+  expect status == if seen.lacks_the_catalog { 409 } else { 204 }
+  if status == 204 { @answers[flag.path()] = Answer { seen, positions } }
 }
 
 fn Model.reopen(edit self, edit rng: random.Rng, study: Study) {

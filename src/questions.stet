@@ -2,10 +2,10 @@
 import codec
 import json { Json }
 import sha256
-import ./concordance { Citation, Concordance, Numbering, Numbers }
+import ./concordance { Citation, Concordance, Numbering, Numbers, counts_in }
 import ./images { Image }
 
-pub type Reason = ambiguous | no_such_leaf | not_facing
+pub type Reason = ambiguous | no_such_leaf | not_facing | no_table
 
 // For an opening, this is the verso's leaf, and `facing` has the numbers of the recto's.
 pub data Candidate { position: Int, numbers: Numbers, facing: Numbers? = none }
@@ -42,8 +42,19 @@ pub fn about_number(book: Concordance, citation: Citation) -> Question {
     book.leaves.get(each.position - 1) is some(numbers) and identical(each.numbers, numbers)
   }
 
+  // It waits for a table exactly when there's none that has its numbering.
+  claim (result.reason == :no_table)
+    == (citation.numbering is some(name) and not counts_in(book.leaves, name))
+
   candidates = describe(book, book.candidates(citation))
-  reason: Reason = if candidates.is_empty() { :no_such_leaf } else { :ambiguous }
+  reason: Reason = if not candidates.is_empty() {
+    :ambiguous
+  } else if citation.numbering is some(name) and not book.numberings.has(name) {
+    :no_table
+  } else {
+    :no_such_leaf
+  }
+
   Question { numbering: citation.numbering, cited: "{citation.number}", reason, candidates }
 }
 
@@ -76,14 +87,17 @@ pub fn about_image(book: Concordance, image: Image) -> Question {
   Question { numbering: image.numbering, cited: "{image.label}", reason, candidates }
 }
 
-// An answer is some of the candidates. It's none of them only if there's none to choose.
+// An answer is some of the candidates. It's none of them only if there's none to choose, and
+// without a table nobody can tell that.
 pub fn Question.accepts(self, positions: [Int]) -> Bool {
   claim result
-    == ((every position in positions { @offers(position) })
+    == (@reason != :no_table
+      and (every position in positions { @offers(position) })
       and (positions.size > 0 or every position: Int { not @offers(position) }))
 
   offered = Set.of(@candidates.map(each => each.position))
-  positions.all(position => offered.has(position))
+  @reason != :no_table
+    and positions.all(position => offered.has(position))
     and (positions.size > 0 or @candidates.is_empty())
 }
 
@@ -91,6 +105,7 @@ pub fn Question.accepts(self, positions: [Int]) -> Bool {
 // changing how it's made would reopen every flag.
 pub fn Question.basis(self) -> Text {
   var text = "{@numbering else ""}:{@cited}"
+  if @candidates.is_empty() { text.add(" {@reason.name}") }
   for candidate in @candidates {
     text.add("\n{candidate.position} {spell(candidate.numbers)}")
     if candidate.facing is some(numbers) { text.add(" / {spell(numbers)}") }

@@ -28,7 +28,7 @@ test "two questions share a basis only if they cite the same thing and offer the
     for question in questions_about(book) {
       first = first_with.get_or_insert(question.basis(), question)
       expect first.numbering == question.numbering and first.cited == question.cited
-      expect first.candidates == question.candidates
+      expect first.candidates == question.candidates and first.reason == question.reason
     }
   }
 }
