@@ -28,6 +28,11 @@ def call(method, path, body=None, status=200):
     return json.loads(text) if text else None
 
 
+def run_sql(statement):
+    command = ["psql", os.environ["DATABASE_URL"], "-q", "-v", "ON_ERROR_STOP=1"]
+    subprocess.run(command, input=statement, text=True, check=True)
+
+
 def wait_until_ready():
     for _ in range(300):
         try:
@@ -95,6 +100,16 @@ def all_in_doubt(library_id):
     answer = {"basis": flag["basis"], "position": flag["candidates"][0]["position"]}
     call("PUT", f"{path}/images/{flag['image_id']}/settlement", answer, 204)
     assert call("GET", f"{path}/flags?settled=true")["total"] == 1
+
+    # The other images get the same answer. Sending it for each would take a quarter of an hour.
+    run_sql(f"""
+        insert into settlement (manuscript_id, image_id, basis, positions, settled_by)
+        select manuscript_id, image.id, basis, positions, settled_by
+        from settlement join image using (manuscript_id)
+        where image_id = {flag["image_id"]} and image.id <> image_id""")
+    began = time.monotonic()
+    assert call("GET", f"{path}/follow-up")["flagged_images"] == []
+    assert time.monotonic() - began < 10
 
     delivery_id = call("GET", f"{path}/deliveries")["items"][0]["id"]
     call("DELETE", f"{path}/deliveries/{delivery_id}", status=204)
