@@ -9,6 +9,7 @@ import urllib.request
 
 TOKEN = "the-historians-token-for-scripts"
 LEAVES, PASSAGES, IMAGES = 2000, 200, 20_000
+MAX_SECONDS = 10  # for any one request
 NUMBERINGS = [letter * 32 for letter in "abcdefgh"]
 CATALOG, LIBRARY = NUMBERINGS[0], NUMBERINGS[-1]
 
@@ -23,14 +24,11 @@ def call(method, path, body=None, status=200):
     except urllib.error.HTTPError as refusal:
         reply = refusal
     text = reply.read()
-    print(f"{time.monotonic() - began:5.2f} s {len(text):8} bytes  {method} {path}")
+    seconds = time.monotonic() - began
+    print(f"{seconds:5.2f} s {len(text):8} bytes  {method} {path}")
     assert reply.status == status, (reply.status, text[:200])
+    assert seconds < MAX_SECONDS, (path, seconds)
     return json.loads(text) if text else None
-
-
-def run_sql(statement):
-    command = ["psql", os.environ["DATABASE_URL"], "-q", "-v", "ON_ERROR_STOP=1"]
-    subprocess.run(command, input=statement, text=True, check=True)
 
 
 def wait_until_ready():
@@ -68,6 +66,28 @@ def statuses(path):
     return {passage["status"] for passage in call("GET", f"{path}/passages")["items"]}
 
 
+def settle_alike(path, flags):
+    """Chooses the last candidate of each flag, and of all that cite the same number or label.
+
+    It writes the rows itself, since a request for each would take an hour.
+    """
+    manuscript = path.split("/")[-1]
+    statements = []
+    for flag in flags:
+        positions = [candidate["position"] for candidate in flag["candidates"][-1:]]
+        if "image_id" in flag:
+            subjects = f"null, null, id from image where label = '{flag['cited']}' and"
+        else:
+            subjects = f"id, '{flag['cited']}', null from passage where"
+        statements.append(f"""
+            insert into settlement
+              (manuscript_id, basis, positions, settled_by, passage_id, number, image_id)
+            select manuscript_id, '{flag["basis"]}', array{positions}::bigint[], 1, {subjects}
+              manuscript_id = {manuscript} on conflict do nothing;""")
+    command = ["psql", "-q", "-v", "ON_ERROR_STOP=1", os.environ["DATABASE_URL"]]
+    subprocess.run(command, input="".join(statements), text=True, check=True)
+
+
 def bound_backward(library_id):
     """The catalog counts from the other end, and only the first hundred openings have come."""
     leaves = [
@@ -90,7 +110,9 @@ def all_in_doubt(library_id):
         {name: str((n + shift) % 20 + 1) for shift, name in enumerate(NUMBERINGS)}
         for n in range(LEAVES)
     ]
-    path, _ = fill(library_id, "in doubt", leaves, None, ["1v-2r"])
+    openings = [f"{n % 19 + 1}v-{n % 19 + 2}r" for n in range(50)]  # the largest page of flags
+    singles = [f"{n}{face}" for n in range(1, 21) for face in "rv"]
+    path, passage_id = fill(library_id, "in doubt", leaves, None, openings + singles)
     assert statuses(path) == {"flagged"}
     assert len(call("GET", f"{path}/follow-up")["flagged_images"]) == IMAGES
 
@@ -101,19 +123,27 @@ def all_in_doubt(library_id):
     call("PUT", f"{path}/images/{flag['image_id']}/settlement", answer, 204)
     assert call("GET", f"{path}/flags?settled=true")["total"] == 1
 
-    # The other images get the same answer. Sending it for each would take a quarter of an hour.
-    run_sql(f"""
-        insert into settlement (manuscript_id, image_id, basis, positions, settled_by)
-        select manuscript_id, image.id, basis, positions, settled_by
-        from settlement join image using (manuscript_id)
-        where image_id = {flag["image_id"]} and image.id <> image_id""")
-    began = time.monotonic()
+    # Each number and label on the first pages is settled wherever it's used.
+    numbers = call("GET", f"{path}/flags")["items"]
+    more_images = call("GET", f"{path}/flags?offset={PASSAGES * LEAVES + 50}")["items"]
+    settle_alike(path, numbers + flags["items"] + more_images)
+    settled = len(numbers) * PASSAGES + IMAGES
+    assert call("GET", f"{path}/flags?settled=true")["total"] == settled
     assert call("GET", f"{path}/follow-up")["flagged_images"] == []
-    assert time.monotonic() - began < 10
+    assert len(call("GET", f"{path}/passages/{passage_id}/sides")["items"]) == 2 * 20
+    assert statuses(path) == {"flagged"}
 
+    # A leaf at the front moves all the others, so only the skipped numbers stay settled.
+    moved = {"library_numbering": LIBRARY, "leaves": [{}] + leaves[:-1]}
+    call("PUT", f"{path}/table", moved, 204)
+    skipped = sum(not flag["candidates"] for flag in numbers) * PASSAGES
+    assert call("GET", f"{path}/flags?settled=true")["total"] == skipped
+    assert len(call("GET", f"{path}/follow-up")["flagged_images"]) == IMAGES
+
+    call("PUT", f"{path}/table", {"library_numbering": LIBRARY, "leaves": leaves}, 204)
     delivery_id = call("GET", f"{path}/deliveries")["items"][0]["id"]
     call("DELETE", f"{path}/deliveries/{delivery_id}", status=204)
-    assert call("GET", f"{path}/flags?settled=true")["total"] == 0
+    assert call("GET", f"{path}/flags?settled=true")["total"] == settled - IMAGES
 
 
 with subprocess.Popen([os.environ["PROGRAM"]], env={**os.environ, "ADMIN_TOKEN": TOKEN}) as server:
