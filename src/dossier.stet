@@ -11,7 +11,7 @@ import ./manuscripts { Manuscript }
 import ./numbering_tables
 import ./orders { PassageRow }
 import ./passages { Passage }
-import ./questions { Question }
+import ./questions { Question, Terms, Topic }
 import ./settlements { Settlement, Subject }
 
 pub data Requested { row: PassageRow, passage: Passage }
@@ -108,8 +108,7 @@ pub fn report<R: Copy + Owned>(
 }
 
 fn Dossier.is_answered_by(self, subject: Subject, settlement: Settlement) -> Bool {
-  question = @question(subject)
-  settlement.basis == question.basis() and question.accepts(settlement.positions)
+  questions.terms_of(@book, @topic(subject)).are_met_by(settlement.basis, settlement.positions)
 }
 
 fn Dossier.with_answers(self, answers: Map<Subject, Settlement>) -> Dossier {
@@ -127,8 +126,18 @@ fn Dossier.with_answers(self, answers: Map<Subject, Settlement>) -> Dossier {
       }
   }
 
-  var known = copy self
+  // A question may have hundreds of candidates and thousands of answers, so each is asked once.
+  var known = copy self, asked = Map<Topic, Terms>()
   for subject, settlement in answers {
+    invariant every topic, terms in asked { terms == questions.terms_of(@book, topic) }
+    invariant every topic, terms in asked {
+      match topic {
+        :number(citation) => terms.basis == questions.about_number(@book, citation).basis()
+          and terms.are_sound(@book.leaves, citation)
+        :image(image) => terms.basis == questions.about_image(@book, image).basis()
+      }
+    }
+
     invariant identical(known.book, @book)
     invariant every id: Int { known.requested.get(id)?.row == @requested.get(id)?.row }
     invariant every id: Int { known.delivered.get(id)?.row == @delivered.get(id)?.row }
@@ -143,7 +152,9 @@ fn Dossier.with_answers(self, answers: Map<Subject, Settlement>) -> Dossier {
             }
     }
 
-    if @is_answered_by(subject, settlement) {
+    topic = @topic(subject)
+    if not asked.has(topic) { asked[topic] = questions.terms_of(@book, topic) }
+    if asked[topic].are_met_by(settlement.basis, settlement.positions) {
       known.settled[subject] = settlement
       match subject {
         :passage(id, number) => known.requested[id].passage.settled[number] = settlement.positions
@@ -224,9 +235,13 @@ pub fn Dossier.is_in_doubt(self, subject: Subject) -> Bool {
   }
 }
 
-pub fn Dossier.question(self, subject: Subject) -> Question {
+fn Dossier.topic(self, subject: Subject) -> Topic {
   match subject {
-    :passage(id, number) => questions.about_number(@book, @requested[id].row.passage().cite(number))
-    :image(id) => questions.about_image(@book, @delivered[id].row.image())
+    :passage(id, number) => :number(@requested[id].row.passage().cite(number))
+    :image(id) => :image(@delivered[id].row.image())
   }
+}
+
+pub fn Dossier.question(self, subject: Subject) -> Question {
+  questions.about(@book, @topic(subject))
 }

@@ -115,7 +115,8 @@ fn check_answer(known: Dossier, subject: Subject, basis: Str, positions: [Int]) 
   if not known.is_in_doubt(subject) { fail error.not_found("There's no such flag.") }
 
   question = known.question(subject)
-  if basis != question.basis() {
+  terms = question.terms()
+  if basis != terms.basis {
     fail error.conflict("That flag has changed, so look at it again.", code: "flag_changed")
   }
 
@@ -124,11 +125,11 @@ fn check_answer(known: Dossier, subject: Subject, basis: Str, positions: [Int]) 
   }
 
   // The sizes differ if a position is repeated.
-  chosen = question.candidates.map(each => each.position).filter(each => positions.has(each))
+  chosen = terms.offered.filter(each => positions.has(each))
   error.check(
     chosen.size == positions.size and positions.all(each => chosen.has(each)),
     "Choose among the flag's candidates, each at most once.",
   )
-  error.check(question.accepts(chosen), "Choose at least one leaf.")
+  error.check(terms.are_met_by(basis, chosen), "Choose at least one leaf.")
   chosen
 }

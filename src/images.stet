@@ -92,7 +92,13 @@ fn Image.position(self, book: Concordance) -> Int? {
 
   if @certain_position(book) is some(position) { return position }
   chosen = try @settled_on
-  if @candidates(book).has(chosen) { chosen } else { none }
+  fits = match @label {
+    :single(folio) => book.candidates(@cite(folio.number)).has(chosen)
+    :opening(verso, recto) =>
+      book.candidates(@cite(verso)).has(chosen) and book.candidates(@cite(recto)).has(chosen + 1)
+  }
+
+  if fits { chosen } else { none }
 }
 
 // It's empty for as long as the label is in doubt.

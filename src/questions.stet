@@ -87,18 +87,54 @@ pub fn about_image(book: Concordance, image: Image) -> Question {
   Question { numbering: image.numbering, cited: "{image.label}", reason, candidates }
 }
 
+// Flags that have the same topic ask the same question.
+pub type Topic = number(Citation) | image(Image)
+
+pub fn about(book: Concordance, topic: Topic) -> Question {
+  match topic {
+    :number(citation) => about_number(book, citation)
+    :image(image) => about_image(book, image)
+  }
+}
+
 // An answer is some of the candidates. It's none of them only if there's none to choose, and
 // without a table nobody can tell that.
-pub fn Question.accepts(self, positions: [Int]) -> Bool {
-  claim result
-    == (@reason != :no_table
-      and (every position in positions { @offers(position) })
-      and (positions.size > 0 or every position: Int { not @offers(position) }))
+pub spec fn Question.accepts(self, positions: [Int]) -> Bool {
+  (every position in positions { @offers(position) })
+    and (positions.size > 0 or (@reason != :no_table and @candidates.size == 0))
+}
 
-  offered = Set.of(@candidates.map(each => each.position))
-  @reason != :no_table
-    and positions.all(position => offered.has(position))
-    and (positions.size > 0 or @candidates.is_empty())
+// All that an answer is checked against. It's much smaller than the question.
+pub data Terms { basis: Text, offered: List<Int>, may_be_skipped: Bool }
+
+pub fn Question.terms(self) -> Terms {
+  claim result.basis == @basis()
+  claim every basis: Text, positions: List<Int> {
+    result.are_met_by(basis, positions) == (basis == result.basis and @accepts(positions))
+  }
+
+  Terms {
+    basis: @basis(),
+    offered: @candidates.map(each => each.position),
+    may_be_skipped: @candidates.is_empty() and @reason != :no_table,
+  }
+}
+
+pub fn terms_of(book: Concordance, topic: Topic) -> Terms { about(book, topic).terms() }
+
+pub fn Terms.are_met_by(self, basis: Str, positions: [Int]) -> Bool {
+  basis == @basis
+    and positions.all(position => @offered.has(position))
+    and (positions.size > 0 or @may_be_skipped)
+}
+
+// They only let a number be settled as leaves that have it, or skipped in a table that lacks it.
+pub spec fn Terms.are_sound(self, leaves: [Numbers], citation: Citation) -> Bool {
+  (every position in @offered { citation.fits(leaves, position) })
+    and if @may_be_skipped {
+      (every position: Int { not citation.fits(leaves, position) })
+        and if citation.numbering is some(name) { counts_in(leaves, name) }
+    }
 }
 
 // A fingerprint of all that a person goes by in answering. It's saved with each settlement, so

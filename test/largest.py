@@ -118,6 +118,7 @@ def all_in_doubt(library_id):
 
     flags = call("GET", f"{path}/flags?offset={PASSAGES * LEAVES}")
     assert flags["total"] == PASSAGES * LEAVES + IMAGES
+    more_images = call("GET", f"{path}/flags?offset={PASSAGES * LEAVES + 50}")["items"]
     flag = flags["items"][0]
     answer = {"basis": flag["basis"], "position": flag["candidates"][0]["position"]}
     call("PUT", f"{path}/images/{flag['image_id']}/settlement", answer, 204)
@@ -125,7 +126,6 @@ def all_in_doubt(library_id):
 
     # Each number and label on the first pages is settled wherever it's used.
     numbers = call("GET", f"{path}/flags")["items"]
-    more_images = call("GET", f"{path}/flags?offset={PASSAGES * LEAVES + 50}")["items"]
     settle_alike(path, numbers + flags["items"] + more_images)
     settled = len(numbers) * PASSAGES + IMAGES
     assert call("GET", f"{path}/flags?settled=true")["total"] == settled
