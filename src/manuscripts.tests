@@ -27,8 +27,10 @@ test "a manuscript is added once, to a library that exists" {
 test "a shelfmark is one line" {
   with_server(() => {
     _ = Study("Hunt")
-    sent = `{"library_id":1,"shelfmark":"Hunt 1\n- 9r"}`
-    expect historian().post("/manuscripts", sent).text_at("field") == "shelfmark"
+    for line_break in [`\n`, `\u2028`] {
+      sent = `{"library_id":1,"shelfmark":"Hunt 1` + line_break + `- 9r"}`
+      expect historian().post("/manuscripts", sent).text_at("field") == "shelfmark"
+    }
   })
 }
 
