@@ -7,8 +7,11 @@ import server/owned
 pub type Name = Text where is_name(it), "must be one line of 1 to 200 characters"
 
 fn is_name(text: Str) -> Bool {
-  not text.is_blank() and text.char_count() <= 200 and text.bytes.all(byte => byte >= ' ')
+  not text.is_blank() and text.char_count() <= 200 and not text.chars.any(char => is_control(char))
 }
+
+// Char.is_unsafe_to_print would also refuse the marks that set the direction of Arabic text.
+fn is_control(char: Char) -> Bool { char < ' ' or char is '\u{85}' | '\u{2028}' | '\u{2029}' }
 
 pub data Added { id: Int }
 pub Added is Json
