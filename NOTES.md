@@ -1,10 +1,14 @@
 # Notes
 
 ## Open questions about the spec
-- **Does a passage include an unnumbered leaf that is bound in the middle of it?** We say no: a range is made of numbers, since the binding may be out of order. Such a leaf can be ordered under a numbering that does count it.
+- **Can a numbering count the volume from its other end, or a leaf be bound back to front?** We say no: a leaf's recto is the same side in every numbering. If the catalog's recto is the library's verso, the follow-up asks for the wrong side, and nothing is flagged. The table would need a mark for such leaves.
+- **Should an unreadable mark follow the file's name?** We say no, since a retake may have the same name. But if a librarian removes a delivery and enters it again, the marks are gone, and its blurred images count as held.
+- **Does a passage include an unnumbered leaf that is bound in the middle of it?** We say no: a range is made of numbers, since the binding may be out of order. So the passage can be complete without that leaf, even if a correction adds it just where a number was settled as skipped. It can be ordered under a numbering that does count it.
+- **Does `12ar-12cv` imply a leaf 12b?** We say no, as only plain numbers are implied. So if 12b is lost, the passage can be complete with no flag.
+- **Are `INV-1`, `inv-1` and `INV-1` with a space after it the same reference?** We say no, since names are compared exactly as they were typed. So a bill that's entered again in another spelling is totaled twice.
 - **Can half of a two-page photograph be unreadable?** The spec marks images, so a mark takes both sides away, and both are ordered again.
 - **May the facing page decide which of two leaves a number means?** We say no. The image is flagged even if only one of those leaves faces the other page, since the label may be the thing that is wrong.
-- **Can a manuscript be rebound between deliveries?** We keep one binding, the present one. An older photograph of sides that no longer face each other is flagged, and has to be entered as two single sides.
+- **Can a manuscript be rebound between deliveries?** We keep one binding, the present one. An older photograph of sides that no longer face each other is flagged, and has to be entered as two single sides, in separate deliveries, since a delivery lists each file once.
 - **May a librarian learn how busy the other libraries are?** We allow it. Ids are counted across all libraries, so the gaps in a librarian's own ids show how many rows were entered elsewhere, though nothing of what's in them.
 
 ## Rules that must always hold
@@ -23,6 +27,8 @@
 - A range implies every plain number in it. One that's on no leaf is flagged, since that leaf may be lost.
 - A settlement is for one image, or one number in one passage. A later one replaces it. It's in force only while the label, and the positions and numbers of all its candidates, are as they were. For a two-page image, that includes the recto's leaves. So inserting an earlier leaf or adding a numbering reopens the flag.
 - A number that's settled as skipped has no candidates, so it stays skipped for as long as the table has its numbering and no leaf has that number.
-- Correcting an image's label keeps its unreadable mark. Removing a delivery removes its images, and withdrawing an order's last passage removes the order.
+- If a number is settled as several leaves, both sides of each are wanted, even where a range stops halfway through that number.
+- Correcting an image's label keeps its unreadable mark, but not its numbering. If that's left out, the label is looked up in all of them. Removing a delivery removes its images, and withdrawing an order's last passage removes the order.
+- Account 1 is the historian's. A token that's issued for it works beside ADMIN_TOKEN, and replacing either doesn't end the other.
 - An amount is 0 to 100 billion, with at most three decimal places. Currencies are totaled separately.
 - A manuscript has at most 2,000 leaves, 8 numberings, 200 passages, 20,000 images and 1,000 bills. A numbering repeats a number on at most 100 leaves. A passage has at most 20 ranges, which span at most 2,000 numbers in all. One delivery's request is at most 8 MiB.

@@ -92,7 +92,7 @@ They begin with the rows as they've been loaded, and end with the report before 
 - Reading numbers, ranges and labels, saving and loading the rows, and each route's handing them to the right report and sending it.
 - That a `basis` changes whenever the label or a candidate does. It's a hash, which is tested on the questions about every table of three leaves that uses the numbers 1 and 2.
 - That a valid answer is accepted and takes effect.
-- A flag's `reason`, the pages of flags, and the order of every list.
+- Putting each flag's question and `basis` in the reply, its `reason`, the pages of flags, and the order of every list.
 - The letter's opening sentence, and the words that describe a leaf, as in "the 2nd of the 2 leaves numbered 7". The proof about its lines takes the shelfmark to be one line, and it's tested that any other is refused.
 
 ### Only tested
@@ -101,7 +101,7 @@ Who may see and do what, bills, the limits on sizes, retries, and requests that 
 - Try every route as another library and in each role, and send generated requests in search of a 500.
 - Play a scene with and without a secret, and check that outsiders get the same replies, byte for byte. The secrets are another library's manuscript, what it delivered, and, for an assistant, a bill. Gaps in the ids aren't covered (see NOTES.md).
 - Race writes against each other and against a report, in a dozen or so orders each.
-- Run the built server on the largest manuscripts.
+- Run the built server on the largest manuscripts, with up to 30,000 settlements, and allow each request 10 seconds. That script needs `psql`.
 
 ### Checked at run time
 - Each report checks every saved settlement against its flag as that is now, and ignores one that no longer fits.
