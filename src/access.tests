@@ -47,6 +47,12 @@ fn set_up_library(name: Str) -> Customer {
           + " /manuscripts/:manuscript/passages/:id/settlements/:number",
       ),
     ],
+    never_changes: [
+      (
+        [study.librarian],
+        "select id, unreadable_because from image where unreadable_because is not null",
+      ),
+    ],
     never_sees: [([study.assistant], "select reference from bill")],
   }
 }

@@ -128,3 +128,25 @@ test "another library can't tell whether a delivery has a mark" {
     }
   })
 }
+
+test "when a mark and a librarian's removal come at once, one of them is refused" {
+  set_time_limit(120s)
+  with_server(() => {
+    study = Study("Hunt")
+    image = "{study.path}/images/{study.deliver("first", ["1r"])[0]}"
+    statuses = at_once(2, i => {
+      if i == 0 {
+        return study.assistant.put("{image}/unreadable", `{"reason":"torn"}`).status()
+      }
+
+      study.librarian.delete("{study.path}/deliveries/1").status()
+    })
+
+    images = historian().get("{study.path}/images")
+    if statuses[0] == 204 {
+      expect statuses[1] == 409 and images.text_at("items.0.unreadable_because") == "torn"
+    } else {
+      expect statuses == [404, 204] and images.int_at("items.size") == 0
+    }
+  })
+}

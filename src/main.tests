@@ -338,9 +338,13 @@ fn Model.deliver(edit self, edit rng: random.Rng, study: Study, reference: Str) 
   }
 }
 
+// The librarian tries first. If an image has a mark, it takes the historian.
 fn Model.remove_delivery(edit self, edit rng: random.Rng, study: Study) {
   delivery = rng.choice(@photos)?.delivery else return
-  expect study.librarian.delete("{study.path}/deliveries/{delivery}").status() == 204
+  path = "{study.path}/deliveries/{delivery}"
+  has_marks = @photos.any(photo => photo.delivery == delivery and not photo.is_readable)
+  expect study.librarian.delete(path).status() == if has_marks { 409 } else { 204 }
+  if has_marks { expect historian().delete(path).status() == 204 }
   @photos.retain(photo => photo.delivery != delivery)
 }
 
