@@ -2,7 +2,6 @@
 
 ## Open questions about the spec
 - **Can a numbering count the volume from its other end, or a leaf be bound back to front?** We say no: a leaf's recto is the same side in every numbering. If the catalog's recto is the library's verso, the follow-up asks for the wrong side, and nothing is flagged. The table would need a mark for such leaves.
-- **Should an unreadable mark follow the file's name?** We say no, since a retake may have the same name. But if a librarian removes a delivery and enters it again, the marks are gone, and its blurred images count as held.
 - **Does a passage include an unnumbered leaf that is bound in the middle of it?** We say no: a range is made of numbers, since the binding may be out of order. So the passage can be complete without that leaf, even if a correction adds it just where a number was settled as skipped. It can be ordered under a numbering that does count it.
 - **Does `12ar-12cv` imply a leaf 12b?** We say no, as only plain numbers are implied. So if 12b is lost, the passage can be complete with no flag.
 - **Are `INV-1`, `inv-1` and `INV-1` with a space after it the same reference?** We say no, since names are compared exactly as they were typed. So a bill that's entered again in another spelling is totaled twice.
@@ -18,6 +17,7 @@
 4. A follow-up order has every missing side, once, and none that I already hold.
 5. A number that could mean two leaves is never guessed. It is flagged until a person settles it.
 6. A librarian sees and changes only their own library's manuscripts, and nobody does a job that isn't their role's.
+7. A librarian's removal never takes away an unreadable mark, even one made at the same moment.
 
 ## Other rules
 - Deliveries and bills belong to a manuscript, and not to one order. An image counts toward every passage that wants its side, and the follow-up covers all of the manuscript's orders.
@@ -28,6 +28,7 @@
 - A settlement is for one image, or one number in one passage. A later one replaces it. It's in force only while the label, and the positions and numbers of all its candidates, are as they were. For a two-page image, that includes the recto's leaves. So inserting an earlier leaf or adding a numbering reopens the flag.
 - A number that's settled as skipped has no candidates, so it stays skipped for as long as the table has its numbering and no leaf has that number.
 - If a number is settled as several leaves, both sides of each are wanted, even where a range stops halfway through that number.
+- An unreadable mark doesn't follow the file's name, so a retake under the same name, in a new delivery, counts.
 - Correcting an image's label keeps its unreadable mark, but not its numbering. If that's left out, the label is looked up in all of them. Removing a delivery removes its images, and withdrawing an order's last passage removes the order.
 - Account 1 is the historian's. A token that's issued for it works beside ADMIN_TOKEN, and replacing either doesn't end the other.
 - An amount is 0 to 100 billion, with at most three decimal places. Currencies are totaled separately.

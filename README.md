@@ -60,6 +60,8 @@ The historian may use every route. Assistants see every manuscript, and a librar
 | `GET /manuscripts`, `M`, `M/table`, `M/orders`, `M/deliveries`, `M/images?delivery_id=` | | both |
 | `GET M/passages`, `M/passages/ID/sides`, `M/follow-up`, `M/flags?settled=&offset=` | | both |
 
+A librarian can't remove a delivery that has an image marked unreadable, and gets 409 with the code `has_marks`. An assistant has to lift the marks, or the historian remove the delivery.
+
 If a list has a `next`, pass it as `?after=` for more. Flags come 50 at a time. A write that's repeated with the same `Idempotency-Key` header is done once. A refusal is JSON with an `error`.
 
 ## What's proved, and what's tested

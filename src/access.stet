@@ -43,7 +43,7 @@ pub fn sign_in(request: http.SignInRequest, admin_token: keys.Key) -> auth.SignI
 // ## Callers of a route under /manuscripts/:manuscript
 
 // Anyone who may see the manuscript. For the others it doesn't exist.
-pub check Reader { manuscript_id: Int, me: auth.Owner }
+pub check Reader { manuscript_id: Int, me: auth.Owner, role: Role }
 
 data InManuscript { manuscript: Int }
 
@@ -63,6 +63,9 @@ pub Supplier is verbs.Caller<Text> {
     Supplier { reader: admit_reader(edit tx, by, given.manuscript, [:librarian, :historian]) }
   }
 }
+
+// An unreadable mark goes with its image, and a library can't take one away.
+pub fn Supplier.may_remove_marks(self) -> Bool { @reader.role == :historian }
 
 // Someone who reads the images. A library can't overrule what they find.
 pub check Researcher { pub reader: Reader }
@@ -87,7 +90,7 @@ fn admit_reader(edit tx: Tx, caller: SignedIn<Text>, id: Int, roles: [Role]) -> 
   account = account_of(edit tx, caller)
   manuscript_id = error.found(tx.one<Int>("select id from {account.manuscripts()} where id = {id}"))
   if not roles.has(account.role) { fail error.forbidden("That's another role's job.") }
-  Reader { manuscript_id, me: caller.owner() }
+  Reader { manuscript_id, me: caller.owner(), role: account.role }
 }
 
 // ## Tables

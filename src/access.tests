@@ -18,6 +18,10 @@ fn set_up_library(name: Str) -> Customer {
   sent = `{"library_numbering":"pencil","leaves":[` + leaves.join(",") + "]}"
   expect study.librarian.put("{study.path}/table", sent).status() == 204
 
+  // The librarian can't remove the delivery below, since it has a mark.
+  mistake = study.librarian.post("{study.path}/deliveries", delivery_of("{name} mistake", ["101r"]))
+  expect study.librarian.delete("{study.path}/deliveries/{mistake.int_at("id")}").status() == 204
+
   passage = study.order(name, ["101r-102v", "102r"])[0]
   study.mark_unreadable(study.deliver(name, ["101r", "102r", "102v"])[0])
   for who in [study.assistant, study.assistant, study.librarian] {

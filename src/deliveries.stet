@@ -70,7 +70,19 @@ fn add_delivery(supplier: Supplier, edit tx: Tx, new: NewDelivery) -> Created<Ad
 
 // This is for one that was entered by mistake. Its images go with it.
 fn remove_delivery(supplier: Supplier, edit tx: Tx, id: Int) {
+  if not supplier.may_remove_marks() and has_marks(supplier.reader, edit tx, id) {
+    fail error.conflict(
+      "That delivery has images that are marked unreadable. An assistant must lift the marks, or the historian remove the delivery.",
+      code: "has_marks",
+    )
+  }
+
   tx.must_change("delete from {supplier.reader.deliveries()} where id = {id}")
+}
+
+fn has_marks(reader: Reader, edit tx: Tx, delivery_id: Int) -> Bool {
+  marked = reader.images().where("unreadable_because is not null")
+  tx.one<Int>("select id from {marked} where delivery_id = {delivery_id} limit 1") is not none
 }
 
 data Delivery is Json, Row { id: Int, reference: Text, entered_at: Moment }
