@@ -20,6 +20,26 @@ test "bills add up exactly, each currency by itself" {
   })
 }
 
+test "a bill that's entered again in another spelling is totaled once" {
+  with_server(() => {
+    study = Study("Hunt")
+    path = "{study.path}/bills"
+    expect study.librarian.post(path, bill_of("INV-1 ", "120", "GBP")).status() == 201
+    for again in ["INV-1", "inv-1", "INV-1\u{a0}"] {
+      refusal = study.librarian.post(path, bill_of(again, "120", "GBP"))
+      expect refusal.status() == 409 and refusal.text_at("code") == "reference_taken"
+    }
+
+    expect study.librarian.post(path, bill_of("INV -1", "120", "GBP")).status() == 201
+    listed = historian().get(path)
+    expect listed.json_at("totals") == `{"GBP":240.000}`
+    expect listed.text_at("items.0.reference") == "INV-1 "
+
+    elsewhere = "{Study("Or.").path}/bills"
+    expect historian().post(elsewhere, bill_of("INV-1", "120", "GBP")).status() == 201
+  })
+}
+
 test "an amount is never rounded, negative or absurd" {
   with_server(() => {
     path = "{Study("Hunt").path}/bills"

@@ -102,6 +102,17 @@ test "a librarian can't remove a delivery that has a mark" {
   })
 }
 
+test "a blurred image doesn't count by being entered again under a respelled reference" {
+  with_server(() => {
+    study = study_with_a_blurred_verso()
+    sent = `{"reference":"d-17 ","numbering":"pencil","images":`
+      + `[{"file":"a.tif","label":"2r"},{"file":"b.tif","label":"2v"}]}`
+    refusal = study.librarian.post("{study.path}/deliveries", sent)
+    expect refusal.status() == 409 and refusal.text_at("code") == "reference_taken"
+    expect study.statuses() == ["incomplete"]
+  })
+}
+
 test "a retake under the same name counts, and the historian can remove a delivery with a mark" {
   with_server(() => {
     study = study_with_a_blurred_verso()

@@ -18,6 +18,15 @@ test "the historian enters an order once, and the library can read it" {
   })
 }
 
+test "an order isn't entered again in another spelling" {
+  with_server(() => {
+    study = Study("Hunt")
+    _ = study.order("March", ["1r-1v"])
+    refusal = historian().post("{study.path}/orders", order_of(" MARCH", ["1r-1v"]))
+    expect refusal.status() == 409 and refusal.text_at("code") == "reference_taken"
+  })
+}
+
 test "an order with one bad passage is refused whole" {
   with_server(() => {
     path = "{Study("Hunt").path}/orders"
