@@ -1,0 +1,108 @@
+import keys
+import random
+import unicode
+import server/scenarios { Reply }
+import ./fields { Name }
+import ./scene { Study, at_once, bill_of, column, delivery_of, historian, order_of, with_server }
+
+with scenarios
+with Keys, keys.KeyChecks = scene.test_keys()
+
+// Each is named as its route is.
+type Kind = orders | deliveries | bills
+
+fn Kind.enter(self, manuscript: Str, reference: Str) -> Reply {
+  historian().post("{manuscript}/{@name}", match self {
+    :orders => order_of(reference, ["1r"])
+    :deliveries => delivery_of(reference, ["1r"])
+    :bills => bill_of(reference, "1")
+  })
+}
+
+fn Kind.listed(self, manuscript: Str) -> List<Text> {
+  column(historian().get("{manuscript}/{@name}"), "items", "reference")
+}
+
+fn is_taken(reply: Reply) -> Bool {
+  reply.status() == 409 and reply.text_at("code") == "reference_taken"
+}
+
+fn white_space() -> List<Char> {
+  List
+    .filled_by(0x10000, code => Char.of(u32(code)))
+    .filter_map(char => char)
+    .filter(char => char.is_space())
+}
+
+test "no white space at its ends, and no letter's case, makes a reference new" {
+  with_server(() => {
+    (path, first) = (Study("Hunt").path, "abcdefghijklmnopqrstuvwxyz")
+    padded = white_space().map(space => "{space}{first}{space}{space}")
+    for kind in Kind.all {
+      expect kind.enter(path, first).status() == 201
+      expect is_taken(kind.enter(path, first.upper_ascii()))
+
+      // A tab or a line break is refused sooner, as it is in any name.
+      for again in padded.filter(text => Name.of(text) is not none) {
+        expect is_taken(kind.enter(path, again))
+      }
+
+      expect kind.listed(path) == [first]
+    }
+  })
+}
+
+// Some of these only look like white space, or have a case outside A to Z. The UTF-8 of the Arabic
+// letter ends as that of U+0085 does, and that of "à" as the no-break space's does.
+const pieces: [Str] = [
+  " ",
+  "\u{a0}",
+  "\u{3000}",
+  "\u{200b}",
+  "\u{feff}",
+  "k",
+  "K",
+  "\u{212a}",
+  "à",
+  "À",
+  "م",
+  "%",
+]
+
+test "a reference is refused exactly when its kind has the same one in that manuscript" {
+  set_time_limit(120s)
+  var rng = random.new(u64(each(0..4)))
+  with_server(() => {
+    paths = [Study("Hunt").path, Study("Or.").path]
+    var entered = Map<(Kind, Int), List<Text>>()
+    for _ in 0..180 {
+      (kind, at) = (Kind.all[rng.below(3)], rng.below(2))
+      var parts = List.filled_by(rng.below(3), _ => "{pieces[rng.below(pieces.size)]}")
+      parts.insert(rng.below(parts.size + 1), if rng.below(2) == 0 { "i" } else { "I" })
+      typed = parts.join("")
+
+      reply = kind.enter(paths[at], typed)
+      edit earlier = entered.get_or_insert((kind, at), [])
+      if earlier.any(other => unicode.trim(other).equals_no_case_ascii(unicode.trim(typed))) {
+        expect is_taken(reply)
+      } else {
+        expect reply.status() == 201
+        earlier.push(typed)
+      }
+    }
+
+    for (kind, at), references in entered { expect kind.listed(paths[at]) == references }
+  })
+}
+
+test "when two spellings of a reference arrive together, one is entered" {
+  set_time_limit(120s)
+  kind = each(Kind.all)
+  with_server(() => {
+    (path, spellings) = (Study("Hunt").path, ["D-17", "d-17 "])
+    replies = at_once(2, i => kind.enter(path, spellings[i]))
+    winner = replies.find_where(reply => reply.status() == 201) else panic("one is accepted")
+    expect is_taken(replies[1 - winner])
+    expect kind.listed(path) == [spellings[winner]]
+  })
+}
