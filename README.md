@@ -60,6 +60,8 @@ The historian may use every route. Assistants see every manuscript, and a librar
 | `GET /manuscripts`, `M`, `M/table`, `M/orders`, `M/deliveries`, `M/images?delivery_id=` | | both |
 | `GET M/passages`, `M/passages/ID/sides`, `M/follow-up`, `M/flags?settled=&offset=` | | both |
 
+Two references are the same if they differ only in white space at either end, or in the case of the letters A to Z. A manuscript's second order, delivery or bill with the same reference gets 409 with the code `reference_taken`. A reference is shown as it was typed.
+
 A librarian can't remove a delivery that has an image marked unreadable, and gets 409 with the code `has_marks`. An assistant has to lift the marks, or the historian remove the delivery.
 
 If a list has a `next`, pass it as `?after=` for more. Flags come 50 at a time. A write that's repeated with the same `Idempotency-Key` header is done once. A refusal is JSON with an `error`.
@@ -107,4 +109,5 @@ Who may see and do what, bills, the limits on sizes, retries, and requests that 
 
 ### Checked at run time
 - Each report checks every saved settlement against its flag as that is now, and ignores one that no longer fits.
-- The database refuses a second order, delivery or bill with the same reference, a second settlement of one flag, and a passage, image or settlement that points into another manuscript.
+- The statement that adds an order, a delivery or a bill first looks for the same reference, in any spelling. A unique index covers only the exact spelling, so a program that writes to the database itself could still add a twin.
+- The database refuses a second settlement of one flag, and a passage, image or settlement that points into another manuscript.

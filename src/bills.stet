@@ -9,6 +9,7 @@ import server/row
 import server/verbs { Verbs }
 import ./access { Supplier }
 import ./fields { Added, Name }
+import ./references
 
 const max_bills = 1000  // for each manuscript
 
@@ -30,7 +31,8 @@ data NewBill is Json { reference: Name, issued_on: Date, amount: Charge, currenc
 fn add_bill(supplier: Supplier, edit tx: Tx, new: NewBill) -> Created<Added> {
   added = tx.execute_one<Added>("""
     insert into {supplier.bills()} (reference, issued_on, amount, currency)
-    values ({new.reference}, {new.issued_on}, {new.amount}, {new.currency})
+    select {new.reference}, {new.issued_on}::date, {new.amount}::numeric, {new.currency}
+    where not exists (select 1 from {references.same_as(supplier.bills(), new.reference)})
     on conflict (manuscript_id, reference) do nothing returning id
     """)
     else fail error.conflict("That bill has been entered already.", code: "reference_taken")

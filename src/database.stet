@@ -1,6 +1,7 @@
 // The tables.
 import server/db
 import server/idempotency_sql
+import ./references
 
 pub type Migrations {}
 
@@ -129,6 +130,27 @@ pub Migrations is db.Schema {
           amount numeric(15, 3) not null check (amount >= 0),
           currency text not null,
           unique (manuscript_id, reference))
+        """,
+    ),
+    db.step(
+      "index_order_by_reference",
+      """
+        create index concurrently if not exists order_by_reference
+        on image_order (manuscript_id, {references.key})
+        """,
+    ),
+    db.step(
+      "index_delivery_by_reference",
+      """
+        create index concurrently if not exists delivery_by_reference
+        on delivery (manuscript_id, {references.key})
+        """,
+    ),
+    db.step(
+      "index_bill_by_reference",
+      """
+        create index concurrently if not exists bill_by_reference
+        on bill (manuscript_id, {references.key})
         """,
     ),
   ]

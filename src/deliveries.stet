@@ -12,6 +12,7 @@ import ./concordance { Numbering }
 import ./fields { Name, Paging }
 import ./folio { Label }
 import ./images { Image }
+import ./references
 
 const max_images = 20_000  // for each manuscript, which is five for each side of the largest
 
@@ -42,7 +43,8 @@ fn add_delivery(supplier: Supplier, edit tx: Tx, new: NewDelivery) -> Created<Ad
 
   reader = supplier.reader
   id = tx.execute_one<Int>("""
-    insert into {reader.deliveries()} (reference) values ({new.reference})
+    insert into {reader.deliveries()} (reference) select {new.reference}
+    where not exists (select 1 from {references.same_as(reader.deliveries(), new.reference)})
     on conflict (manuscript_id, reference) do nothing returning id
     """)
     else fail error.conflict("That delivery has been entered already.", code: "reference_taken")

@@ -13,6 +13,7 @@ import ./fields { Items, Name }
 import ./folio { Range }
 import ./numbering_tables { max_leaves }
 import ./passages { Passage }
+import ./references
 
 const max_passages = 200  // for each manuscript
 
@@ -33,7 +34,8 @@ data AddedOrder is Json { id: Int, passage_ids: List<Int> }
 fn add_order(historian: Historian, edit tx: Tx, new: NewOrder) -> Created<AddedOrder> {
   reader = historian.reader
   id = tx.execute_one<Int>("""
-    insert into {reader.orders()} (reference, numbering) values ({new.reference}, {new.numbering})
+    insert into {reader.orders()} (reference, numbering) select {new.reference}, {new.numbering}
+    where not exists (select 1 from {references.same_as(reader.orders(), new.reference)})
     on conflict (manuscript_id, reference) do nothing returning id
     """)
     else fail error.conflict("That order has been entered already.", code: "reference_taken")

@@ -1,8 +1,12 @@
 import keys
 import random
 import unicode
+import server/db { Schema }
 import server/scenarios { Reply }
+import server/test_db
+import ./database
 import ./fields { Name }
+import ./main
 import ./scene { Study, at_once, bill_of, column, delivery_of, historian, order_of, with_server }
 
 with scenarios
@@ -27,7 +31,7 @@ fn is_taken(reply: Reply) -> Bool {
   reply.status() == 409 and reply.text_at("code") == "reference_taken"
 }
 
-fn white_space() -> List<Char> {
+fn all_spaces() -> List<Char> {
   List
     .filled_by(0x10000, code => Char.of(u32(code)))
     .filter_map(char => char)
@@ -37,7 +41,7 @@ fn white_space() -> List<Char> {
 test "no white space at its ends, and no letter's case, makes a reference new" {
   with_server(() => {
     (path, first) = (Study("Hunt").path, "abcdefghijklmnopqrstuvwxyz")
-    padded = white_space().map(space => "{space}{first}{space}{space}")
+    padded = all_spaces().map(space => "{space}{first}{space}{space}")
     for kind in Kind.all {
       expect kind.enter(path, first).status() == 201
       expect is_taken(kind.enter(path, first.upper_ascii()))
@@ -104,5 +108,33 @@ test "when two spellings of a reference arrive together, one is entered" {
     winner = replies.find_where(reply => reply.status() == 201) else panic("one is accepted")
     expect is_taken(replies[1 - winner])
     expect kind.listed(path) == [spellings[winner]]
+  })
+}
+
+// Each kind has "a" twice, and a "b" that ends in white space which no new name may have.
+const older_data: Sql = """
+  insert into library (name) values ('Bodleian');
+  insert into manuscript (library_id, shelfmark) values (1, 'Hunt 214');
+  insert into image_order (manuscript_id, reference, numbering)
+  values (1, 'a', 'catalog'), (1, 'A ', 'catalog'), (1, 'b' || chr(133) || chr(8232) || chr(8233), 'catalog');
+  insert into delivery (manuscript_id, reference) select 1, reference from image_order order by id;
+  insert into bill (manuscript_id, reference, issued_on, amount, currency)
+  select 1, reference, '2027-02-01', 120, 'GBP' from image_order order by id
+  """
+
+test "twins that were saved earlier are both kept, and either one stops a third" {
+  test_db.run(main.main, database.Migrations.steps[..11], inserts: [older_data], () => {
+    path = "/manuscripts/1"
+    for kind in Kind.all {
+      expect kind.listed(path) == ["a", "A ", "b\u{85}\u{2028}\u{2029}"]
+      expect is_taken(kind.enter(path, " a")) and is_taken(kind.enter(path, "B"))
+    }
+
+    for kind in [Kind.deliveries, Kind.bills] {
+      expect historian().delete("{path}/{kind.name}/1").status() == 204
+      expect is_taken(kind.enter(path, "a"))
+      expect historian().delete("{path}/{kind.name}/2").status() == 204
+      expect kind.enter(path, "a").status() == 201
+    }
   })
 }
