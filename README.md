@@ -35,6 +35,7 @@ api GET /manuscripts/1/passages    # "Legacies" is now complete.
 ## Leaves and numbers
 - A manuscript's **table** lists its physical leaves in the order that they're bound, each with its number in every numbering that counts it. A leaf's **position** is its place in that list, from 1. A leaf that nobody has numbered is `{}`.
 - A **number** is 0 to 9999, and may end in `*`, `a` to `h`, `bis` or `ter`. A **side** adds `r` for the front (recto) or `v` for the back (verso). So `12a` is an inserted leaf, and never a side.
+- One limit is that a leaf's recto is the same side in every numbering. A catalog that counted from the other end would get the wrong sides, and nothing would be flagged.
 - A passage's **range**, such as `12r-15v`, follows the numbers, wherever those leaves are bound.
 - An image's **label** is one side, or a verso and the recto that faces it in the binding, as in `12v-40r`. If a delivery has no `numbering`, its numbers are looked up in all of them.
 - A **flag** is `ambiguous` if a number could mean several leaves, `no_such_leaf` if it fits none, and `not_facing` if a label's two sides don't face each other. An ordered number is `no_table`, and can't be settled, until the table has its numbering. Settle any other flag by sending its `basis` back with your choice of its `candidates`, or else correct the label or the table. A two-page image's candidate is the verso's leaf, and has the recto's numbers as `facing`. For a passage you may choose several leaves, or none if it has no candidates because the numbering skipped that number.
