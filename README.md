@@ -40,6 +40,7 @@ api GET /manuscripts/1/passages    # "Legacies" is now complete.
 - An image's **label** is one side, or a verso and the recto that faces it in the binding, as in `12v-40r`. If a delivery has no `numbering`, its numbers are looked up in all of them.
 - A **flag** is `ambiguous` if a number could mean several leaves, `no_such_leaf` if it fits none, and `not_facing` if a label's two sides don't face each other. An ordered number is `no_table`, and can't be settled, until the table has its numbering. Settle any other flag by sending its `basis` back with your choice of its `candidates`, or else correct the label or the table. A two-page image's candidate is the verso's leaf, and has the recto's numbers as `facing`. For a passage you may choose several leaves, or none if it has no candidates because the numbering skipped that number.
 - A passage is `complete`, `incomplete`, `flagged`, or `empty` if all of its numbers were skipped.
+- A passage's `passed_over` lists the positions of the leaves that its numbering missed, in the order of the binding. Such a leaf has no number in that numbering, and the passage wants the verso of the nearest numbered leaf before it and the recto of the nearest after it. It's listed whether or not it's held, and changes no status, count, flag or follow-up. To get such a leaf, order it under a numbering that counts it.
 
 ## Routes
 The historian may use every route. Assistants see every manuscript, and a librarian only their own library's. `M` stands for `/manuscripts/ID`.
@@ -77,6 +78,7 @@ These hold for every table, and for any passages, images and saved settlements.
 
 **Passages**
 - The list has each passage once. It's `flagged` exactly when one of its numbers is waiting to be settled. Otherwise it's `incomplete` if one of its sides isn't held, `complete` if it has sides and all are held, and `empty` if it has none. Its counts and its unsettled numbers are right too.
+- Its `passed_over` has every leaf that the rule above describes, once, in the order of the binding, and no other.
 - Until the table has a passage's numbering, its numbers stay flagged, whatever was answered.
 - A passage is never `empty` while some leaf has a number in its ranges, whatever was settled.
 - The list of a passage's sides has each of them once and no other, says rightly whether it's held, and names just the images that show it.
@@ -97,7 +99,7 @@ They begin with the rows as they've been loaded, and end with the report before 
 - Reading numbers, ranges and labels, saving and loading the rows, and each route's handing them to the right report and sending it.
 - That a `basis` changes whenever the label or a candidate does. It's a hash, which is tested on the questions about every table of three leaves that uses the numbers 1 and 2.
 - That a valid answer is accepted and takes effect.
-- Putting each flag's question and `basis` in the reply, its `reason`, the pages of flags, and the order of every list.
+- Putting each flag's question and `basis` in the reply, its `reason`, the pages of flags, and the order of every list but `passed_over`.
 - The letter's opening sentence, and the words that describe a leaf, as in "the 2nd of the 2 leaves numbered 7". The proof about its lines takes the shelfmark to be one line, and it's tested that any other is refused.
 
 ### Only tested

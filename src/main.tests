@@ -163,6 +163,16 @@ fn Model.status(self, wish: Wish) -> Text {
   if @places(wish).all(place => @holds(place)) { "complete" } else { "incomplete" }
 }
 
+fn Model.passed_over(self, wish: Wish) -> List<Int> {
+  List.filled_by(@leaves.size, at => at + 1).filter(position => {
+    if @leaves[position - 1].catalog is not none { return false }
+    before =
+      @leaves[..position - 1].find_last_where(leaf => leaf.catalog is not none) else return false
+    after = @leaves[position..].find_where(leaf => leaf.catalog is not none) else return false
+    @places(wish).has((before + 1) * 2 + 1) and @places(wish).has((position + after + 1) * 2)
+  })
+}
+
 // ## What the server has to say
 
 fn places_at(reply: Reply, list: Str) -> List<Int> {
@@ -181,6 +191,7 @@ fn Model.expect_passages(self, study: Study) {
     expect listed.int_at("items.{at}.sides_held") == places.count(place => @holds(place))
     expect listed.int_at("items.{at}.sides_missing") == places.count(place => not @holds(place))
     expect listed.json_at("items.{at}.unsettled") == json.encode(unsettled)
+    expect listed.json_at("items.{at}.passed_over") == json.encode(@passed_over(wish))
   }
 }
 

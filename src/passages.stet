@@ -63,6 +63,76 @@ pub fn Passage.sides(self, book: Concordance) -> List<Side> {
   book.sides().filter(side => @asks_for(book, side))
 }
 
+// ## The leaves that its numbering missed
+
+spec fn Passage.counts(self, leaves: [Numbers], position: Int) -> Bool {
+  1 <= position <= leaves.size and leaves[position - 1].has(@numbering)
+}
+
+// Whether it wants the sides on either hand of a gap in its numbering. A side that's wanted is on a
+// leaf that has a number, so these two are the nearest such leaves to any that's between them.
+spec fn Passage.runs_across(self, leaves: [Numbers], before: Int, after: Int) -> Bool {
+  @requests(leaves, Side { position: before, face: :verso })
+    and @requests(leaves, Side { position: after, face: :recto })
+    and every position: Int {
+      if before < position < after { not @counts(leaves, position) }
+    }
+}
+
+pub spec fn Passage.passes_over(self, leaves: [Numbers], position: Int) -> Bool {
+  any before: Int, after: Int {
+    before < position < after and @runs_across(leaves, before, after)
+  }
+}
+
+// The positions of the unnumbered leaves that its text may run through.
+pub fn Passage.passed_over(self, book: Concordance) -> List<Int> {
+  claim every position: Int { result.has(position) == @passes_over(book.leaves, position) }
+  claim every at in 1..result.size { result[at - 1] < result[at] }
+
+  var found = List<Int>(), before = 0  // That's the last numbered leaf, or 0 until there's one.
+  for after in 1..book.leaves.size + 1 {
+    invariant 0 <= before < after and (before == 0 or @counts(book.leaves, before))
+    invariant every position: Int {
+      if before < position < after { not @counts(book.leaves, position) }
+    }
+
+    invariant every position: Int {
+      found.has(position) == (position < before and @passes_over(book.leaves, position))
+    }
+
+    invariant every at in 1..found.size { found[at - 1] < found[at] }
+
+    if book.number_of(after, @numbering) is none { continue }
+    prove every position in before..after {
+      @passes_over(book.leaves, position)
+        == (position > before and @runs_across(book.leaves, before, after))
+    }
+
+    if after > before + 1
+        and @asks_for(book, Side { position: before, face: :verso })
+        and @asks_for(book, Side { position: after, face: :recto }) {
+      for missed in before + 1..after {
+        invariant every position: Int {
+          found.has(position) == (position < missed and @passes_over(book.leaves, position))
+        }
+
+        invariant every at in 1..found.size { found[at - 1] < found[at] }
+
+        found.push(missed)
+      }
+    }
+
+    before = after
+  }
+
+  prove every position: Int {
+    if @passes_over(book.leaves, position) { position < before }
+  }
+
+  found
+}
+
 // ## The numbers that are in doubt
 
 // A range implies every plain number in it, even one that the table lacks, as that leaf may be

@@ -44,6 +44,15 @@ test "a number that's on no leaf is flagged, until a person says that it was ski
   expect status_with_all_held(settled("1r-3v", "2", []), book) == :complete
 }
 
+test "each gap that a passage runs across is passed over, and none that it stops at" {
+  book = bound_as("/ 1 / 2 / / 3 / 4 /")
+  expect passage("1r-4v").passed_over(book) == [3, 5, 6, 8]
+  expect passage("3v 4r 1v-2r").passed_over(book) == [3, 8]
+  expect passage("1r 2r 3v 4v").passed_over(book) == []
+  expect passage("1r-4v").passed_over(bound_as("")) == []
+  expect settled("1r-3v", "2", []).passed_over(bound_as("1 / 3")) == [2]
+}
+
 test "a passage of no leaves is never complete" {
   expect status_with_all_held(passage("2r"), bound_as("")) == :flagged
   expect status_with_all_held(settled("2r", "2", []), bound_as("1 3")) == :empty

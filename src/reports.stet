@@ -26,6 +26,7 @@ data Summary is Json {
   sides_held: Int,
   sides_missing: Int,
   unsettled: List<Number>,
+  passed_over: List<Int>,
 }
 
 fn list_passages(reader: Reader, request: http.Request) -> Items<Summary> {
@@ -81,6 +82,26 @@ fn summaries(known: Dossier) -> Items<Summary> {
       and item.sides_held + item.sides_missing == sides.size
   }
 
+  // It names the leaves that the passage passes over, each once, in the order of the binding.
+  claim every item in result.items {
+    every position: Int {
+      item.passed_over.has(position)
+        == known.requested[item.id].passage.passes_over(known.book.leaves, position)
+    }
+  }
+
+  claim every item in result.items {
+    every at in 1..item.passed_over.size { item.passed_over[at - 1] < item.passed_over[at] }
+  }
+
+  // The historian is never sent after a leaf that isn't there, or that the numbering does count.
+  claim every item in result.items {
+    every position in item.passed_over {
+      1 < position < known.book.leaves.size
+        and not known.book.leaves[position - 1].has(known.requested[item.id].row.numbering)
+    }
+  }
+
   held = held_sides(known.book, known.images())
   Items { items: known.requested.map((id, each) => summarize(known, held, id, each)) }
 }
@@ -94,6 +115,7 @@ fn summarize(known: Dossier, held: Set<Side>, id: Int, each: Requested) -> Summa
 
   claim result.sides_held == each.passage.sides(known.book).count(side => known.holds(side))
   claim result.sides_held + result.sides_missing == each.passage.sides(known.book).size
+  claim result.passed_over == each.passage.passed_over(known.book)
 
   progress = each.passage.progress(known.book, held)
 
@@ -109,6 +131,7 @@ fn summarize(known: Dossier, held: Set<Side>, id: Int, each: Requested) -> Summa
     sides_held: progress.held.size,
     sides_missing: progress.missing.size,
     unsettled: progress.unsettled,
+    passed_over: each.passage.passed_over(known.book),
   }
 }
 

@@ -30,7 +30,7 @@ test "an unreadable image leaves its side missing, until a retake comes" {
     study.mark_unreadable(study.deliver("first", ["5r", "5v"])[0])
     expect historian().get("{study.path}/passages").json_at("items.0")
       == `{"id":1,"order_id":1,"title":"first 1r-1v","status":"incomplete",`
-        + `"sides_held":1,"sides_missing":1,"unsettled":[]}`
+        + `"sides_held":1,"sides_missing":1,"unsettled":[],"passed_over":[]}`
     expect historian().get("{study.path}/passages/1/sides").json_at("items.0")
       == `{"position":1,"face":"recto","numbers":{"pencil":"5","catalog":"1"},"is_held":false,`
         + `"images":[{"id":1,"file":"first-0.tif","is_readable":false}]}`
@@ -50,6 +50,53 @@ test "a correction to the table reaches what was delivered before it" {
 
     study.enter_table("2/1 1/2")
     expect study.statuses() == ["incomplete", "complete"]
+  })
+}
+
+fn Study.passed_over(self) -> List<Text> {
+  listed = historian().get("{@path}/passages")
+  List.filled_by(listed.int_at("items.size"), at => listed.json_at("items.{at}.passed_over"))
+}
+
+test "a passage names the unnumbered leaves that it runs across, and is complete without them" {
+  with_server(() => {
+    study = Study("Hunt")
+    study.enter_table("/1 1/2 /3 /4 2/5 /6")
+    _ = study.order("first", ["1r-2v", "1v-2r", "1r-1v"])
+    in_pencil = scene.order_of("second", ["1r-6v"]).replace("catalog", "pencil")
+    expect historian().post("{study.path}/orders", in_pencil).status() == 201
+    expect study.passed_over() == ["[3,4]", "[3,4]", "[]", "[]"]
+
+    _ = study.deliver("first", ["2r", "2v", "5r", "5v"])
+    expect study.statuses() == ["complete", "complete", "complete", "incomplete"]
+    expect study.passed_over() == ["[3,4]", "[3,4]", "[]", "[]"]
+
+    // It's listed whether or not it's held.
+    _ = study.deliver("second", ["3r", "3v"])
+    expect study.passed_over() == ["[3,4]", "[3,4]", "[]", "[]"]
+  })
+}
+
+test "a leaf is passed over by its neighbors in the binding, whatever their numbers" {
+  with_server(() => {
+    study = Study("Hunt")
+    study.enter_table("1/1 /2 3/3 2/4")
+    _ = study.order("first", ["1r-2v", "1r-3v"])
+    expect study.passed_over() == ["[]", "[2]"]
+  })
+}
+
+test "a leaf beside a repeated number is passed over only if its neighbor is chosen" {
+  with_server(() => {
+    study = Study("Hunt")
+    study.enter_table("1/1 /2 2/3 2/4")
+    _ = study.order("first", ["1r-2v"])
+    expect study.statuses() == ["flagged"] and study.passed_over() == ["[]"]
+
+    expect study.settle(study.assistant, [3]).status() == 204
+    expect study.passed_over() == ["[2]"]
+    expect study.settle(study.assistant, [4], is_settled: true).status() == 204
+    expect study.passed_over() == ["[]"]
   })
 }
 

@@ -146,11 +146,23 @@ def all_in_doubt(library_id):
     assert call("GET", f"{path}/flags?settled=true")["total"] == settled - IMAGES
 
 
+def mostly_missed(library_id):
+    """The catalog counts only the first leaf and the last, so every passage passes over the rest."""
+    leaves = [
+        {name: str(n) for name in NUMBERINGS if name != CATALOG or n in (1, LEAVES)}
+        for n in range(1, LEAVES + 1)
+    ]
+    path, _ = fill(library_id, "missed", leaves, LIBRARY, ["1v-2r"])
+    listed = [passage["passed_over"] for passage in call("GET", f"{path}/passages")["items"]]
+    assert listed == [list(range(2, LEAVES))] * PASSAGES
+
+
 with subprocess.Popen([os.environ["PROGRAM"]], env={**os.environ, "ADMIN_TOKEN": TOKEN}) as server:
     try:
         wait_until_ready()
         library = call("POST", "/libraries", {"name": "Bodleian"}, 201)
         bound_backward(library["id"])
         all_in_doubt(library["id"])
+        mostly_missed(library["id"])
     finally:
         server.terminate()
