@@ -30,6 +30,8 @@ fn set_up_library(name: Str) -> Customer {
 
   expect study.assistant.delete("{study.path}/passages/{passage}/settlements/102").status() == 204
   expect study.librarian.post("{study.path}/bills", bill_of("{name} invoice", "40")).status() == 201
+  next = study.librarian.get("{study.path}/images?limit=1").text_at("next")
+  expect study.librarian.get("{study.path}/images?after={next.percent_encode()}").status() == 200
   Customer {
     people: [study.librarian],
     staff: [historian(), scene.add_account("{name} colleague", "historian"), study.assistant],

@@ -14,8 +14,8 @@ NUMBERINGS = [letter * 32 for letter in "abcdefgh"]
 CATALOG, LIBRARY = NUMBERINGS[0], NUMBERINGS[-1]
 
 
-def call(method, path, body=None, status=200):
-    headers = {"Authorization": f"Bearer {TOKEN}", "Content-Type": "application/json"}
+def call(method, path, body=None, status=200, token=TOKEN):
+    headers = {"Authorization": f"Bearer {token}", "Content-Type": "application/json"}
     data = None if body is None else json.dumps(body).encode()
     request = urllib.request.Request(os.environ["URL"] + path, data, headers, method=method)
     began = time.monotonic()
@@ -157,6 +157,24 @@ def mostly_missed(library_id):
     assert listed == [list(range(2, LEAVES))] * PASSAGES
 
 
+def last_one_marked(library_id):
+    """A librarian can't remove the largest delivery until the mark on its last image is lifted."""
+    account = {"name": "Librarian", "role": "librarian", "library_id": library_id}
+    account_id = call("POST", "/accounts", account, 201)["id"]
+    token = call("POST", f"/accounts/{account_id}/token", status=201)["token"]
+    added = call("POST", "/manuscripts", {"library_id": library_id, "shelfmark": "marked"}, 201)
+    path = f"/manuscripts/{added['id']}"
+    images = [{"file": f"{n:0200}", "label": "1r"} for n in range(IMAGES)]
+    delivery = call("POST", f"{path}/deliveries", {"reference": "all", "images": images}, 201)
+
+    mark = f"{path}/images/{delivery['image_ids'][-1]}/unreadable"
+    removal = f"{path}/deliveries/{delivery['id']}"
+    call("PUT", mark, {"reason": "blurred"}, 204)
+    assert call("DELETE", removal, status=409, token=token)["code"] == "has_marks"
+    call("DELETE", mark, status=204)
+    call("DELETE", removal, status=204, token=token)
+
+
 with subprocess.Popen([os.environ["PROGRAM"]], env={**os.environ, "ADMIN_TOKEN": TOKEN}) as server:
     try:
         wait_until_ready()
@@ -164,5 +182,6 @@ with subprocess.Popen([os.environ["PROGRAM"]], env={**os.environ, "ADMIN_TOKEN":
         bound_backward(library["id"])
         all_in_doubt(library["id"])
         mostly_missed(library["id"])
+        last_one_marked(library["id"])
     finally:
         server.terminate()
