@@ -103,9 +103,10 @@ They begin with the rows as they've been loaded, and end with the report before 
 - The letter's opening sentence, and the words that describe a leaf, as in "the 2nd of the 2 leaves numbered 7". The proof about its lines takes the shelfmark to be one line, and it's tested that any other is refused.
 
 ### Only tested
-Who may see and do what, bills, the limits on sizes, retries, and requests that arrive together. The tests do the following:
+Who may see and do what, that a librarian can't take a mark away, which references are the same, bills, the limits on sizes, retries, and requests that arrive together. The tests do the following:
 - Compare the whole server with a plain model after each of a series of orders, deliveries, settlements, corrections and removals.
 - Try every route as another library and in each role, and send generated requests in search of a 500.
+- Compare drawn spellings of each kind of reference with the rule, and open older data that has twins.
 - Play a scene with and without a secret, and check that outsiders get the same replies, byte for byte. The secrets are another library's manuscript, what it delivered, and, for an assistant, a bill. Gaps in the ids aren't covered (see NOTES.md).
 - Race writes against each other and against a report, in a dozen or so orders each.
 - Run the built server on the largest manuscripts, with up to 30,000 settlements, and allow each request 10 seconds. That script needs `psql`.
