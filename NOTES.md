@@ -1,7 +1,7 @@
 # Notes
 
 ## Open questions about the spec
-None.
+- Should a side that a follow-up only reminded of count as awaited in it? It does, as the ticket's cases say, and that can hide a retake. Say that F-1 orders a side, its image comes but is flagged, and F-2 reminds of it. If that image is then settled and marked unreadable, the side is `unreadable` in F-1 but `awaited` in F-2, so it's drafted as a reminder and no retake is ordered until F-2 is removed.
 
 ## Rules that must always hold
 1. A side counts as delivered only when a readable image shows that very side of that very leaf, whatever numbers the order and the delivery used.
@@ -11,13 +11,23 @@ None.
 5. A number that could mean two leaves is never guessed. It is flagged until a person settles it.
 6. A librarian sees and changes only their own library's manuscripts, and nobody does a job that isn't their role's.
 7. A librarian's removal never takes away an unreadable mark, even one made at the same moment.
-8. No order, delivery or bill is entered under the same reference as another of its kind in that manuscript.
+8. No order, delivery, bill or follow-up is entered under the same reference as another of its kind in that manuscript.
 9. A passage's `passed_over` has exactly the leaves that have no number in its numbering, where it wants the verso of the nearest numbered leaf before and the recto of the nearest after.
+10. A sent follow-up keeps exactly the letter and sides of the draft that I read, whatever changes later or at the same moment.
+11. A side that's awaited is never drafted as new or as a retake, and no other side is drafted as a reminder.
+12. A bill never names another manuscript's follow-up, or one that has been removed. Assistants learn nothing of bills.
 
 ## Other rules
 - Deliveries and bills belong to a manuscript, and not to one order. An image counts toward every passage that wants its side, and the follow-up covers all of the manuscript's orders.
-- The follow-up is a draft, which is neither saved nor sent. It needs the numbering table, but orders and deliveries may come before that, and are flagged till then.
-- The follow-up leaves out an ordered number that's still flagged, and asks again for a side whose only image is flagged. It then lists those passages and images, and its `is_final` is false.
+- The draft is saved only when the historian records it, and the service sends nothing. It needs the numbering table, but orders and deliveries may come before that, and are flagged till then.
+- The draft leaves out an ordered number that's still flagged, and keeps a side whose only image is flagged. It then lists those passages and images, and its `is_final` is false. A flagged image shows no side, so it neither makes a retake nor ends a wait.
+- A draft's `basis` goes by its sides and its letter alone. So a flag that comes or goes without changing them doesn't stop it from being recorded.
+- `sent_on` may be any date, and is only shown. Which follow-up is first, and which images came after it, go by the order of entry. Correcting an image's label doesn't enter it again, and a delivery's images are entered in the order that it lists them.
+- A numbering is as it was only if the table has as many leaves, each leaf that had a number in it has the same one, and each that had none still has none.
+- A side's state is worked out afresh, so it can go back to `awaited`, as when the delivery that answered it is removed.
+- Removing a follow-up changes no other. A later one still names it as it was sent, and the sides that it reminded of are still awaited there.
+- A bill's `follow_up_id` is checked before its reference. Several bills may name one follow-up.
+- If a file's name or a reference was saved with a line break, the letter has a space in its place.
 - If the library's numbering repeats a leaf's number, or has none for it, the follow-up describes where the leaf is bound.
 - A range implies every plain number in it. One that's on no leaf is flagged, since that leaf may be lost. Only plain numbers are implied, so `12ar-12cv` doesn't flag a lost 12b.
 - A leaf's recto is the same side in every numbering.
@@ -33,4 +43,4 @@ None.
 - Ids are counted across all libraries. So the gaps in a librarian's own ids show how many rows were entered elsewhere, though nothing of what's in them.
 - Account 1 is the historian's. A token that's issued for it works beside ADMIN_TOKEN, and replacing either doesn't end the other.
 - An amount is 0 to 100 billion, with at most three decimal places. Currencies are totaled separately.
-- A manuscript has at most 2,000 leaves, 8 numberings, 200 passages, 20,000 images and 1,000 bills. A numbering repeats a number on at most 100 leaves. A passage has at most 20 ranges, which span at most 2,000 numbers in all. One delivery's request is at most 8 MiB.
+- A manuscript has at most 2,000 leaves, 8 numberings, 200 passages, 20,000 images, 50 follow-ups and 1,000 bills. A numbering repeats a number on at most 100 leaves. A passage has at most 20 ranges, which span at most 2,000 numbers in all. One delivery's request is at most 8 MiB.
