@@ -100,11 +100,21 @@ pub fn report<R: Copy + Owned>(
   request: http.Request,
   make: pure fn(Dossier) -> R fails error.Error,
 ) -> R {
-  (unsettled, answers) = db.snapshot(tx => {
-    (Dossier.load_unsettled(reader, edit tx), settlements.load(reader, edit tx))
+  report_with(reader, request, _ => (), (known, _) => make(known))
+}
+
+// The same, for a report that needs more rows from that moment.
+pub fn report_with<More: Copy + Owned, R: Copy + Owned>(
+  reader: Reader,
+  request: http.Request,
+  load_more: fn(edit Tx) -> More fails error.Error,
+  make: pure fn(Dossier, More) -> R fails error.Error,
+) -> R {
+  (unsettled, answers, more) = db.snapshot(tx => {
+    (Dossier.load_unsettled(reader, edit tx), settlements.load(reader, edit tx), load_more(edit tx))
   })
 
-  request.compute(() => make(unsettled.with_answers(answers)))
+  request.compute(() => make(unsettled.with_answers(answers), more))
 }
 
 fn Dossier.is_answered_by(self, subject: Subject, settlement: Settlement) -> Bool {
@@ -174,6 +184,32 @@ pub spec fn Dossier.holds(self, side: Side) -> Bool {
 
 pub spec fn Dossier.wants(self, side: Side) -> Bool {
   any _, each in @requested { each.passage.requests(@book.leaves, side) }
+}
+
+pub spec fn Dossier.fails_to_show(self, image_id: Int, side: Side) -> Bool {
+  @delivered.get(image_id) is some(each)
+    and not each.image.is_readable
+    and each.image.shows(@book.leaves, side)
+}
+
+// A manuscript's deliveries are entered one at a time, so a later image has a higher id.
+pub spec fn Dossier.has_last_unreadable(self, found: Map<Side, Int>) -> Bool {
+  (every side, id in found { @fails_to_show(id, side) }) and every id: Int, side: Side {
+    if @fails_to_show(id, side) { found.get(side) is some(last) and id <= last }
+  }
+}
+
+// The id of the last unreadable image of each side that has one.
+pub fn Dossier.last_unreadable(self) -> Map<Side, Int> {
+  claim @has_last_unreadable(result)
+
+  var found = Map<Side, Int>()
+  for id, each in @delivered {
+    if each.image.is_readable { continue }
+    for side in each.image.sides(@book) { found[side] = max(found.get(side) else id, id) }
+  }
+
+  found
 }
 
 pub fn Dossier.images(self) -> List<Image> {

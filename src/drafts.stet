@@ -1,13 +1,16 @@
 // The draft of a follow-up order. It's worked out afresh each time, and neither saved nor sent.
 import error
 import json { Json }
+import server/db { Tx }
 import server/http
 import server/verbs { Verbs }
 import ./access { Reader }
 import ./concordance { Numbering, Side }
+import ./deliveries
 import ./dossier { Dossier }
-import ./folio { Face, Folio }
-import ./follow_up { has_items, leads_to }
+import ./fields { on_one_line }
+import ./folio { Folio }
+import ./follow_up { Entry, has_sections, leads_to }
 import ./passages { never_drops_a_side }
 
 pub fn add_routes(edit router: http.Router<Text>) {
@@ -16,11 +19,9 @@ pub fn add_routes(edit router: http.Router<Text>) {
   })
 }
 
-data LineView { position: Int, face: Face, folio: Folio?, wording: Text }
-
 data Draft is Json {
   numbering: Numbering,
-  sides: List<LineView>,
+  sides: List<Entry>,
   letter: Text?,  // There's none if there's nothing to ask for.
   // Settling a flagged passage may add sides, and settling a flagged image may take some away.
   is_final: Bool,
@@ -28,13 +29,20 @@ data Draft is Json {
   flagged_images: List<Int>,
 }
 
-fn show_follow_up(reader: Reader, request: http.Request) -> Draft {
-  dossier.report(reader, request, draft_follow_up)
+// What a letter refers back to. No other report needs it, so it's no part of the dossier.
+data History {
+  marked_deliveries: Map<Int, Text>,  // their references, by id
 }
 
-spec fn LineView.side(self) -> Side { Side { position: @position, face: @face } }
+fn History.load(reader: Reader, edit tx: Tx) -> History {
+  History { marked_deliveries: deliveries.load_marked(reader, edit tx) }
+}
 
-fn draft_follow_up(known: Dossier) -> Draft {
+fn show_follow_up(reader: Reader, request: http.Request) -> Draft {
+  dossier.report_with(reader, request, tx => History.load(reader, edit tx), draft_follow_up)
+}
+
+fn draft_follow_up(known: Dossier, history: History) -> Draft {
   claim succeeds == (known.manuscript.library_numbering is not none)
 
   // It has every missing side once and no other, by the library's number for that leaf.
@@ -61,8 +69,7 @@ fn draft_follow_up(known: Dossier) -> Draft {
 
   claim if succeeds and not known.manuscript.shelfmark.has('\n') {
     match result.letter {
-      some(letter) =>
-        result.sides.size > 0 and has_items(letter, result.sides.map(line => line.wording))
+      some(letter) => result.sides.size > 0 and has_sections(letter, result.sides)
       none => result.sides.is_empty()
     }
   }
@@ -101,17 +108,24 @@ fn draft_follow_up(known: Dossier) -> Draft {
   numbering = manuscript.library_numbering
     else fail error.conflict("The library's numbering table is needed first.", code: "no_table")
 
+  last_unreadable = known.last_unreadable()
   sides = follow_up.lines(known.book, numbering, known.passages(), known.images()).map(line => {
-    wording = line.wording(known.book, numbering)
-    LineView { position: line.side.position, face: line.side.face, folio: line.folio, wording }
+    (side, wording) = (line.side, line.wording(known.book, numbering))
+    entry = Entry {
+      position: side.position,
+      face: side.face,
+      folio: line.folio,
+      wording,
+      kind: :new,
+    }
+
+    image = known.delivered[last_unreadable.get(side) else return entry].row
+    remark =
+      ": in place of {image.file}, from delivery {history.marked_deliveries[image.delivery_id]}"
+    Entry { ..entry, kind: :retake, remark: on_one_line(remark) }
   })
 
-  letter: Text? = if sides.is_empty() {
-    none
-  } else {
-    follow_up.letter(manuscript.shelfmark, numbering, sides.map(side => side.wording))
-  }
-
+  letter = follow_up.letter(manuscript.shelfmark, numbering, sides)
   (flagged_passages, flagged_images) = (flagged_passage_ids(known), flagged_image_ids(known))
   is_final = flagged_passages.is_empty() and flagged_images.is_empty()
   Draft { numbering, sides, letter, is_final, flagged_passages, flagged_images }

@@ -16,18 +16,38 @@ test "the follow-up covers all orders, and is empty once the library has filled 
     _ = study.order("second", ["2r-3r"])
     study.mark_unreadable(study.deliver("first", ["1v-2r", "2v-3r", "3v-4r"])[2])
     draft = historian().get(path)
-    expect draft.json_at("sides.0") == `{"position":4,"face":"recto","folio":"4r","wording":"4r"}`
+    expect draft.json_at("sides.0")
+      == `{"position":4,"face":"recto","folio":"4r","wording":"4r","kind":"retake"}`
     expect draft.text_at("letter") == """
-      Please photograph 2 sides of Hunt 214. The numbers are those of your own numbering (pencil).
+      Please photograph 1 side of Hunt 214. The numbers are those of your own numbering (pencil).
 
-      - 4r
       - 4v
+
+      Please retake 1 side of Hunt 214, as the images that we have can't be read. The numbers are those of your own numbering (pencil).
+
+      - 4r: in place of first-2.tif, from delivery first
 
       """
 
     _ = study.deliver("second", ["4r", "4v"])
     expect historian().get(path).body
       == `{"numbering":"pencil","sides":[],"is_final":true,"flagged_passages":[],"flagged_images":[]}`
+  })
+}
+
+test "a retake names the last entered image that shows its side, and never one that's flagged" {
+  with_server(() => {
+    study = Study("Hunt")
+    study.enter_table("1/1 2/2")
+    _ = study.order("first", ["1v-2r"])
+    earlier = study.deliver("Z", ["1v", "2r"])
+    later = study.deliver("A", ["1v-2r", "1v", "2v-1r"])
+    for id in (earlier + later).reversed() { study.mark_unreadable(id) }
+    expect historian().get("{study.path}/follow-up").text_at("letter").cut_text("\n\n").1 == """
+      - 1v: in place of A-1.tif, from delivery A
+      - 2r: in place of A-0.tif, from delivery A
+
+      """
   })
 }
 

@@ -13,6 +13,18 @@ fn is_name(text: Str) -> Bool {
 // Char.is_unsafe_to_print would also refuse the marks that set the direction of Arabic text.
 fn is_control(char: Char) -> Bool { char < ' ' or char is '\u{85}' | '\u{2028}' | '\u{2029}' }
 
+// A name that was saved by an earlier version may have one of Unicode's line breaks.
+pub fn on_one_line(text: Str) -> Text {
+  claim not result.has('\n')
+
+  var line = ""
+  for char in text.chars {
+    line.push_char(if is_control(char) { ' ' } else { char })
+  }
+
+  line
+}
+
 pub data Added { id: Int }
 pub Added is Json
 pub Added is Row

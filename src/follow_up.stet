@@ -1,6 +1,7 @@
 // What to ask the library for next, in its own numbering.
+import json { Json }
 import ./concordance { Citation, Concordance, Numbering, Numbers, Side }
-import ./folio { Folio }
+import ./folio { Face, Folio }
 import ./images { Image, held_sides, is_held }
 import ./passages { Passage }
 
@@ -129,32 +130,77 @@ table ordinal_ending(tens: Int, units: Int) -> Str {
   _ | _ => "th"
 }
 
-// After its request and a blank line, the letter has a line for each of these, and no other.
-pub spec fn has_items(letter: [u8], wordings: [Text]) -> Bool {
-  all = letter.parts('\n')
-  all.size == wordings.size + 3
-    and all[1].is_empty()
-    and all[all.size - 1].is_empty()
-    and every at, wording in wordings { all[at + 2] == "- " + wording.bytes }
+// ## The letter
+
+// Each kind of side has a section, whose heading has these words around "2 sides of MS. 214".
+pub table Kind | opening: Str         | ending: Str {
+  new          | "Please photograph " | "."
+  retake       | "Please retake "     | ", as the images that we have can't be read."
 }
 
-pub fn letter(shelfmark: Str, library: Numbering, wordings: [Text]) -> Text {
-  proved require every wording in wordings { not wording.has('\n') }
-  claim if not shelfmark.has('\n') { has_items(result, wordings) }
+pub Kind is Json
 
-  var text = "Please photograph {wordings.size.with_noun("side", "sides")} of {shelfmark}."
-  text.add(" The numbers are those of your own numbering ({library}).")
-  text.add("\n\n")
-  for at, wording in wordings {
-    invariant text.size > 0 and text[text.size - 1] == '\n'
-    invariant if not shelfmark.has('\n') { has_items(text, wordings[..at]) }
+// One side of a follow-up.
+pub data Entry {
+  position: Int,
+  face: Face,
+  folio: Folio?,
+  wording: Text,
+  kind: Kind,
+  remark: Text = "",  // what its line in the letter adds to the wording
+}
 
-    spec before = text.bytes[..text.size - 1]
-    text.add("- {wording}\n")
-    proof parts_join(before, '\n', "")
-    proof parts_join("- " + wording.bytes, '\n', "")
-    proof parts_join(before, '\n', "- " + wording.bytes + "\n")
-  }
+pub Entry is Json { skip remark }
 
-  text
+pub fn Entry.side(self) -> Side { Side { position: @position, face: @face } }
+
+pub spec fn Entry.is_one_line(self) -> Bool { not @wording.has('\n') and not @remark.has('\n') }
+
+// After its heading, a section has a line for each entry of its kind, between two blank ones.
+spec fn is_section(rows: [[u8]], kind: Kind, entries: [Entry]) -> Bool {
+  listed = entries.filter(entry => entry.kind == kind)
+  if listed.is_empty() { return rows.is_empty() }
+  rows.size == listed.size + 3
+    and rows[0].starts_with(kind.opening)
+    and rows[1].is_empty()
+    and rows[rows.size - 1].is_empty()
+    and every at, entry in listed {
+      rows[at + 2] == "- " + entry.wording.bytes + entry.remark.bytes
+    }
+}
+
+spec fn section_size(kind: Kind, entries: [Entry]) -> Int {
+  listed = entries.filter(entry => entry.kind == kind)
+  if listed.is_empty() { 0 } else { listed.size + 3 }
+}
+
+// The letter is those sections, in this order, and nothing else.
+pub spec fn has_sections(letter: [u8], entries: [Entry]) -> Bool {
+  rows = letter.parts('\n')
+  retakes = section_size(:new, entries)
+  retakes <= rows.size
+    and is_section(rows[..retakes], :new, entries)
+    and is_section(rows[retakes..], :retake, entries)
+}
+
+// There's none if there's nothing to ask for.
+pub fn letter(shelfmark: Str, library: Numbering, entries: [Entry]) -> Text? {
+  proved require every entry in entries { entry.is_one_line() }
+  claim (result is none) == entries.is_empty()
+  claim if result is some(text) and not shelfmark.has('\n') { has_sections(text, entries) }
+
+  if entries.is_empty() { return none }
+  Kind.all.flat_map(kind => section(shelfmark, library, kind, entries)).join("\n")
+}
+
+fn section(shelfmark: Str, library: Numbering, kind: Kind, entries: [Entry]) -> List<Text> {
+  listed = entries.filter(entry => entry.kind == kind)
+  if listed.is_empty() { return [] }
+
+  var heading = "{kind.opening}{listed.size.with_noun("side", "sides")} of {shelfmark}{kind.ending}"
+  heading.add(" The numbers are those of your own numbering ({library}).")
+  var rows: List<Text> = [heading, ""]
+  for entry in listed { rows.push("- {entry.wording}{entry.remark}") }
+  rows.push("")
+  rows
 }

@@ -18,7 +18,16 @@ data Leaf { catalog: Int?, pencil: Int? }
 fn spell(name: Int) -> Text { "{numbers[name / 2]}{if name % 2 == 0 { "r" } else { "v" }}" }
 fn label_of(names: [Int]) -> Text { names.map(name => spell(name)).join("-") }
 
-data Photo { id: Int, delivery: Int, numbering: Text?, names: List<Int>, is_readable: Bool = true }
+data Photo {
+  id: Int,
+  delivery: Int,
+  file: Text,
+  reference: Text,
+  numbering: Text?,
+  names: List<Int>,
+  is_readable: Bool = true,
+}
+
 data Wish { id: Int, ranges: List<(Int, Int)> }
 type Flag = number(wish: Int, number: Int) | photo(Photo)
 
@@ -173,6 +182,17 @@ fn Model.passed_over(self, wish: Wish) -> List<Int> {
   })
 }
 
+const kinds: [Str] = ["new", "retake"]
+
+fn Model.kind(self, place: Int) -> Text {
+  if @photos_of(place).any(photo => not photo.is_readable) { "retake" } else { "new" }
+}
+
+fn Model.remark(self, place: Int) -> Text {
+  photo = @photos_of(place).last() else return ""
+  ": in place of {photo.file}, from delivery {photo.reference}"
+}
+
 // ## What the server has to say
 
 fn places_at(reply: Reply, list: Str) -> List<Int> {
@@ -206,6 +226,24 @@ fn Model.expect_sides(self, study: Study, wish: Wish) {
   }
 }
 
+const openings: [Str] = ["Please photograph", "Please retake"]
+
+fn Model.expect_letter(self, letter: Str, missing: [Int], wordings: [Text]) {
+  var paragraphs = "{letter}\n".split_text("\n\n").map(paragraph => "{paragraph}")
+  for nth, kind in kinds {
+    var items = List<Text>()
+    for at, place in missing {
+      if @kind(place) == kind { items.push("- {wordings[at]}{@remark(place)}") }
+    }
+
+    if items.is_empty() { continue }
+    expect paragraphs.remove(0).starts_with("{openings[nth]} {items.size} side")
+    expect paragraphs.remove(0) == items.join("\n")
+  }
+
+  expect paragraphs == [""]
+}
+
 fn Model.expect_follow_up(self, study: Study) {
   missing = in_order(@wishes.flat_map(wish => @places(wish))).filter(place => not @holds(place))
   draft = historian().get("{study.path}/follow-up")
@@ -219,10 +257,8 @@ fn Model.expect_follow_up(self, study: Study) {
     expect (wordings[at] == name) == (@positions("pencil", number).size == 1)
   }
 
-  if missing.size > 0 {
-    items = wordings.map(wording => "- {wording}\n").join("")
-    expect draft.text_at("letter").cut_text("\n\n").1 == items
-  }
+  expect column(draft, "sides", "kind") == missing.map(place => @kind(place))
+  if missing.size > 0 { @expect_letter(draft.text_at("letter"), missing, wordings) }
 
   wishes = @wishes.filter(wish => @status(wish) == "flagged").map(wish => wish.id)
   photos = @photos.filter(each => each.is_readable and @start(each) is none).map(each => each.id)
@@ -345,7 +381,8 @@ fn Model.deliver(edit self, edit rng: random.Rng, study: Study, reference: Str) 
   reply = study.librarian.post("{study.path}/deliveries", body)
   for at, names in sent {
     id = reply.int_at("image_ids.{at}")
-    @photos.push(Photo { id, delivery: reply.int_at("id"), numbering, names })
+    file = "{reference}-{at}.tif"
+    @photos.push(Photo { id, delivery: reply.int_at("id"), file, reference, numbering, names })
   }
 }
 
