@@ -1,0 +1,58 @@
+// Finds a sent follow-up's sides in the table as it is now, by the numbering that its letter used.
+import json { Json }
+import ./concordance { Citation, Concordance, Numbering, Numbers, Side }
+import ./folio { Number }
+
+// What's kept from the moment when a follow-up is recorded, to follow its sides by.
+pub data Trail {
+  numbering: Numbering,
+  numbers: List<Number?>,  // what each leaf had in that numbering, in the order of the binding
+  sides: List<Side>,
+}
+
+pub Trail is Json
+
+pub fn numbers_of(book: Concordance, numbering: Numbering) -> List<Number?> {
+  book.leaves.map(numbers => numbers.get(numbering))
+}
+
+// The number that the leaf had, if it was alone in having it.
+spec fn Trail.sole_number(self, position: Int) -> Number? {
+  if not (1 <= position <= @numbers.size) { return none }
+  number = try @numbers[position - 1]
+  if @numbers.count(each => each == number) == 1 { number } else { none }
+}
+
+spec fn Trail.is_as_it_was(self, leaves: [Numbers]) -> Bool {
+  leaves.size == @numbers.size
+    and every at, numbers in leaves { numbers.get(@numbering) == @numbers[at] }
+}
+
+// Whether the side that was sent is the one that's now at `found`.
+pub spec fn Trail.finds(self, leaves: [Numbers], sent: Side, found: Side) -> Bool {
+  found.face == sent.face and match @sole_number(sent.position) {
+    some(number) => Citation { numbering: @numbering, number }.fits_only(leaves, found.position)
+    none => found.position == sent.position and @is_as_it_was(leaves)
+  }
+}
+
+// Where each of its sides is now. It's none for one that's untraced.
+pub fn Trail.trace(self, book: Concordance) -> List<Side?> {
+  claim result.size == @sides.size
+  claim every at, sent in @sides {
+    every found: Side { (result[at] == found) == @finds(book.leaves, sent, found) }
+  }
+
+  var uses = Map<Number?, Int>()
+  for number in @numbers { uses.increment(number) }
+
+  is_unchanged = numbers_of(book, @numbering) == @numbers
+  @sides.map(sent => {
+    if @numbers.get(sent.position - 1) is some(some(number)) and uses.get(number) == 1 {
+      position = try book.only_leaf(Citation { numbering: @numbering, number })
+      return Side { position, face: sent.face }
+    }
+
+    if is_unchanged { sent } else { none }
+  })
+}
