@@ -227,6 +227,17 @@ pub fn Reader.settlements_to_remove(self) -> tables.ByAnyone<Settlements> {
   @all_settlements().by_anyone()
 }
 
+pub type FollowUps {}
+
+FollowUps is tables.OfParent {
+  Parent = Manuscripts
+  name = "follow_up"
+  parent_column = "manuscript_id"
+  fixed = ["reference", "sent_on", "letter", "sides", "counts", "trail"]
+}
+
+pub fn Reader.follow_ups(self) -> sql.Writable<FollowUps> { @rows_of<FollowUps>() }
+
 pub type Bills {}
 
 Bills is tables.OfParent {

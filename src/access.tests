@@ -29,6 +29,7 @@ fn set_up_library(name: Str) -> Customer {
   }
 
   expect study.assistant.delete("{study.path}/passages/{passage}/settlements/102").status() == 204
+  expect study.record("{name} follow-up").status() == 201
   expect study.librarian.post("{study.path}/bills", bill_of("{name} invoice", "40")).status() == 201
   next = study.librarian.get("{study.path}/images?limit=1").text_at("next")
   expect study.librarian.get("{study.path}/images?after={next.percent_encode()}").status() == 200
@@ -41,6 +42,7 @@ fn set_up_library(name: Str) -> Customer {
       "POST /manuscripts",
       "POST /manuscripts/:manuscript/orders",
       "PUT DELETE /manuscripts/:manuscript/passages/*",
+      "POST DELETE /manuscripts/:manuscript/follow-ups/*",
       "/manuscripts/:manuscript/images/:id/unreadable",
     ],
     refused: [
@@ -58,6 +60,7 @@ fn set_up_library(name: Str) -> Customer {
         [study.librarian],
         "select id, unreadable_because from image where unreadable_because is not null",
       ),
+      ([study.librarian, study.assistant], "select * from follow_up"),
     ],
     never_sees: [([study.assistant], "select reference from bill")],
   }

@@ -153,5 +153,21 @@ pub Migrations is db.Schema {
         on bill (manuscript_id, {references.key})
         """,
     ),
+    db.step(
+      "create_follow_up",
+      """
+        create table follow_up (
+          id bigserial primary key,
+          manuscript_id bigint not null references manuscript,
+          reference text not null,
+          sent_on date not null,
+          letter text not null,
+          sides jsonb not null,
+          counts jsonb not null,
+          trail jsonb not null,
+          unique (manuscript_id, id));
+        create unique index follow_up_by_reference on follow_up (manuscript_id, {references.key})
+        """,
+    ),
   ]
 }

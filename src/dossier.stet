@@ -93,6 +93,11 @@ pub fn Dossier.load_unsettled(reader: Reader, edit tx: Tx) -> Dossier {
   Dossier(manuscript, book, passage_rows, deliveries.load_images(reader, edit tx))
 }
 
+// This is for a write that goes by the settlements.
+pub fn Dossier.load(reader: Reader, edit tx: Tx) -> Dossier {
+  Dossier.load_unsettled(reader, edit tx).with_answers(settlements.load(reader, edit tx))
+}
+
 // Reads the dossier as it is at one moment, and makes a report of it. That can take seconds, so it
 // happens after the database's connection has been given back, and in turns with other requests.
 pub fn report<R: Copy + Owned>(

@@ -1,6 +1,8 @@
-// The draft of a follow-up order. It's worked out afresh each time, and neither saved nor sent.
+// The draft of a follow-up order. It's worked out afresh each time.
+import codec
 import error
 import json { Json }
+import sha256
 import server/db { Tx }
 import server/http
 import server/verbs { Verbs }
@@ -8,7 +10,6 @@ import ./access { Reader }
 import ./concordance { Numbering, Side }
 import ./deliveries
 import ./dossier { Dossier }
-import ./fields { on_one_line }
 import ./folio { Folio }
 import ./follow_up { Entry, has_sections, leads_to }
 import ./passages { never_drops_a_side }
@@ -19,22 +20,28 @@ pub fn add_routes(edit router: http.Router<Text>) {
   })
 }
 
-data Draft is Json {
+pub data Draft is Json {
   numbering: Numbering,
   sides: List<Entry>,
   letter: Text?,  // There's none if there's nothing to ask for.
+  basis: Text,
   // Settling a flagged passage may add sides, and settling a flagged image may take some away.
   is_final: Bool,
   flagged_passages: List<Int>,
   flagged_images: List<Int>,
 }
 
+// A fingerprint of the sides and the letter. The letter names the numbering.
+pub fn basis_of(sides: [Entry], letter: Str?) -> Text {
+  codec.hex(sha256.sha256("{json.encode(sides)}\n{letter else ""}")[..16])
+}
+
 // What a letter refers back to. No other report needs it, so it's no part of the dossier.
-data History {
+pub data History {
   marked_deliveries: Map<Int, Text>,  // their references, by id
 }
 
-fn History.load(reader: Reader, edit tx: Tx) -> History {
+pub fn History.load(reader: Reader, edit tx: Tx) -> History {
   History { marked_deliveries: deliveries.load_marked(reader, edit tx) }
 }
 
@@ -42,7 +49,7 @@ fn show_follow_up(reader: Reader, request: http.Request) -> Draft {
   dossier.report_with(reader, request, tx => History.load(reader, edit tx), draft_follow_up)
 }
 
-fn draft_follow_up(known: Dossier, history: History) -> Draft {
+pub fn draft_follow_up(known: Dossier, history: History) -> Draft {
   claim succeeds == (known.manuscript.library_numbering is not none)
 
   // It has every missing side once and no other, by the library's number for that leaf.
@@ -110,25 +117,42 @@ fn draft_follow_up(known: Dossier, history: History) -> Draft {
 
   last_unreadable = known.last_unreadable()
   sides = follow_up.lines(known.book, numbering, known.passages(), known.images()).map(line => {
-    (side, wording) = (line.side, line.wording(known.book, numbering))
-    entry = Entry {
-      position: side.position,
-      face: side.face,
+    Entry {
+      position: line.side.position,
+      face: line.side.face,
       folio: line.folio,
-      wording,
-      kind: :new,
+      wording: line.wording(known.book, numbering),
+      kind: if last_unreadable.has(line.side) { :retake } else { :new },
     }
-
-    image = known.delivered[last_unreadable.get(side) else return entry].row
-    remark =
-      ": in place of {image.file}, from delivery {history.marked_deliveries[image.delivery_id]}"
-    Entry { ..entry, kind: :retake, remark: on_one_line(remark) }
   })
 
-  letter = follow_up.letter(manuscript.shelfmark, numbering, sides)
+  remarks = remarks_on(known, history, last_unreadable, sides)
+  letter = follow_up.letter(manuscript.shelfmark, numbering, sides, remarks)
+  basis = basis_of(sides, letter)
   (flagged_passages, flagged_images) = (flagged_passage_ids(known), flagged_image_ids(known))
   is_final = flagged_passages.is_empty() and flagged_images.is_empty()
-  Draft { numbering, sides, letter, is_final, flagged_passages, flagged_images }
+  Draft { numbering, sides, letter, basis, is_final, flagged_passages, flagged_images }
+}
+
+// What the letter adds to the wordings of the sides that aren't new.
+fn remarks_on(
+  known: Dossier,
+  history: History,
+  last_unreadable: Map<Side, Int>,
+  sides: [Entry],
+) -> Map<Side, Text> {
+  var remarks = Map<Side, Text>()
+  for entry in sides {
+    remarks[entry.side()] = match entry.kind {
+      :new => continue
+      :retake => {
+        image = known.delivered[last_unreadable[entry.side()]].row
+        "in place of {image.file}, from delivery {history.marked_deliveries[image.delivery_id]}"
+      }
+    }
+  }
+
+  remarks
 }
 
 spec fn is_flagged_passage(known: Dossier, id: Int) -> Bool {

@@ -30,8 +30,9 @@ test "the follow-up covers all orders, and is empty once the library has filled 
       """
 
     _ = study.deliver("second", ["4r", "4v"])
-    expect historian().get(path).body
-      == `{"numbering":"pencil","sides":[],"is_final":true,"flagged_passages":[],"flagged_images":[]}`
+    filled = historian().get(path)
+    expect filled.body.replace(filled.text_at("basis"), "")
+      == `{"numbering":"pencil","sides":[],"basis":"","is_final":true,"flagged_passages":[],"flagged_images":[]}`
   })
 }
 

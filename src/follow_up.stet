@@ -1,6 +1,7 @@
 // What to ask the library for next, in its own numbering.
 import json { Json }
 import ./concordance { Citation, Concordance, Numbering, Numbers, Side }
+import ./fields { on_one_line }
 import ./folio { Face, Folio }
 import ./images { Image, held_sides, is_held }
 import ./passages { Passage }
@@ -141,20 +142,15 @@ pub table Kind | opening: Str         | ending: Str {
 pub Kind is Json
 
 // One side of a follow-up.
-pub data Entry {
-  position: Int,
-  face: Face,
-  folio: Folio?,
-  wording: Text,
-  kind: Kind,
-  remark: Text = "",  // what its line in the letter adds to the wording
-}
-
-pub Entry is Json { skip remark }
+pub data Entry { position: Int, face: Face, folio: Folio?, wording: Text, kind: Kind }
+pub Entry is Json
 
 pub fn Entry.side(self) -> Side { Side { position: @position, face: @face } }
 
-pub spec fn Entry.is_one_line(self) -> Bool { not @wording.has('\n') and not @remark.has('\n') }
+// A side's line is its wording, and then perhaps a remark.
+spec fn is_line_of(row: [u8], entry: Entry) -> Bool {
+  row == "- " + entry.wording.bytes or row.starts_with("- " + entry.wording.bytes + ": ")
+}
 
 // After its heading, a section has a line for each entry of its kind, between two blank ones.
 spec fn is_section(rows: [[u8]], kind: Kind, entries: [Entry]) -> Bool {
@@ -164,9 +160,7 @@ spec fn is_section(rows: [[u8]], kind: Kind, entries: [Entry]) -> Bool {
     and rows[0].starts_with(kind.opening)
     and rows[1].is_empty()
     and rows[rows.size - 1].is_empty()
-    and every at, entry in listed {
-      rows[at + 2] == "- " + entry.wording.bytes + entry.remark.bytes
-    }
+    and every at, entry in listed { is_line_of(rows[at + 2], entry) }
 }
 
 spec fn section_size(kind: Kind, entries: [Entry]) -> Int {
@@ -184,23 +178,39 @@ pub spec fn has_sections(letter: [u8], entries: [Entry]) -> Bool {
 }
 
 // There's none if there's nothing to ask for.
-pub fn letter(shelfmark: Str, library: Numbering, entries: [Entry]) -> Text? {
-  proved require every entry in entries { entry.is_one_line() }
+pub fn letter(
+  shelfmark: Str,
+  library: Numbering,
+  entries: [Entry],
+  remarks: Map<Side, Text>,
+) -> Text? {
+  proved require every entry in entries { not entry.wording.has('\n') }
   claim (result is none) == entries.is_empty()
   claim if result is some(text) and not shelfmark.has('\n') { has_sections(text, entries) }
 
   if entries.is_empty() { return none }
-  Kind.all.flat_map(kind => section(shelfmark, library, kind, entries)).join("\n")
+  Kind.all.flat_map(kind => section(shelfmark, library, kind, entries, remarks)).join("\n")
 }
 
-fn section(shelfmark: Str, library: Numbering, kind: Kind, entries: [Entry]) -> List<Text> {
+fn section(
+  shelfmark: Str,
+  library: Numbering,
+  kind: Kind,
+  entries: [Entry],
+  remarks: Map<Side, Text>,
+) -> List<Text> {
   listed = entries.filter(entry => entry.kind == kind)
   if listed.is_empty() { return [] }
 
   var heading = "{kind.opening}{listed.size.with_noun("side", "sides")} of {shelfmark}{kind.ending}"
   heading.add(" The numbers are those of your own numbering ({library}).")
   var rows: List<Text> = [heading, ""]
-  for entry in listed { rows.push("- {entry.wording}{entry.remark}") }
+  for entry in listed { rows.push(entry.line(remarks)) }
   rows.push("")
   rows
+}
+
+fn Entry.line(self, remarks: Map<Side, Text>) -> Text {
+  remark = remarks.get(@side()) else return "- {@wording}"
+  "- {@wording}: {on_one_line(remark)}"
 }

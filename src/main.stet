@@ -20,6 +20,7 @@ import ./manuscripts
 import ./numbering_tables
 import ./orders
 import ./reports
+import ./sent_follow_ups
 
 fn add_routes(edit router: http.Router<Text>) {
   accounts.add_routes(edit router)
@@ -30,6 +31,7 @@ fn add_routes(edit router: http.Router<Text>) {
   deliveries.add_routes(edit router)
   reports.add_routes(edit router)
   drafts.add_routes(edit router)
+  sent_follow_ups.add_routes(edit router)
   flags.add_routes(edit router)
   bills.add_routes(edit router)
   router.health("/healthz", () => true)

@@ -1,5 +1,6 @@
-// What an order, a delivery or a bill is known by. A reference is kept as it was typed. Two are the
-// same if they differ only in white space at either end, or in the case of A to Z.
+// What an order, a delivery, a bill or a follow-up is known by. A reference is kept as it was
+// typed. Two are the same if they differ only in white space at either end, or in the case of A to
+// Z.
 import sql { Sql }
 
 // Each character that Unicode calls White_Space.

@@ -126,8 +126,20 @@ pub fn Study.settle(
   who.put("{passage}/settlements/{number}", answer.put("positions", positions).finish())
 }
 
-pub fn Study.follow_up(self) -> List<Text> {
-  column(historian().get("{@path}/follow-up"), "sides", "wording")
+pub fn Study.draft(self) -> Reply { historian().get("{@path}/follow-up") }
+pub fn Study.follow_up(self) -> List<Text> { column(@draft(), "sides", "wording") }
+
+pub fn follow_up_of(reference: Str, basis: Str) -> Text {
+  json.object()
+    .put("reference", reference)
+    .put("sent_on", "2027-01-08")
+    .put("basis", basis)
+    .finish()
+}
+
+// Records the draft as it is now.
+pub fn Study.record(self, reference: Str) -> Reply {
+  historian().post("{@path}/follow-ups", follow_up_of(reference, @draft().text_at("basis")))
 }
 
 pub fn bill_of(reference: Str, amount: Str, currency: Str = "EUR") -> Text {
