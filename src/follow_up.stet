@@ -6,11 +6,16 @@ import ./folio { Face, Folio }
 import ./images { Image, held_sides, is_held }
 import ./passages { Passage }
 
-spec fn is_missing(leaves: [Numbers], passages: [Passage], images: [Image], side: Side) -> Bool {
+pub spec fn is_missing(
+  leaves: [Numbers],
+  passages: [Passage],
+  images: [Image],
+  side: Side,
+) -> Bool {
   (any passage in passages { passage.requests(leaves, side) }) and not is_held(leaves, images, side)
 }
 
-fn missing_sides(book: Concordance, passages: [Passage], images: [Image]) -> List<Side> {
+pub fn missing_sides(book: Concordance, passages: [Passage], images: [Image]) -> List<Side> {
   claim every side: Side {
     result.has(side) == is_missing(book.leaves, passages, images, side)
   }

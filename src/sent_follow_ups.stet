@@ -1,4 +1,4 @@
-// Recording a draft as sent, and reading it back.
+// Recording a draft as sent, and reading it back with what has become of its sides.
 import error
 import format { Flat }
 import json { Json }
@@ -12,15 +12,16 @@ import ./dossier { Dossier }
 import ./drafts { History, draft_follow_up }
 import ./fields { Added, Items, Name }
 import ./follow_up { Entry }
-import ./outbox { Counts, Sent, Unsaved }
+import ./outbox { Counts, InFull, Sent, Unsaved }
+import ./states { Standing, State, has_state, states }
 import ./tracing { Trail }
 
 const max_follow_ups = 50  // for each manuscript
 
 pub fn add_routes(edit router: http.Router<Text>) {
   router.with(dossier.limits, slow => {
-    slow.query("GET /manuscripts/:manuscript/follow-ups", list_follow_ups)
-    slow.query("GET /manuscripts/:manuscript/follow-ups/:id", show_follow_up)
+    slow.read("GET /manuscripts/:manuscript/follow-ups", list_follow_ups)
+    slow.read("GET /manuscripts/:manuscript/follow-ups/:id", show_follow_up)
     slow.change("POST /manuscripts/:manuscript/follow-ups", record_follow_up)
   })
 
@@ -61,6 +62,7 @@ fn check_draft(known: Dossier, history: History, new: NewFollowUp) -> Unsaved {
     numbering: draft.numbering,
     numbers: tracing.numbers_of(known.book, draft.numbering),
     sides: draft.sides.map(entry => entry.side()),
+    last_image_id: known.delivered.keys().max() else 0,
   }
 
   Unsaved { reference: new.reference, sent_on: new.sent_on, letter, sides: draft.sides, trail }
@@ -70,34 +72,60 @@ fn remove_follow_up(historian: Historian, edit tx: Tx, id: Int) {
   outbox.remove(historian, edit tx, id)
 }
 
-data Summary is Json { id: Int, reference: Text, sent_on: Date, counts: Counts }
+data Summary is Json { id: Int, reference: Text, sent_on: Date, counts: Counts, awaited: Int }
 
-fn summarize(sent: Sent) -> Summary {
+fn summarize(sent: Sent, present: [State]) -> Summary {
   Summary {
     id: sent.id,
     reference: sent.reference,
     sent_on: sent.sent_on,
     counts: sent.counts.value,
+    awaited: present.count(state => state == :awaited),
   }
 }
 
-fn list_follow_ups(reader: Reader, edit tx: Tx) -> Items<Summary> {
-  Items { items: outbox.load(reader, edit tx).map(sent => summarize(sent)) }
+fn list_follow_ups(reader: Reader, request: http.Request) -> Items<Summary> {
+  dossier.report_with(
+    reader,
+    request,
+    tx => outbox.load(reader, edit tx),
+    (known, all) => {
+      standing = Standing.of(known)
+      Items { items: all.map(sent => summarize(sent, states(known, standing, sent.trail.value))) }
+    },
+  )
 }
+
+data SideView { entry: Flat<Entry>, state: State }
 
 data FollowUpView is Json {
   summary: Flat<Summary>,
   numbering: Numbering,
   letter: Text,
-  sides: List<Entry>,
+  sides: List<SideView>,
 }
 
-fn show_follow_up(reader: Reader, edit tx: Tx, id: Int) -> FollowUpView {
-  full = outbox.load_one(reader, edit tx, id)
+fn show_follow_up(reader: Reader, request: http.Request, id: Int) -> FollowUpView {
+  dossier.report_with(reader, request, tx => outbox.load_one(reader, edit tx, id), view_of)
+}
+
+fn view_of(known: Dossier, full: InFull) -> FollowUpView {
+  // Whatever the dossier has now, the letter and the sides are those that were saved.
+  claim result.letter == full.letter
+  claim result.sides.map(side => side.entry.value) == full.sides.value
+  claim every at, side in result.sides {
+    has_state(known, full.sent.trail.value, full.sent.trail.value.sides[at], side.state)
+  }
+
+  (trail, entries) = (full.sent.trail.value, full.sides.value)
+  present = states(known, Standing.of(known), trail)
   FollowUpView {
-    summary: Flat(summarize(full.sent)),
-    numbering: full.sent.trail.value.numbering,
+    summary: Flat(summarize(full.sent, present)),
+    numbering: trail.numbering,
     letter: full.letter,
-    sides: full.sides.value,
+    sides: List.filled_by(entries.size, at => SideView {
+      entry: Flat(entries[at]),
+      state: present[at],
+    }),
   }
 }

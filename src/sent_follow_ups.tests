@@ -35,6 +35,15 @@ fn study_with_a_blurred_verso() -> Study {
   study
 }
 
+// The list has to agree on how many of them are awaited.
+fn states_in(study: Study, id: Int) -> List<Text> {
+  found = column(historian().get("{study.path}/follow-ups/{id}"), "sides", "state")
+  listed = historian().get("{study.path}/follow-ups")
+  at = column(listed, "items", "id").find("{id}") else panic("it's listed")
+  expect listed.int_at("items.{at}.awaited") == found.count(state => state == "awaited")
+  found
+}
+
 test "the historian records the draft, and whoever sees the manuscript reads that very letter" {
   with_server(() => {
     study = study_with_a_blurred_verso()
@@ -61,11 +70,11 @@ test "the historian records the draft, and whoever sees the manuscript reads tha
 
     for who in [historian(), study.assistant, study.librarian] {
       expect who.get(path).json_at("items")
-        == `[{"id":1,"reference":"F-1","sent_on":"2027-01-08","counts":{"new":3,"retake":1}}]`
+        == `[{"id":1,"reference":"F-1","sent_on":"2027-01-08","counts":{"new":3,"retake":1},"awaited":4}]`
       kept = who.get("{path}/1")
       expect kept.text_at("letter") == draft.text_at("letter")
       expect kept.text_at("numbering") == "pencil" and kept.text_at("reference") == "F-1"
-      expect kept.json_at("sides") == draft.json_at("sides")
+      expect kept.json_at("sides") == draft.json_at("sides").replace("}", `,"state":"awaited"}`)
     }
 
     leiden = Study("Or.")
@@ -161,6 +170,78 @@ test "a follow-up that races a correction is saved as it was read, or refused" {
     } else {
       expect refusal(replies[0]) == "draft_changed"
         and historian().get(path).json_at("items") == "[]"
+    }
+  })
+}
+
+// ## Following a side
+
+test "only an image that's entered after the follow-up makes a side unreadable" {
+  with_server(() => {
+    study = Study("Hunt")
+    study.enter_table("1/1 2/2")
+    _ = study.order("March", ["1r-1v"])
+    earlier = study.deliver("D-1", ["2r"])[0]
+    study.mark_unreadable(earlier)
+    removed = deliver(study, "D-2", [("a.tif", "2v")]).int_at("id")
+    expect study.record("F-1").status() == 201
+
+    label = `{"numbering":"pencil","label":"1r"}`
+    expect study.librarian.put("{study.path}/images/{earlier}/label", label).status() == 204
+    expect study.librarian.delete("{study.path}/deliveries/{removed}").status() == 204
+    expect states_in(study, 1) == ["awaited", "awaited"]
+
+    later = deliver(study, "D-3", [("b.tif", "1r"), ("c.tif", "1v-9r")])
+    expect states_in(study, 1) == ["received", "awaited"]
+    for at in 0..2 { study.mark_unreadable(later.int_at("image_ids.{at}")) }
+    expect states_in(study, 1) == ["unreadable", "awaited"]
+    expect historian().delete("{study.path}/deliveries/{later.int_at("id")}").status() == 204
+    expect states_in(study, 1) == ["awaited", "awaited"]
+  })
+}
+
+test "a side has the first state that fits" {
+  with_server(() => {
+    study = Study("Hunt")
+    study.enter_table("1/1 2/2")
+    passage = study.order("March", ["1r-2r"])[0]
+    expect study.record("F-1").status() == 201
+    study.mark_unreadable(study.deliver("D-1", ["1r", "1v", "2r"])[1])
+    expect historian().delete("{study.path}/passages/{passage}").status() == 204
+    study.enter_table("1/1 2")
+    expect states_in(study, 1) == ["received", "unwanted", "untraced"]
+  })
+}
+
+test "a side is untraced once another leaf has its number" {
+  with_server(() => {
+    study = Study("Hunt")
+    study.enter_table("1/1 2/2")
+    _ = study.order("March", ["2r"])
+    expect study.record("F-1").status() == 201
+    study.enter_table("1/2 2/2")
+    expect states_in(study, 1) == ["untraced"]
+    expect column(study.draft(), "sides", "position") == ["2"]
+    expect column(study.draft(), "sides", "kind") == ["new"]
+  })
+}
+
+test "a delivery that races a follow-up either stops it, or counts as entered after it" {
+  set_time_limit(120s)
+  with_server(() => {
+    study = study_with_a_blurred_verso()
+    sent = follow_up_of("F-1", study.draft().text_at("basis"))
+    replies = at_once(2, i => {
+      if i == 0 { return historian().post("{study.path}/follow-ups", sent) }
+      deliver(study, "D-2", [("c.tif", "2v")])
+    })
+
+    study.mark_unreadable(replies[1].int_at("image_ids.0"))
+    if replies[0].status() == 201 {
+      expect states_in(study, replies[0].int_at("id"))
+        == ["unreadable", "awaited", "awaited", "awaited"]
+    } else {
+      expect refusal(replies[0]) == "draft_changed"
     }
   })
 }

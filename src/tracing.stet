@@ -8,6 +8,7 @@ pub data Trail {
   numbering: Numbering,
   numbers: List<Number?>,  // what each leaf had in that numbering, in the order of the binding
   sides: List<Side>,
+  last_image_id: Int,  // An image with a higher id was entered afterward.
 }
 
 pub Trail is Json

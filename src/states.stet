@@ -1,0 +1,68 @@
+// What has become of each side that a follow-up asked for. It's worked out afresh each time.
+import json { Json }
+import ./concordance { Side }
+import ./dossier { Dossier }
+import ./follow_up
+import ./images { held_sides }
+import ./tracing { Trail }
+
+pub type State = untraced | received | unwanted | unreadable | awaited
+pub State is Json
+
+// The state of a sent side that has been traced to this one.
+spec fn true_state(known: Dossier, trail: Trail, side: Side) -> State {
+  if known.holds(side) { return :received }
+  if not known.wants(side) { return :unwanted }
+  has_come = any id, each in known.delivered {
+    id > trail.last_image_id and each.image.shows(known.book.leaves, side)
+  }
+
+  if has_come { :unreadable } else { :awaited }
+}
+
+pub spec fn has_state(known: Dossier, trail: Trail, sent: Side, state: State) -> Bool {
+  if state == :untraced {
+    return every side: Side { not trail.finds(known.book.leaves, sent, side) }
+  }
+
+  any side: Side {
+    trail.finds(known.book.leaves, sent, side) and state == true_state(known, trail, side)
+  }
+}
+
+// How each of the manuscript's sides stands. It's gathered once for all the follow-ups.
+pub data Standing { held: Set<Side>, missing: Set<Side>, last_unreadable: Map<Side, Int> }
+
+pub spec fn Standing.is_true_of(self, known: Dossier) -> Bool {
+  known.has_last_unreadable(@last_unreadable) and every side: Side {
+    @held.has(side) == known.holds(side)
+      and @missing.has(side) == (known.wants(side) and not known.holds(side))
+  }
+}
+
+pub fn Standing.of(known: Dossier) -> Standing {
+  claim result.is_true_of(known)
+
+  images = known.images()
+  Standing {
+    held: held_sides(known.book, images),
+    missing: Set.of(follow_up.missing_sides(known.book, known.passages(), images)),
+    last_unreadable: known.last_unreadable(),
+  }
+}
+
+fn Standing.state(self, trail: Trail, side: Side) -> State {
+  if @held.has(side) { return :received }
+  if not @missing.has(side) { return :unwanted }
+  if @last_unreadable.get(side) is some(id) and id > trail.last_image_id { return :unreadable }
+  :awaited
+}
+
+// They're in the order that the sides were sent.
+pub fn states(known: Dossier, standing: Standing, trail: Trail) -> List<State> {
+  proved require standing.is_true_of(known)
+  claim result.size == trail.sides.size
+  claim every at, sent in trail.sides { has_state(known, trail, sent, result[at]) }
+
+  trail.trace(known.book).map(found => standing.state(trail, found else return :untraced))
+}
