@@ -11,8 +11,10 @@ import ./concordance { Numbering, Side }
 import ./deliveries
 import ./dossier { Dossier }
 import ./folio { Folio }
-import ./follow_up { Entry, has_sections, leads_to }
+import ./follow_up { Entry, Kind, has_sections, leads_to }
+import ./outbox { Sent }
 import ./passages { never_drops_a_side }
+import ./states { Standing, awaits, is_first_to_await }
 
 pub fn add_routes(edit router: http.Router<Text>) {
   router.with(dossier.limits, slow => {
@@ -38,11 +40,15 @@ pub fn basis_of(sides: [Entry], letter: Str?) -> Text {
 
 // What a letter refers back to. No other report needs it, so it's no part of the dossier.
 pub data History {
+  sent: Map<Int, Sent>,               // by id
   marked_deliveries: Map<Int, Text>,  // their references, by id
 }
 
 pub fn History.load(reader: Reader, edit tx: Tx) -> History {
-  History { marked_deliveries: deliveries.load_marked(reader, edit tx) }
+  History {
+    sent: Map.of(outbox.load(reader, edit tx), each => (each.id, each)),
+    marked_deliveries: deliveries.load_marked(reader, edit tx),
+  }
 }
 
 fn show_follow_up(reader: Reader, request: http.Request) -> Draft {
@@ -64,6 +70,24 @@ pub fn draft_follow_up(known: Dossier, history: History) -> Draft {
     result.numbering == library and every line in result.sides {
       line.folio?.number == known.book.leaves[line.position - 1].get(library)
         and (line.folio?.face else line.face) == line.face
+    }
+  }
+
+  // A side is a reminder exactly when some follow-up awaits it, and names the first that does.
+  claim if succeeds {
+    every line in result.sides {
+      (line.kind == :reminder)
+          == (any _, each in history.sent { awaits(known, each.trail.value, line.side()) })
+        and is_first_to_await(known, history.sent, line.follow_up_id, line.side())
+    }
+  }
+
+  // Any other is a retake exactly when an unreadable image shows it.
+  claim if succeeds {
+    every line in result.sides {
+      if line.kind != :reminder {
+        (line.kind == :retake) == any id: Int { known.fails_to_show(id, line.side()) }
+      }
     }
   }
 
@@ -115,23 +139,31 @@ pub fn draft_follow_up(known: Dossier, history: History) -> Draft {
   numbering = manuscript.library_numbering
     else fail error.conflict("The library's numbering table is needed first.", code: "no_table")
 
-  last_unreadable = known.last_unreadable()
+  standing = Standing.of(known)
+  awaited_in = states.first_to_await(known, standing, history.sent)
   sides = follow_up.lines(known.book, numbering, known.passages(), known.images()).map(line => {
     Entry {
       position: line.side.position,
       face: line.side.face,
       folio: line.folio,
       wording: line.wording(known.book, numbering),
-      kind: if last_unreadable.has(line.side) { :retake } else { :new },
+      kind: kind_of(awaited_in.has(line.side), standing.last_unreadable.has(line.side)),
+      follow_up_id: awaited_in.get(line.side),
     }
   })
 
-  remarks = remarks_on(known, history, last_unreadable, sides)
+  remarks = remarks_on(known, history, standing.last_unreadable, sides)
   letter = follow_up.letter(manuscript.shelfmark, numbering, sides, remarks)
   basis = basis_of(sides, letter)
   (flagged_passages, flagged_images) = (flagged_passage_ids(known), flagged_image_ids(known))
   is_final = flagged_passages.is_empty() and flagged_images.is_empty()
   Draft { numbering, sides, letter, basis, is_final, flagged_passages, flagged_images }
+}
+
+table kind_of(is_awaited: Bool, has_unreadable_image: Bool) -> Kind {
+  true  | _     => :reminder
+  false | true  => :retake
+  false | false => :new
 }
 
 // What the letter adds to the wordings of the sides that aren't new.
@@ -148,6 +180,10 @@ fn remarks_on(
       :retake => {
         image = known.delivered[last_unreadable[entry.side()]].row
         "in place of {image.file}, from delivery {history.marked_deliveries[image.delivery_id]}"
+      }
+      :reminder => {
+        earlier = history.sent[entry.follow_up_id else panic("a reminder has a follow-up")]
+        "see {earlier.reference}, sent on {earlier.sent_on}"
       }
     }
   }

@@ -139,15 +139,24 @@ table ordinal_ending(tens: Int, units: Int) -> Str {
 // ## The letter
 
 // Each kind of side has a section, whose heading has these words around "2 sides of MS. 214".
-pub table Kind | opening: Str         | ending: Str {
-  new          | "Please photograph " | "."
-  retake       | "Please retake "     | ", as the images that we have can't be read."
+pub table Kind | opening: Str             | ending: Str {
+  new          | "Please photograph "     | "."
+  retake       | "Please retake "         | ", as the images that we have can't be read."
+  reminder     | "This is a reminder of " | ". These are already on order, and aren't being ordered again."
 }
 
 pub Kind is Json
 
 // One side of a follow-up.
-pub data Entry { position: Int, face: Face, folio: Folio?, wording: Text, kind: Kind }
+pub data Entry {
+  position: Int,
+  face: Face,
+  folio: Folio?,
+  wording: Text,
+  kind: Kind,
+  follow_up_id: Int?,  // for a reminder, the first follow-up that awaits it
+}
+
 pub Entry is Json
 
 pub fn Entry.side(self) -> Side { Side { position: @position, face: @face } }
@@ -177,9 +186,11 @@ spec fn section_size(kind: Kind, entries: [Entry]) -> Int {
 pub spec fn has_sections(letter: [u8], entries: [Entry]) -> Bool {
   rows = letter.parts('\n')
   retakes = section_size(:new, entries)
-  retakes <= rows.size
+  reminders = retakes + section_size(:retake, entries)
+  reminders <= rows.size
     and is_section(rows[..retakes], :new, entries)
-    and is_section(rows[retakes..], :retake, entries)
+    and is_section(rows[retakes..reminders], :retake, entries)
+    and is_section(rows[reminders..], :reminder, entries)
 }
 
 // There's none if there's nothing to ask for.

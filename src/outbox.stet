@@ -11,13 +11,14 @@ import ./follow_up { Entry }
 import ./references
 import ./tracing { Trail }
 
-pub data Counts { new: Int, retake: Int }
+pub data Counts { new: Int, retake: Int, reminder: Int }
 pub Counts is Json
 
 fn Counts.of(sides: [Entry]) -> Counts {
   Counts {
     new: sides.count(side => side.kind == :new),
     retake: sides.count(side => side.kind == :retake),
+    reminder: sides.count(side => side.kind == :reminder),
   }
 }
 

@@ -13,7 +13,7 @@ import ./drafts { History, draft_follow_up }
 import ./fields { Added, Items, Name }
 import ./follow_up { Entry }
 import ./outbox { Counts, InFull, Sent, Unsaved }
-import ./states { Standing, State, has_state, states }
+import ./states { Standing, State, awaits, has_state, states }
 import ./tracing { Trail }
 
 const max_follow_ups = 50  // for each manuscript
@@ -39,7 +39,7 @@ fn record_follow_up(historian: Historian, edit tx: Tx, new: NewFollowUp) -> Crea
 
   history = History.load(reader, edit tx)
   unsaved = check_draft(Dossier.load(reader, edit tx), history, new)
-  if outbox.load(reader, edit tx).size >= max_follow_ups {
+  if history.sent.size >= max_follow_ups {
     fail error.conflict("A manuscript has at most {max_follow_ups} follow-ups.", code: "too_many")
   }
 
@@ -49,6 +49,11 @@ fn record_follow_up(historian: Historian, edit tx: Tx, new: NewFollowUp) -> Crea
 fn check_draft(known: Dossier, history: History, new: NewFollowUp) -> Unsaved {
   // What's saved has the basis of the draft that the historian read.
   claim if succeeds { drafts.basis_of(result.sides, result.letter) == new.basis }
+
+  // Each of its sides is then awaited, so the next draft can't order any of them again.
+  claim if succeeds {
+    every entry in result.sides { awaits(known, result.trail, entry.side()) }
+  }
 
   draft = draft_follow_up(known, history)
   if draft.basis != new.basis {

@@ -70,7 +70,7 @@ test "the historian records the draft, and whoever sees the manuscript reads tha
 
     for who in [historian(), study.assistant, study.librarian] {
       expect who.get(path).json_at("items")
-        == `[{"id":1,"reference":"F-1","sent_on":"2027-01-08","counts":{"new":3,"retake":1},"awaited":4}]`
+        == `[{"id":1,"reference":"F-1","sent_on":"2027-01-08","counts":{"new":3,"retake":1,"reminder":0},"awaited":4}]`
       kept = who.get("{path}/1")
       expect kept.text_at("letter") == draft.text_at("letter")
       expect kept.text_at("numbering") == "pencil" and kept.text_at("reference") == "F-1"
@@ -243,5 +243,117 @@ test "a delivery that races a follow-up either stops it, or counts as entered af
     } else {
       expect refusal(replies[0]) == "draft_changed"
     }
+  })
+}
+
+// ## The next draft
+
+// Each side as its position and face, its kind, and the id of any follow-up that it names.
+fn drafted(study: Study) -> List<Text> {
+  json.parse(study.draft().body).at("sides").items().map(side => {
+    named = if side.at("follow_up_id").opt_int() is some(id) { " {id}" } else { "" }
+    "{side.at("position").int()}{side.at("face").text()[..1]} {side.at("kind").text()}{named}"
+  })
+}
+
+// What a follow-up shows, apart from its sides' states.
+fn as_sent(study: Study, id: Int) -> List<Text> {
+  kept = historian().get("{study.path}/follow-ups/{id}")
+  ["position", "face", "wording", "kind"].flat_map(field => column(kept, "sides", field))
+    + [kept.text_at("letter"), kept.text_at("numbering"), kept.json_at("counts")]
+}
+
+test "a letter of reminders orders nothing, and names the follow-up that did" {
+  with_server(() => {
+    study = study_with_a_blurred_verso()
+    (path, first) = ("{study.path}/follow-ups", study.draft().text_at("basis"))
+    expect study.record("F-1").status() == 201
+    expect drafted(study) == ["2v reminder 1", "3r reminder 1", "3v reminder 1", "4r reminder 1"]
+    expect study.draft().text_at("letter") == """
+      This is a reminder of 4 sides of Hunt 214. These are already on order, and aren't being ordered again. The numbers are those of your own numbering (pencil).
+
+      - 2v: see F-1, sent on 2027-01-08
+      - 3r: see F-1, sent on 2027-01-08
+      - 3v: see F-1, sent on 2027-01-08
+      - {leaf_x}: see F-1, sent on 2027-01-08
+
+      """
+
+    expect refusal(historian().post(path, follow_up_of("F-2", first))) == "draft_changed"
+    expect refusal(historian().post(path, follow_up_of(" f-1", first))) == "reference_taken"
+    expect refusal(study.record(" f-1")) == "reference_taken"
+  })
+}
+
+test "two follow-ups are followed until nothing is missing" {
+  with_server(() => {
+    study = study_with_a_blurred_verso()
+    expect study.record("F-1").status() == 201
+
+    second = deliver(study, "D-2", [("c.tif", "2v-3r"), ("d.tif", "3v")])
+    expect states_in(study, 1) == ["received", "received", "received", "awaited"]
+    study.mark_unreadable(second.int_at("image_ids.0"))
+    expect states_in(study, 1) == ["unreadable", "unreadable", "received", "awaited"]
+    expect drafted(study) == ["2v retake", "3r retake", "4r reminder 1"]
+    expect study.draft().text_at("letter").contains("""
+      - 2v: in place of c.tif, from delivery D-2
+      - 3r: in place of c.tif, from delivery D-2
+      """)
+
+    expect study.record("F-2").status() == 201
+    expect historian().get("{study.path}/follow-ups/2").json_at("counts")
+      == `{"new":0,"retake":2,"reminder":1}`
+    expect drafted(study) == ["2v reminder 2", "3r reminder 2", "4r reminder 1"]
+    expect states_in(study, 1) == ["unreadable", "unreadable", "received", "awaited"]
+
+    // A leaf at the front moves the others, and the one that has no pencil number can't be found.
+    sent = [1, 2].map(id => as_sent(study, id))
+    study.enter_table("/ {five_leaves}")
+    expect [1, 2].map(id => as_sent(study, id)) == sent
+    expect states_in(study, 1) == ["unreadable", "unreadable", "received", "untraced"]
+    expect states_in(study, 2) == ["awaited", "awaited", "untraced"]
+    expect drafted(study) == ["3v reminder 2", "4r reminder 2", "5r new"]
+    study.enter_table(five_leaves)
+    expect states_in(study, 1)[3] == "awaited" and states_in(study, 2)[2] == "awaited"
+
+    expect historian().delete("{study.path}/passages/2").status() == 204
+    expect states_in(study, 1)[3] == "unwanted" and states_in(study, 2)[2] == "unwanted"
+    _ = deliver(study, "D-3", [("e.tif", "2v-3r")])
+    expect states_in(study, 1) == ["received", "received", "received", "unwanted"]
+    expect states_in(study, 2) == ["received", "received", "unwanted"]
+    expect drafted(study).is_empty() and refusal(study.record("F-3")) == "nothing_missing"
+  })
+}
+
+test "a side is still awaited after the library has renumbered, until its follow-up is removed" {
+  with_server(() => {
+    study = Study("Hunt")
+    study.enter_table("/1 /2")
+    order = scene.order_of("March", ["2r"]).replace("catalog", "pencil")
+    expect historian().post("{study.path}/orders", order).status() == 201
+    expect study.record("F-1").status() == 201
+
+    inked = `{"library_numbering":"ink","leaves":[{"pencil":1,"ink":2},{"pencil":2,"ink":3}]}`
+    expect study.librarian.put("{study.path}/table", inked).status() == 204
+    kept = historian().get("{study.path}/follow-ups/1")
+    expect kept.text_at("numbering") == "pencil" and kept.text_at("sides.0.folio") == "2r"
+    expect states_in(study, 1) == ["awaited"]
+    expect study.draft().text_at("numbering") == "ink" and study.follow_up() == ["3r"]
+    expect drafted(study) == ["2r reminder 1"]
+
+    expect historian().delete("{study.path}/follow-ups/1").status() == 204
+    expect drafted(study) == ["2r new"]
+  })
+}
+
+test "when one draft is recorded twice at once, its sides are ordered once" {
+  set_time_limit(120s)
+  with_server(() => {
+    study = study_with_a_blurred_verso()
+    (path, basis) = ("{study.path}/follow-ups", study.draft().text_at("basis"))
+    replies = at_once(2, i => historian().post(path, follow_up_of("F-{i}", basis)))
+    winner = replies.find_where(reply => reply.status() == 201) else panic("one is accepted")
+    expect refusal(replies[1 - winner]) == "draft_changed"
+    expect column(historian().get(path), "items", "reference") == ["F-{winner}"]
   })
 }

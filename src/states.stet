@@ -4,6 +4,7 @@ import ./concordance { Side }
 import ./dossier { Dossier }
 import ./follow_up
 import ./images { held_sides }
+import ./outbox { Sent }
 import ./tracing { Trail }
 
 pub type State = untraced | received | unwanted | unreadable | awaited
@@ -65,4 +66,49 @@ pub fn states(known: Dossier, standing: Standing, trail: Trail) -> List<State> {
   claim every at, sent in trail.sides { has_state(known, trail, sent, result[at]) }
 
   trail.trace(known.book).map(found => standing.state(trail, found else return :untraced))
+}
+
+// Whether the follow-up is waiting for the side that's now here.
+pub spec fn awaits(known: Dossier, trail: Trail, side: Side) -> Bool {
+  true_state(known, trail, side) == :awaited
+    and any sent in trail.sides { trail.finds(known.book.leaves, sent, side) }
+}
+
+fn awaited_sides(known: Dossier, standing: Standing, trail: Trail) -> List<Side> {
+  proved require standing.is_true_of(known)
+  claim every side: Side { result.has(side) == awaits(known, trail, side) }
+
+  trail.trace(known.book)
+    .filter_map(found => found)
+    .filter(side => standing.state(trail, side) == :awaited)
+}
+
+// A manuscript's follow-ups are recorded one at a time, so an earlier one has a lower id.
+pub spec fn is_first_to_await(
+  known: Dossier,
+  sent: Map<Int, Sent>,
+  first: Int?,
+  side: Side,
+) -> Bool {
+  (every id, each in sent {
+    if awaits(known, each.trail.value, side) { first is some(found) and found <= id }
+  })
+    and if first is some(id) {
+      sent.get(id) is some(each) and awaits(known, each.trail.value, side)
+    }
+}
+
+// For each side that's awaited, the id of the first follow-up that awaits it.
+pub fn first_to_await(known: Dossier, standing: Standing, sent: Map<Int, Sent>) -> Map<Side, Int> {
+  proved require standing.is_true_of(known)
+  claim every side: Side { is_first_to_await(known, sent, result.get(side), side) }
+
+  var found = Map<Side, Int>()
+  for id, each in sent {
+    for side in awaited_sides(known, standing, each.trail.value) {
+      found[side] = min(found.get(side) else id, id)
+    }
+  }
+
+  found
 }
