@@ -243,7 +243,9 @@ pub type Bills {}
 Bills is tables.OfParent {
   Parent = Manuscripts
   name = "bill"
+  mentions = ["follow_up_id"]
   parent_column = "manuscript_id"
 }
 
 pub fn Supplier.bills(self) -> sql.Writable<Bills> { @reader.rows_of<Bills>() }
+pub fn Historian.bills(self) -> sql.Rows<Bills> { @reader.rows_of<Bills>().read_only() }

@@ -4,7 +4,7 @@ import server/request_search
 import server/scenarios { TestClient, anonymous }
 import server/test_db
 import server/two_worlds
-import ./scene { Study, bill_of, delivery_of, historian, with_server }
+import ./scene { Study, bill_for, bill_of, delivery_of, historian, with_server }
 
 with scenarios
 with Keys, keys.KeyChecks = scene.test_keys()
@@ -29,7 +29,13 @@ fn set_up_library(name: Str) -> Customer {
   }
 
   expect study.assistant.delete("{study.path}/passages/{passage}/settlements/102").status() == 204
-  expect study.record("{name} follow-up").status() == 201
+
+  // A bill names the first follow-up, so only the second can be removed.
+  billed = bill_for(study.record("{name} follow-up").int_at("id"), "{name} retakes")
+  expect study.librarian.post("{study.path}/bills", billed).status() == 201
+  reminder = study.record("{name} reminder").int_at("id")
+  expect historian().delete("{study.path}/follow-ups/{reminder}").status() == 204
+
   expect study.librarian.post("{study.path}/bills", bill_of("{name} invoice", "40")).status() == 201
   next = study.librarian.get("{study.path}/images?limit=1").text_at("next")
   expect study.librarian.get("{study.path}/images?after={next.percent_encode()}").status() == 200
@@ -96,6 +102,8 @@ test "no sequence of requests gets a 500" (seed: request_search.Seed) {
 fn try_writes(who: TestClient, path: Str) {
   _ = who.post("{path}/deliveries", delivery_of("March", ["1r"]))
   _ = who.post("{path}/bills", bill_of("March", "40"))
+  _ = who.post("{path}/bills", bill_for(1, "April"))
+  _ = who.delete("{path}/follow-ups/1")
   _ = who.put("{path}/images/1/label", `{"label":"1v"}`)
   _ = who.put("{path}/passages/1/settlements/1", `{"basis":"","positions":[]}`)
 }
@@ -146,10 +154,12 @@ test "an assistant can't tell that a bill has been entered" {
   two_worlds.run(with_server, worlds => {
     study = Study("Hunt")
     study.enter_table("1/1")
+    _ = study.order("first", ["1r"])
+    follow_up = study.record("F-1").int_at("id")
     _ = worlds.secretly(
       owner: study.librarian,
       outsiders: [study.assistant],
-      () => study.librarian.post("{study.path}/bills", bill_of("March", "40")),
+      () => study.librarian.post("{study.path}/bills", bill_for(follow_up, "March")),
     )
 
     try_writes(study.assistant, study.path)

@@ -1,14 +1,15 @@
 // What a library has charged for a manuscript's images.
 import error
-import json { Json }
+import json { AsText, Json }
 import sql { Row }
 import time { Date }
 import server/db { Tx }
 import server/http { Created }
 import server/row
 import server/verbs { Verbs }
-import ./access { Supplier }
+import ./access { Historian, Supplier }
 import ./fields { Added, Name }
+import ./outbox { Counts }
 import ./references
 
 const max_bills = 1000  // for each manuscript
@@ -26,12 +27,21 @@ type Currency = Text where is_currency(it), "must be three capital letters, such
 
 fn is_currency(code: Str) -> Bool { code.size == 3 and code.bytes.all(byte => byte is 'A'..='Z') }
 
-data NewBill is Json { reference: Name, issued_on: Date, amount: Charge, currency: Currency }
+data NewBill is Json {
+  reference: Name,
+  issued_on: Date,
+  amount: Charge,
+  currency: Currency,
+  follow_up_id: Int?,
+}
 
 fn add_bill(supplier: Supplier, edit tx: Tx, new: NewBill) -> Created<Added> {
+  if new.follow_up_id is some(id) { outbox.check_exists(supplier.reader, edit tx, id) }
+
   added = tx.execute_one<Added>("""
-    insert into {supplier.bills()} (reference, issued_on, amount, currency)
-    select {new.reference}, {new.issued_on}::date, {new.amount}::numeric, {new.currency}
+    insert into {supplier.bills()} (reference, issued_on, amount, currency, follow_up_id)
+    select {new.reference}, {new.issued_on}::date, {new.amount}::numeric, {new.currency},
+      {new.follow_up_id}
     where not exists (select 1 from {references.same_as(supplier.bills(), new.reference)})
     on conflict (manuscript_id, reference) do nothing returning id
     """)
@@ -48,11 +58,30 @@ fn remove_bill(supplier: Supplier, edit tx: Tx, id: Int) {
   tx.must_change("delete from {supplier.bills()} where id = {id}")
 }
 
-data Bill is Row { id: Int, reference: Text, issued_on: Date, amount: Amount, currency: Text }
+pub fn any_names(historian: Historian, edit tx: Tx, follow_up_id: Int) -> Bool {
+  naming = historian.bills().where("follow_up_id = {follow_up_id}")
+  tx.one<Int>("select id from {naming} limit 1") is not none
+}
+
+data Bill is Row {
+  id: Int,
+  reference: Text,
+  issued_on: Date,
+  amount: Amount,
+  currency: Text,
+  follow_up_id: Int?,
+  counts: AsText<Counts>?,  // that follow-up's
+}
+
 data Bills is Json { items: List<Bill>, totals: Map<Text, Amount> }
 
 fn list_bills(supplier: Supplier, edit tx: Tx) -> Bills {
-  items = tx.all<Bill>("select * from {supplier.bills()} order by issued_on, id")
+  items = tx.all<Bill>("""
+    select bill.*, follow_up.counts from {supplier.bills()}
+    left join {supplier.reader.follow_ups()} on follow_up.id = bill.follow_up_id
+    order by bill.issued_on, bill.id
+    """)
+
   var totals = Map<Text, Amount>()
   for bill in items { totals.get_or_insert(bill.currency, 0) += bill.amount }
   Bills { items, totals }

@@ -169,5 +169,12 @@ pub Migrations is db.Schema {
         create unique index follow_up_by_reference on follow_up (manuscript_id, {references.key})
         """,
     ),
+    db.step(
+      "add_bill_follow_up",
+      """
+        alter table bill add column follow_up_id bigint,
+          add foreign key (manuscript_id, follow_up_id) references follow_up (manuscript_id, id)
+        """,
+    ),
   ]
 }

@@ -44,6 +44,12 @@ pub fn load_one(reader: Reader, edit tx: Tx, id: Int) -> InFull {
   error.found(tx.one<InFull>("select * from {reader.follow_ups()} where id = {id}"))
 }
 
+pub fn check_exists(reader: Reader, edit tx: Tx, id: Int) {
+  if tx.one<Int>("select id from {reader.follow_ups()} where id = {id}") is none {
+    fail error.not_found("This manuscript has no such follow-up.")
+  }
+}
+
 pub fn has_reference(reader: Reader, edit tx: Tx, reference: Str) -> Bool {
   tx.one<Int>("select id from {references.same_as(reader.follow_ups(), reference)}") is not none
 }

@@ -147,3 +147,7 @@ pub fn bill_of(reference: Str, amount: Str, currency: Str = "EUR") -> Text {
     \{"reference":"{reference}","issued_on":"2027-02-01","amount":{amount},"currency":"{currency}"}
     """
 }
+
+pub fn bill_for(follow_up_id: Int, reference: Str) -> Text {
+  "{bill_of(reference, "40").trim_suffix("}")},\"follow_up_id\":{follow_up_id}}"
+}

@@ -7,6 +7,7 @@ import server/db { Tx }
 import server/http { Created }
 import server/verbs { Verbs }
 import ./access { Historian, Reader }
+import ./bills
 import ./concordance { Numbering }
 import ./dossier { Dossier }
 import ./drafts { History, draft_follow_up }
@@ -74,6 +75,13 @@ fn check_draft(known: Dossier, history: History, new: NewFollowUp) -> Unsaved {
 }
 
 fn remove_follow_up(historian: Historian, edit tx: Tx, id: Int) {
+  if bills.any_names(historian, edit tx, id) {
+    fail error.conflict(
+      "A bill names that follow-up, and has to be removed first.",
+      code: "has_bills",
+    )
+  }
+
   outbox.remove(historian, edit tx, id)
 }
 
