@@ -4,7 +4,7 @@ import json
 import keys
 import random
 import server/scenarios { Reply }
-import ./scene { Study, column, delivery_of, historian, with_server }
+import ./scene { Study, column, delivery_of, follow_up_of, historian, with_server }
 
 with scenarios
 with Keys, keys.KeyChecks = scene.test_keys()
@@ -35,11 +35,23 @@ type Flag = number(wish: Int, number: Int) | photo(Photo)
 data Seen { label: Text, choices: Map<Int, List<Leaf>>, lacks_the_catalog: Bool = false }
 data Answer { seen: Seen, positions: List<Int> }
 
+// A follow-up, with the table and the photographs that there were when it was recorded.
+data Posted {
+  id: Int,
+  reference: Text,
+  draft: Reply,
+  places: List<Int>,
+  kinds: List<Text>,
+  leaves: List<Leaf>,
+  earlier_photos: List<Int>,
+}
+
 data Model {
   leaves: List<Leaf> = [],
   last_table: List<Leaf> = [],
   wishes: List<Wish> = [],
   photos: List<Photo> = [],
+  posted: List<Posted> = [],
   answers: Map<Text, Answer> = Map(),  // by the flag's path
 }
 
@@ -182,13 +194,51 @@ fn Model.passed_over(self, wish: Wish) -> List<Int> {
   })
 }
 
-const kinds: [Str] = ["new", "retake"]
+fn Model.missing(self) -> List<Int> {
+  in_order(@wishes.flat_map(wish => @places(wish))).filter(place => not @holds(place))
+}
+
+// Where the side is now that the follow-up had at this place.
+fn Model.trace(self, posted: Posted, place: Int) -> Int? {
+  pencil = posted.leaves[place / 2 - 1].pencil
+  if pencil is some(number) and posted.leaves.count(leaf => leaf.pencil == number) == 1 {
+    [position] = @positions("pencil", number) else return none
+    return position * 2 + place % 2
+  }
+
+  if @leaves.map(leaf => leaf.pencil) == posted.leaves.map(leaf => leaf.pencil) {
+    place
+  } else {
+    none
+  }
+}
+
+fn Model.state(self, posted: Posted, sent: Int) -> Text {
+  place = @trace(posted, sent) else return "untraced"
+  if @holds(place) { return "received" }
+  if not @wishes.any(wish => @places(wish).has(place)) { return "unwanted" }
+  if @photos_of(place).any(photo => not posted.earlier_photos.has(photo.id)) {
+    "unreadable"
+  } else {
+    "awaited"
+  }
+}
+
+fn Model.awaited_in(self, place: Int) -> Posted? {
+  @posted.first_where(posted => {
+    posted.places.any(sent => @trace(posted, sent) == place and @state(posted, sent) == "awaited")
+  })
+}
+
+const kinds: [Str] = ["new", "retake", "reminder"]
 
 fn Model.kind(self, place: Int) -> Text {
+  if @awaited_in(place) is not none { return "reminder" }
   if @photos_of(place).any(photo => not photo.is_readable) { "retake" } else { "new" }
 }
 
 fn Model.remark(self, place: Int) -> Text {
+  if @awaited_in(place) is some(posted) { return ": see {posted.reference}, sent on 2027-01-08" }
   photo = @photos_of(place).last() else return ""
   ": in place of {photo.file}, from delivery {photo.reference}"
 }
@@ -226,7 +276,7 @@ fn Model.expect_sides(self, study: Study, wish: Wish) {
   }
 }
 
-const openings: [Str] = ["Please photograph", "Please retake"]
+const openings: [Str] = ["Please photograph", "Please retake", "This is a reminder of"]
 
 fn Model.expect_letter(self, letter: Str, missing: [Int], wordings: [Text]) {
   var paragraphs = "{letter}\n".split_text("\n\n").map(paragraph => "{paragraph}")
@@ -245,7 +295,7 @@ fn Model.expect_letter(self, letter: Str, missing: [Int], wordings: [Text]) {
 }
 
 fn Model.expect_follow_up(self, study: Study) {
-  missing = in_order(@wishes.flat_map(wish => @places(wish))).filter(place => not @holds(place))
+  missing = @missing()
   draft = historian().get("{study.path}/follow-up")
   expect places_at(draft, "sides") == missing
 
@@ -258,6 +308,8 @@ fn Model.expect_follow_up(self, study: Study) {
   }
 
   expect column(draft, "sides", "kind") == missing.map(place => @kind(place))
+  expect json.parse(draft.body).at("sides").items().map(side => side.at("follow_up_id").opt_int())
+    == missing.map(place => @awaited_in(place)?.id)
   if missing.size > 0 { @expect_letter(draft.text_at("letter"), missing, wordings) }
 
   wishes = @wishes.filter(wish => @status(wish) == "flagged").map(wish => wish.id)
@@ -265,6 +317,28 @@ fn Model.expect_follow_up(self, study: Study) {
   expect draft.json_at("flagged_passages") == json.encode(wishes)
   expect draft.json_at("flagged_images") == json.encode(photos)
   expect draft.json_at("is_final") == "{wishes.size + photos.size == 0}"
+}
+
+fn Model.expect_list_of_sent(self, study: Study) {
+  listed = historian().get("{study.path}/follow-ups")
+  expect column(listed, "items", "reference") == @posted.map(posted => posted.reference)
+  for at, posted in @posted {
+    expect listed.int_at("items.{at}.awaited")
+      == posted.places.count(sent => @state(posted, sent) == "awaited")
+    for kind in kinds {
+      expect listed.int_at("items.{at}.counts.{kind}") == posted.kinds.count(each => each == kind)
+    }
+  }
+}
+
+fn Model.expect_sent(self, study: Study, posted: Posted) {
+  kept = historian().get("{study.path}/follow-ups/{posted.id}")
+  expect kept.text_at("letter") == posted.draft.text_at("letter")
+  expect kept.int_at("sides.size") == posted.places.size
+  for at, sent in posted.places {
+    expect kept.json_at("sides.{at}")
+      == posted.draft.json_at("sides.{at}").replace("}", ",\"state\":\"{@state(posted, sent)}\"}")
+  }
 }
 
 fn Model.expect_flags(self, study: Study, is_settled: Bool) {
@@ -289,6 +363,11 @@ fn Model.expect_agreement(self, edit rng: random.Rng, study: Study) {
   @expect_passages(study)
   if rng.choice(@wishes) is some(wish) { @expect_sides(study, wish) }
   @expect_follow_up(study)
+  if rng.choice(@posted) is some(posted) {
+    @expect_list_of_sent(study)
+    @expect_sent(study, posted)
+  }
+
   @expect_flags(study, is_settled: rng.below(2) == 0)
 }
 
@@ -376,6 +455,10 @@ fn Model.some_names(self, edit rng: random.Rng, numbering: Str?) -> List<Int> {
 fn Model.deliver(edit self, edit rng: random.Rng, study: Study, reference: Str) {
   numbering = some_numbering(edit rng)
   sent = List.filled_by(1 + rng.below(3), _ => @some_names(edit rng, numbering))
+  @send(study, reference, numbering, sent)
+}
+
+fn Model.send(edit self, study: Study, reference: Str, numbering: Str?, sent: [List<Int>]) {
   labels = sent.map(names => label_of(names))
   body = delivery_of(reference, labels.map(label => label[..]), numbering)
   reply = study.librarian.post("{study.path}/deliveries", body)
@@ -448,6 +531,46 @@ fn Model.reopen(edit self, edit rng: random.Rng, study: Study) {
   _ = @answers.swap_remove(path)
 }
 
+// The draft that the historian read may be some steps old.
+fn Model.record(edit self, study: Study, reference: Str, draft: Reply) {
+  (places, now) = (@missing(), study.draft())
+  reply =
+    historian().post("{study.path}/follow-ups", follow_up_of(reference, draft.text_at("basis")))
+  if now.json_at("sides") != draft.json_at("sides")
+      or (places.size > 0 and now.text_at("letter") != draft.text_at("letter")) {
+    expect reply.text_at("code") == "draft_changed"
+  } else if places.is_empty() {
+    expect reply.text_at("code") == "nothing_missing"
+  } else {
+    @posted.push(Posted {
+      id: reply.int_at("id"),
+      reference,
+      draft,
+      places,
+      kinds: places.map(place => @kind(place)),
+      leaves: @leaves,
+      earlier_photos: @photos.map(photo => photo.id),
+    })
+  }
+}
+
+fn Model.remove_follow_up(edit self, edit rng: random.Rng, study: Study) {
+  if @posted.is_empty() { return }
+  posted = @posted.remove(rng.below(@posted.size))
+  expect historian().delete("{study.path}/follow-ups/{posted.id}").status() == 204
+}
+
+// The library answers with a side that's missing, and the image can't be read.
+fn Model.deliver_blurred(edit self, edit rng: random.Rng, study: Study, reference: Str) {
+  missing = @missing()
+  place = rng.choice(missing) else return
+  number = @leaves[place / 2 - 1].pencil else return
+  @send(study, reference, "pencil", [[number * 2 + place % 2]])
+  edit photo = @photos[@photos.size - 1]
+  study.mark_unreadable(photo.id)
+  photo.is_readable = false
+}
+
 test "the server agrees with a plain model, after every step" {
   set_time_limit(240s)
   var rng = random.new(u64(each(0..24)))
@@ -455,8 +578,9 @@ test "the server agrees with a plain model, after every step" {
     study = Study("Hunt")
     var model = Model {}
     model.enter_table(edit rng, study, List.filled_by(6, _ => some_leaf(edit rng)))
-    for step in 0..60 {
-      match rng.below(26) {
+    var last_read = study.draft()
+    for step in 0..80 {
+      match rng.below(34) {
         0..=2 => model.order(edit rng, study, "{step}")
         3..=5 => model.deliver(edit rng, study, "{step}")
         6..=14 => model.settle(edit rng, study, is_settled: false)
@@ -467,10 +591,15 @@ test "the server agrees with a plain model, after every step" {
         22 => model.mark(edit rng, study)
         23 => model.clear_mark(study)
         24 => model.withdraw(edit rng, study)
-        else => model.remove_delivery(edit rng, study)
+        25 => model.remove_delivery(edit rng, study)
+        26 | 27 => model.deliver_blurred(edit rng, study, "{step}")
+        28..=30 => model.record(study, "{step}", study.draft())
+        31 | 32 => model.record(study, "{step}", last_read)
+        else => model.remove_follow_up(edit rng, study)
       }
 
       model.expect_agreement(edit rng, study)
+      if step % 3 == 0 { last_read = study.draft() }
     }
   })
 }

@@ -7,24 +7,41 @@ import server/test_db
 import ./database
 import ./fields { Name }
 import ./main
-import ./scene { Study, at_once, bill_of, column, delivery_of, historian, order_of, with_server }
+import ./scene {
+  Study, at_once, bill_of, column, delivery_of, follow_up_of, historian, order_of, with_server,
+}
 
 with scenarios
 with Keys, keys.KeyChecks = scene.test_keys()
 
-// Each is named as its route is.
-type Kind = orders | deliveries | bills
+table Kind   | route: Str {
+  orders     | "orders"
+  deliveries | "deliveries"
+  bills      | "bills"
+  follow_ups | "follow-ups"
+}
+
+// It has a side that's never delivered, so there's always a draft to record. That takes an order.
+fn add_manuscript(name: Str) -> Text {
+  study = Study(name)
+  study.enter_table("1/1")
+  _ = study.order("standing", ["1v"])
+  study.path
+}
 
 fn Kind.enter(self, manuscript: Str, reference: Str) -> Reply {
-  historian().post("{manuscript}/{@name}", match self {
+  historian().post("{manuscript}/{@route}", match self {
     :orders => order_of(reference, ["1r"])
     :deliveries => delivery_of(reference, ["1r"])
     :bills => bill_of(reference, "1")
+    :follow_ups =>
+      follow_up_of(reference, historian().get("{manuscript}/follow-up").text_at("basis"))
   })
 }
 
 fn Kind.listed(self, manuscript: Str) -> List<Text> {
-  column(historian().get("{manuscript}/{@name}"), "items", "reference")
+  column(historian().get("{manuscript}/{@route}"), "items", "reference")
+    .filter(reference => reference != "standing")
 }
 
 fn is_taken(reply: Reply) -> Bool {
@@ -40,7 +57,7 @@ fn all_spaces() -> List<Char> {
 
 test "no white space at its ends, and no letter's case, makes a reference new" {
   with_server(() => {
-    (path, first) = (Study("Hunt").path, "abcdefghijklmnopqrstuvwxyz")
+    (path, first) = (add_manuscript("Hunt"), "abcdefghijklmnopqrstuvwxyz")
     padded = all_spaces().map(space => "{space}{first}{space}{space}")
     for kind in Kind.all {
       expect kind.enter(path, first).status() == 201
@@ -77,10 +94,10 @@ test "a reference is refused exactly when its kind has the same one in that manu
   set_time_limit(120s)
   var rng = random.new(u64(each(0..4)))
   with_server(() => {
-    paths = [Study("Hunt").path, Study("Or.").path]
+    paths = [add_manuscript("Hunt"), add_manuscript("Or.")]
     var entered = Map<(Kind, Int), List<Text>>()
-    for _ in 0..180 {
-      (kind, at) = (Kind.all[rng.below(3)], rng.below(2))
+    for _ in 0..240 {
+      (kind, at) = (Kind.all[rng.below(Kind.all.size)], rng.below(2))
       var parts = List.filled_by(rng.below(3), _ => "{pieces[rng.below(pieces.size)]}")
       parts.insert(rng.below(parts.size + 1), if rng.below(2) == 0 { "i" } else { "I" })
       typed = parts.join("")
@@ -103,7 +120,7 @@ test "when two spellings of a reference arrive together, one is entered" {
   set_time_limit(120s)
   kind = each(Kind.all)
   with_server(() => {
-    (path, spellings) = (Study("Hunt").path, ["D-17", "d-17 "])
+    (path, spellings) = (add_manuscript("Hunt"), ["D-17", "d-17 "])
     replies = at_once(2, i => kind.enter(path, spellings[i]))
     winner = replies.find_where(reply => reply.status() == 201) else panic("one is accepted")
     expect is_taken(replies[1 - winner])
@@ -125,15 +142,15 @@ const older_data: Sql = """
 test "twins that were saved earlier are both kept, and either one stops a third" {
   test_db.run(main.main, database.Migrations.steps[..11], inserts: [older_data], () => {
     path = "/manuscripts/1"
-    for kind in Kind.all {
+    for kind in [Kind.orders, Kind.deliveries, Kind.bills] {
       expect kind.listed(path) == ["a", "A ", "b\u{85}\u{2028}\u{2029}"]
       expect is_taken(kind.enter(path, " a")) and is_taken(kind.enter(path, "B"))
     }
 
     for kind in [Kind.deliveries, Kind.bills] {
-      expect historian().delete("{path}/{kind.name}/1").status() == 204
+      expect historian().delete("{path}/{kind.route}/1").status() == 204
       expect is_taken(kind.enter(path, "a"))
-      expect historian().delete("{path}/{kind.name}/2").status() == 204
+      expect historian().delete("{path}/{kind.route}/2").status() == 204
       expect kind.enter(path, "a").status() == 201
     }
   })

@@ -1,6 +1,11 @@
 import json
 import keys
+import sql
+import server/db { Schema }
 import server/scenarios { Reply }
+import server/test_db
+import ./database
+import ./main
 import ./scene { Study, at_once, bill_for, bill_of, column, follow_up_of, historian, with_server }
 
 with scenarios
@@ -418,5 +423,33 @@ test "when a bill and its follow-up's removal come at once, one of them is refus
     } else {
       expect replies.map(reply => reply.status()) == [404, 204] and bills.json_at("items") == "[]"
     }
+  })
+}
+
+// ## Data from before there were follow-ups
+
+// The file's name has a line separator, which no new name may have.
+const older_data: Sql = """
+  insert into library (name) values ('Bodleian');
+  insert into manuscript (library_id, shelfmark, library_numbering) values (1, 'Hunt 214', 'pencil');
+  insert into leaf values (1, 1, jsonb_build_object('pencil', '1'));
+  insert into image_order (manuscript_id, reference, numbering) values (1, 'March', 'pencil');
+  insert into passage (manuscript_id, order_id, title, ranges) values (1, 1, 'A', array['1r']);
+  insert into delivery (manuscript_id, reference) values (1, 'D-1');
+  insert into image (manuscript_id, delivery_id, file, label, unreadable_because)
+  values (1, 1, 'a' || chr(8232) || '- 9r', '1r', 'blurred');
+  insert into bill (manuscript_id, reference, issued_on, amount, currency)
+  values (1, 'INV-1', '2026-12-01', 120, 'GBP')
+  """
+
+test "older data opens, and its unreadable image is retaken on one line" {
+  test_db.run(main.main, database.Migrations.steps[..14], inserts: [older_data], () => {
+    study = Study { path: "/manuscripts/1", librarian: historian(), assistant: historian() }
+    expect historian().get("{study.path}/bills").json_at("items")
+      == `[{"id":1,"reference":"INV-1","issued_on":"2026-12-01","amount":120.000,"currency":"GBP"}]`
+    expect study.draft()
+      .text_at("letter")
+      .ends_with("\n\n- 1r: in place of a - 9r, from delivery D-1\n")
+    expect study.record("F-1").status() == 201 and states_in(study, 1) == ["awaited"]
   })
 }
