@@ -112,12 +112,9 @@ pub fn load_images(reader: Reader, edit tx: Tx) -> List<ImageRow> {
 
 data Reference is Row { id: Int, reference: Text }
 
-// The reference of each delivery that has an unreadable image, by the delivery's id.
-pub fn load_marked(reader: Reader, edit tx: Tx) -> Map<Int, Text> {
-  rows = tx.all<Reference>("""
-    select id, reference from {reader.deliveries()} where id in
-      (select image.delivery_id from {reader.images()} where image.unreadable_because is not null)
-    """)
+// By the delivery's id.
+pub fn load_references(reader: Reader, edit tx: Tx) -> Map<Int, Text> {
+  rows = tx.all<Reference>("select id, reference from {reader.deliveries()}")
   Map.of(rows, row => (row.id, row.reference))
 }
 

@@ -40,14 +40,14 @@ pub fn basis_of(sides: [Entry], letter: Str?) -> Text {
 
 // What a letter refers back to. No other report needs it, so it's no part of the dossier.
 pub data History {
-  sent: Map<Int, Sent>,               // by id
-  marked_deliveries: Map<Int, Text>,  // their references, by id
+  sent: Map<Int, Sent>,                 // by id
+  delivery_references: Map<Int, Text>,  // by id
 }
 
 pub fn History.load(reader: Reader, edit tx: Tx) -> History {
   History {
     sent: Map.of(outbox.load(reader, edit tx), each => (each.id, each)),
-    marked_deliveries: deliveries.load_marked(reader, edit tx),
+    delivery_references: deliveries.load_references(reader, edit tx),
   }
 }
 
@@ -179,7 +179,7 @@ fn remarks_on(
       :new => continue
       :retake => {
         image = known.delivered[last_unreadable[entry.side()]].row
-        "in place of {image.file}, from delivery {history.marked_deliveries[image.delivery_id]}"
+        "in place of {image.file}, from delivery {history.delivery_references[image.delivery_id]}"
       }
       :reminder => {
         earlier = history.sent[entry.follow_up_id else panic("a reminder has a follow-up")]

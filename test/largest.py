@@ -8,7 +8,7 @@ import urllib.error
 import urllib.request
 
 TOKEN = "the-historians-token-for-scripts"
-LEAVES, PASSAGES, IMAGES = 2000, 200, 20_000
+LEAVES, PASSAGES, IMAGES, FOLLOW_UPS = 2000, 200, 20_000, 50
 MAX_SECONDS = 10  # for any one request
 NUMBERINGS = [letter * 32 for letter in "abcdefgh"]
 CATALOG, LIBRARY = NUMBERINGS[0], NUMBERINGS[-1]
@@ -29,6 +29,11 @@ def call(method, path, body=None, status=200, token=TOKEN):
     assert reply.status == status, (reply.status, text[:200])
     assert seconds < MAX_SECONDS, (path, seconds)
     return json.loads(text) if text else None
+
+
+def psql(statements):
+    command = ["psql", "-q", "-v", "ON_ERROR_STOP=1", os.environ["DATABASE_URL"]]
+    subprocess.run(command, input=statements, text=True, check=True)
 
 
 def wait_until_ready():
@@ -84,8 +89,14 @@ def settle_alike(path, flags):
               (manuscript_id, basis, positions, settled_by, passage_id, number, image_id)
             select manuscript_id, '{flag["basis"]}', array{positions}::bigint[], 1, {subjects}
               manuscript_id = {manuscript} on conflict do nothing;""")
-    command = ["psql", "-q", "-v", "ON_ERROR_STOP=1", os.environ["DATABASE_URL"]]
-    subprocess.run(command, input="".join(statements), text=True, check=True)
+    psql("".join(statements))
+
+
+def record(path, reference, status=201):
+    """Records the draft as it is now, and returns it with the reply."""
+    draft = call("GET", f"{path}/follow-up")
+    sent = {"reference": reference, "sent_on": "2027-01-08", "basis": draft["basis"]}
+    return draft, call("POST", f"{path}/follow-ups", sent, status)
 
 
 def bound_backward(library_id):
@@ -132,6 +143,8 @@ def all_in_doubt(library_id):
     assert call("GET", f"{path}/follow-up")["flagged_images"] == []
     assert len(call("GET", f"{path}/passages/{passage_id}/sides")["items"]) == 2 * 20
     assert statuses(path) == {"flagged"}
+    draft, _ = record(path, "not final")
+    assert call("GET", f"{path}/follow-ups")["items"][0]["awaited"] == len(draft["sides"])
 
     # A leaf at the front moves all the others, so only the skipped numbers stay settled.
     moved = {"library_numbering": LIBRARY, "leaves": [{}] + leaves[:-1]}
@@ -175,6 +188,46 @@ def last_one_marked(library_id):
     call("DELETE", removal, status=204, token=token)
 
 
+def never_answered(library_id):
+    """Every image is unreadable and in a delivery of its own, and each follow-up has every side."""
+    leaves = [{name: str(n) for name in NUMBERINGS} for n in range(1, LEAVES + 1)]
+    labels = [f"{n}{face}" for n in range(1, LEAVES + 1) for face in "rv"]
+    path, _ = fill(library_id, "never answered", leaves, LIBRARY, labels)
+    manuscript = path.split("/")[-1]
+    psql(f"""
+        insert into delivery (id, manuscript_id, reference)
+        select 1000000 + id, manuscript_id, repeat(chr(126464), 190) || id from image
+        where manuscript_id = {manuscript};
+        update image set delivery_id = 1000000 + id, file = repeat(chr(126464), 200),
+          unreadable_because = 'blurred' where manuscript_id = {manuscript};""")
+
+    retakes, first = record(path, "\U0001ee00" * 200)
+    psql(f"""
+        insert into follow_up (manuscript_id, reference, sent_on, letter, sides, counts, trail)
+        select manuscript_id, n, sent_on, letter, sides, counts, trail
+        from follow_up, generate_series(3, {FOLLOW_UPS}) n where id = {first["id"]}""")
+    reminders, last = record(path, "last")
+    assert record(path, "one more", 409)[1]["code"] == "too_many"
+    assert {side["kind"] for side in retakes["sides"]} == {"retake"}
+    assert {side["follow_up_id"] for side in reminders["sides"]} == {first["id"]}
+
+    listed = call("GET", f"{path}/follow-ups")["items"]
+    assert [each["awaited"] for each in listed] == [2 * LEAVES] * FOLLOW_UPS
+    kept = call("GET", f"{path}/follow-ups/{first['id']}")
+    assert kept["letter"] == retakes["letter"]
+    assert kept["sides"] == [{**side, "state": "awaited"} for side in retakes["sides"]]
+
+    psql(f"""
+        insert into bill (manuscript_id, reference, issued_on, amount, currency, follow_up_id)
+        select {manuscript}, n, '2027-02-01', 1, 'EUR', {first["id"]} from generate_series(1, 999) n""")
+    bill = {"reference": "last", "issued_on": "2027-02-01", "amount": 1, "currency": "EUR"}
+    call("POST", f"{path}/bills", {**bill, "follow_up_id": first["id"]}, 201)
+    counts = {"new": 0, "retake": 2 * LEAVES, "reminder": 0}
+    assert [each["counts"] for each in call("GET", f"{path}/bills")["items"]] == [counts] * 1000
+    assert call("DELETE", f"{path}/follow-ups/{first['id']}", status=409)["code"] == "has_bills"
+    call("DELETE", f"{path}/follow-ups/{last['id']}", status=204)
+
+
 with subprocess.Popen([os.environ["PROGRAM"]], env={**os.environ, "ADMIN_TOKEN": TOKEN}) as server:
     try:
         wait_until_ready()
@@ -183,5 +236,6 @@ with subprocess.Popen([os.environ["PROGRAM"]], env={**os.environ, "ADMIN_TOKEN":
         all_in_doubt(library["id"])
         mostly_missed(library["id"])
         last_one_marked(library["id"])
+        never_answered(library["id"])
     finally:
         server.terminate()
