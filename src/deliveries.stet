@@ -49,6 +49,8 @@ fn add_delivery(supplier: Supplier, edit tx: Tx, new: NewDelivery) -> Created<Ad
     """)
     else fail error.conflict("That delivery has been entered already.", code: "reference_taken")
 
+  // Reading the images also makes two deliveries that overlap conflict, and one is run again. So a
+  // manuscript's images are committed in the order of their ids, which follow-ups go by.
   stored = row.required(tx.one<Int>("select count(*) from {reader.images()}"))
   if stored > max_images - new.images.size {
     fail error.conflict("A manuscript has at most {max_images} images.", code: "too_many")

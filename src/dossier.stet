@@ -210,8 +210,28 @@ pub fn Dossier.last_unreadable(self) -> Map<Side, Int> {
 
   var found = Map<Side, Int>()
   for id, each in @delivered {
+    invariant every side, last in found { @fails_to_show(last, side) }
+    invariant every done: Int, side: Side {
+      if not _rest.has(done) and @fails_to_show(done, side) {
+        found.get(side) is some(last) and done <= last
+      }
+    }
+
     if each.image.is_readable { continue }
-    for side in each.image.sides(@book) { found[side] = max(found.get(side) else id, id) }
+    spec before = found
+    sides = each.image.sides(@book)
+    for at, side in sides {
+      invariant every other: Side {
+        found.get(other)
+          == if sides[..at].has(other) {
+            some(max(before.get(other) else id, id))
+          } else {
+            before.get(other)
+          }
+      }
+
+      found[side] = max(found.get(side) else id, id)
+    }
   }
 
   found

@@ -205,7 +205,20 @@ pub fn letter(
   claim if result is some(text) and not shelfmark.has('\n') { has_sections(text, entries) }
 
   if entries.is_empty() { return none }
-  Kind.all.flat_map(kind => section(shelfmark, library, kind, entries, remarks)).join("\n")
+  new = section(shelfmark, library, :new, entries, remarks)
+  retakes = section(shelfmark, library, :retake, entries, remarks)
+  reminders = section(shelfmark, library, :reminder, entries, remarks)
+  joined(new + retakes + reminders)
+}
+
+spec fn as_bytes(rows: [Text]) -> [[u8]] { rows.map(row => row.bytes) }
+
+fn joined(rows: [Text]) -> Text {
+  claim if rows.size > 0 and every row in rows { not row.has('\n') } {
+    result.bytes.parts('\n') == as_bytes(rows)
+  }
+
+  rows.join("\n")
 }
 
 fn section(
@@ -215,6 +228,12 @@ fn section(
   entries: [Entry],
   remarks: Map<Side, Text>,
 ) -> List<Text> {
+  proved require every entry in entries { not entry.wording.has('\n') }
+  claim is_section(as_bytes(result), kind, entries)
+  claim if not shelfmark.has('\n') {
+    every row in result { not row.has('\n') }
+  }
+
   listed = entries.filter(entry => entry.kind == kind)
   if listed.is_empty() { return [] }
 
@@ -227,6 +246,8 @@ fn section(
 }
 
 fn Entry.line(self, remarks: Map<Side, Text>) -> Text {
+  claim is_line_of(result, self) and (@wording.has('\n') or not result.has('\n'))
+
   remark = remarks.get(@side()) else return "- {@wording}"
   "- {@wording}: {on_one_line(remark)}"
 }

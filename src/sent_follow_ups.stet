@@ -50,6 +50,9 @@ fn record_follow_up(historian: Historian, edit tx: Tx, new: NewFollowUp) -> Crea
 fn check_draft(known: Dossier, history: History, new: NewFollowUp) -> Unsaved {
   // What's saved has the basis of the draft that the historian read.
   claim if succeeds { drafts.basis_of(result.sides, result.letter) == new.basis }
+  claim if succeeds {
+    result.trail.sides == result.sides.map(entry => entry.side())
+  }
 
   // Each of its sides is then awaited, so the next draft can't order any of them again.
   claim if succeeds {

@@ -78,9 +78,12 @@ fn awaited_sides(known: Dossier, standing: Standing, trail: Trail) -> List<Side>
   proved require standing.is_true_of(known)
   claim every side: Side { result.has(side) == awaits(known, trail, side) }
 
-  trail.trace(known.book)
-    .filter_map(found => found)
-    .filter(side => standing.state(trail, side) == :awaited)
+  traced = trail.trace(known.book)
+  prove every side: Side {
+    traced.has(side) == any sent in trail.sides { trail.finds(known.book.leaves, sent, side) }
+  }
+
+  traced.filter_map(found => found).filter(side => standing.state(trail, side) == :awaited)
 }
 
 // A manuscript's follow-ups are recorded one at a time, so an earlier one has a lower id.
@@ -105,7 +108,30 @@ pub fn first_to_await(known: Dossier, standing: Standing, sent: Map<Int, Sent>) 
 
   var found = Map<Side, Int>()
   for id, each in sent {
-    for side in awaited_sides(known, standing, each.trail.value) {
+    invariant every side, first in found {
+      sent.get(first) is some(other) and awaits(known, other.trail.value, side)
+    }
+
+    invariant every done: Int, side: Side {
+      if not _rest.has(done)
+          and sent.get(done) is some(other)
+          and awaits(known, other.trail.value, side) {
+        found.get(side) is some(first) and first <= done
+      }
+    }
+
+    spec before = found
+    sides = awaited_sides(known, standing, each.trail.value)
+    for at, side in sides {
+      invariant every other: Side {
+        found.get(other)
+          == if sides[..at].has(other) {
+            some(min(before.get(other) else id, id))
+          } else {
+            before.get(other)
+          }
+      }
+
       found[side] = min(found.get(side) else id, id)
     }
   }

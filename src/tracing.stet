@@ -45,7 +45,13 @@ pub fn Trail.trace(self, book: Concordance) -> List<Side?> {
   }
 
   var uses = Map<Number?, Int>()
-  for number in @numbers { uses.increment(number) }
+  for at, number in @numbers {
+    invariant every other: Number? {
+      (uses.get(other) else 0) == @numbers[..at].count(each => each == other)
+    }
+
+    uses.increment(number)
+  }
 
   is_unchanged = numbers_of(book, @numbering) == @numbers
   @sides.map(sent => {
