@@ -1,6 +1,6 @@
 # Manuscript Image Orders
 
-An HTTP service, on Postgres, that matches a library's image deliveries to the manuscript leaves that a historian has ordered. It says which passages are complete, flags the numbers that need a person, and drafts a follow-up order in the library's own numbering. It keeps the images' names and labels, and not the files themselves.
+An HTTP service, on Postgres, that matches a library's image deliveries to the manuscript leaves that a historian has ordered. It says which passages are complete, flags the numbers that need a person, and drafts a follow-up order in the library's own numbering. It keeps the follow-ups that were sent, and follows each side until it comes. It keeps the images' names and labels, and not the files themselves.
 
 ## Running it
 Postgres 14 or later has to be installed. This builds the server, and serves it at http://127.0.0.1:8080 on a development database:
@@ -32,6 +32,32 @@ api PUT /manuscripts/1/passages/2/settlements/4 '{"basis": "a172294da548e87d0670
 api GET /manuscripts/1/passages    # "Legacies" is now complete.
 ```
 
+A round of sending and receiving goes on from there. The historian sends the draft's letter, and records it with the draft's `basis`. The library sends one of the two sides, blurred, and bills for the follow-up.
+
+```sh
+api GET /manuscripts/1/follow-up      # 2v is a retake, and 4r is new.
+api POST /manuscripts/1/follow-ups '{"reference": "F-1", "sent_on": "2027-01-08", "basis": "f647198af2e4c1af0cc363e42a8bdda2"}'
+api GET /manuscripts/1/follow-up      # Both are now reminders of F-1.
+api POST /manuscripts/1/deliveries '{"reference": "D-18", "numbering": "pencil", "images": [
+  {"file": "d.tif", "label": "4r"}]}'
+api GET /manuscripts/1/follow-ups/1   # 2v is awaited, and 4r is received.
+api PUT /manuscripts/1/images/4/unreadable '{"reason": "Blurred"}'
+api GET /manuscripts/1/follow-up      # Its letter is below.
+api POST /manuscripts/1/bills '{"reference": "INV-1", "issued_on": "2027-04-02", "amount": 24,
+  "currency": "GBP", "follow_up_id": 1}'
+api GET /manuscripts/1/bills          # The bill's counts are 1 new, 1 retake and 0 reminders.
+```
+
+```text
+Please retake 1 side of MS. Huntington 214, as the images that we have can't be read. The numbers are those of your own numbering (pencil).
+
+- 4r: in place of d.tif, from delivery D-18
+
+This is a reminder of 1 side of MS. Huntington 214. These are already on order, and aren't being ordered again. The numbers are those of your own numbering (pencil).
+
+- 2v: see F-1, sent on 2027-01-08
+```
+
 ## Leaves and numbers
 - A manuscript's **table** lists its physical leaves in the order that they're bound, each with its number in every numbering that counts it. A leaf's **position** is its place in that list, from 1. A leaf that nobody has numbered is `{}`.
 - A **number** is 0 to 9999, and may end in `*`, `a` to `h`, `bis` or `ter`. A **side** adds `r` for the front (recto) or `v` for the back (verso). So `12a` is an inserted leaf, and never a side.
@@ -41,6 +67,14 @@ api GET /manuscripts/1/passages    # "Legacies" is now complete.
 - A **flag** is `ambiguous` if a number could mean several leaves, `no_such_leaf` if it fits none, and `not_facing` if a label's two sides don't face each other. An ordered number is `no_table`, and can't be settled, until the table has its numbering. Settle any other flag by sending its `basis` back with your choice of its `candidates`, or else correct the label or the table. A two-page image's candidate is the verso's leaf, and has the recto's numbers as `facing`. For a passage you may choose several leaves, or none if it has no candidates because the numbering skipped that number.
 - A passage is `complete`, `incomplete`, `flagged`, or `empty` if all of its numbers were skipped.
 - A passage's `passed_over` lists the positions of the leaves that its numbering missed, in the order of the binding. Such a leaf has no number in that numbering, and the passage wants the verso of the nearest numbered leaf before it and the recto of the nearest after it. It's listed whether or not it's held, and changes no status, count, flag or follow-up. To get such a leaf, order it under a numbering that counts it.
+
+## Follow-ups
+- The **draft**, `M/follow-up`, has every missing side. A side's `kind` is `reminder` if some follow-up awaits it, and it then has the `follow_up_id` of the first that does. Otherwise it's `retake` if an unreadable image shows it, or else `new`. The letter has a section for each kind that has sides: new, retakes, then reminders.
+- **Recording** saves the draft as sent, final or not. It's refused with 409 and the first of these codes that fits: `reference_taken`, `no_table`, `draft_changed` if the sides or the letter aren't those that came with the `basis`, `nothing_missing`, and `too_many` beyond 50.
+- The list of sent follow-ups gives each one's `counts` of each kind, as sent, and how many sides are `awaited` now. `M/follow-ups/ID` adds the `numbering`, `letter` and `sides` as sent.
+- A sent side's `state` is the first that fits: `untraced` if its leaf can't be found, `received` if it's held, `unwanted` if no passage wants it, `unreadable` if an image that was entered after the follow-up shows it, and `awaited`.
+- A leaf is found by the numbering that the letter used. If it was alone in having its number, it's the one leaf that has that number now. Any other is found by its position, and only while that numbering is as it was. An untraced side isn't awaited, so the draft orders it again if it's missing.
+- A bill may give a `follow_up_id`, and is then listed with that follow-up's `counts`. An id that isn't this manuscript's gets 404. Removing a follow-up that a bill names gets 409, `has_bills`.
 
 ## Routes
 The historian may use every route. Assistants see every manuscript, and a librarian only their own library's. `M` stands for `/manuscripts/ID`.
@@ -52,17 +86,19 @@ The historian may use every route. Assistants see every manuscript, and a librar
 | `POST /accounts/ID/token`, which also ends the last one | | |
 | `POST /manuscripts` | `library_id`, `shelfmark` | |
 | `POST M/orders`, `DELETE M/passages/ID` | as above | |
+| `POST M/follow-ups`, `DELETE M/follow-ups/ID` | `reference`, `sent_on`, `basis` | |
 | `PUT M/table` | as above | librarians |
 | `POST M/deliveries`, `DELETE M/deliveries/ID` | as above | librarians |
 | `PUT M/images/ID/label` | `label`, and `numbering` if it's known | librarians |
-| `GET`, `POST M/bills`, `DELETE M/bills/ID` | `reference`, `issued_on`, `amount`, `currency` | librarians |
+| `GET`, `POST M/bills`, `DELETE M/bills/ID` | `reference`, `issued_on`, `amount`, `currency`, and any `follow_up_id` | librarians |
 | `PUT`, `DELETE M/images/ID/unreadable` | `reason` | assistants |
 | `PUT`, `DELETE M/passages/ID/settlements/NUMBER` | `basis`, `positions` | assistants |
 | `PUT`, `DELETE M/images/ID/settlement` | `basis`, `position` (for two pages, the verso's) | both |
 | `GET /manuscripts`, `M`, `M/table`, `M/orders`, `M/deliveries`, `M/images?delivery_id=` | | both |
 | `GET M/passages`, `M/passages/ID/sides`, `M/follow-up`, `M/flags?settled=&offset=` | | both |
+| `GET M/follow-ups`, `M/follow-ups/ID` | | both |
 
-Two references are the same if they differ only in white space at either end, or in the case of the letters A to Z. A manuscript's second order, delivery or bill with the same reference gets 409 with the code `reference_taken`. A reference is shown as it was typed.
+Two references are the same if they differ only in white space at either end, or in the case of the letters A to Z. A manuscript's second order, delivery, bill or follow-up with the same reference gets 409 with the code `reference_taken`. A reference is shown as it was typed.
 
 A librarian can't remove a delivery that has an image marked unreadable, and gets 409 with the code `has_marks`. An assistant has to lift the marks, or the historian remove the delivery.
 
@@ -70,7 +106,7 @@ If a list has a `next`, pass it as `?after=` for more. Flags come 50 at a time. 
 
 ## What's proved, and what's tested
 ### Proved
-These hold for every table, and for any passages, images and saved settlements.
+These hold for every table, and for any passages, images, saved settlements and sent follow-ups.
 
 **Matching**
 - A side is held exactly when a readable image shows that physical side, and a two-page image only shows sides that face each other in the binding.
@@ -88,30 +124,40 @@ These hold for every table, and for any passages, images and saved settlements.
 - An answer is accepted only if it has the flag's present `basis` and chooses among its candidates, and what goes to be saved is that person's choice.
 - A settlement counts only while its `basis` is that of the question that would be asked now.
 
-**The follow-up**
+**The draft**
 - Once there's a table, there's always a draft. It has each side that's requested and not held, once, with the library's number for that leaf, and has no other side.
 - It names exactly the flagged passages and the readable images that aren't yet placed, and `is_final` is true exactly when there are none.
 - If a final draft is filled, every side in every range is held, on a leaf that has its number, unless no leaf has that number.
-- The letter has one line for each of the draft's sides, and no other. A line is a bare number only if the library has that number on no other leaf, and otherwise gives the leaf's position in the volume. So two different sides never get the same wording.
+- A side is a `reminder` exactly when some follow-up awaits it, and names the one of those with the lowest id. Any other is a `retake` exactly when an unreadable image shows it.
+- The letter has a section for each kind that has sides, in the order above. Each has one line for each side of its kind, which begins with that side's wording, and no other. A wording is a bare number only if the library has that number on no other leaf, and otherwise gives the leaf's position in the volume. So two different sides never get the same wording.
+
+**Sent follow-ups**
+- What goes to be saved is a letter and sides that have the `basis` which the historian sent, and each of those sides is awaited at that moment.
+- A follow-up is shown with the letter and the sides that were loaded, whatever the table and the images are now.
+- Each side's leaf is found as described above, and its `state` is the first that fits.
 
 ### Where the proofs stop
 They begin with the rows as they've been loaded, and end with the report before it's written as JSON. They're about calls that return, so they don't rule out a panic or a timeout. These links are only tested:
 - Reading numbers, ranges and labels, saving and loading the rows, and each route's handing them to the right report and sending it.
-- That a `basis` changes whenever the label or a candidate does. It's a hash, which is tested on the questions about every table of three leaves that uses the numbers 1 and 2.
-- That a valid answer is accepted and takes effect.
+- That a flag's `basis` changes whenever the label or a candidate does. It's a hash, which is tested on the questions about every table of three leaves that uses the numbers 1 and 2.
+- That a draft's `basis`, which is also a hash, changes whenever its sides or its letter do.
+- That a valid answer is accepted and takes effect, that a current draft can be recorded, and the order of the refusals.
+- That ids follow the order of entry, and that a follow-up is saved with the last image's id. The proofs go by those to tell which follow-up is first, and which images came after it.
+- A follow-up's `counts`, and the number that are `awaited`.
 - Putting each flag's question and `basis` in the reply, its `reason`, the pages of flags, and the order of every list but `passed_over`.
-- The letter's opening sentence, and the words that describe a leaf, as in "the 2nd of the 2 leaves numbered 7". The proof about its lines takes the shelfmark to be one line, and it's tested that any other is refused.
+- The headings of the letter's sections, what a retake's or a reminder's line adds, and the words that describe a leaf, as in "the 2nd of the 2 leaves numbered 7". The proof about its lines takes the shelfmark to be one line, and it's tested that any other is refused.
 
 ### Only tested
 Who may see and do what, that a librarian can't take a mark away, which references are the same, bills, the limits on sizes, retries, and requests that arrive together. The tests do the following:
-- Compare the whole server with a plain model after each of a series of orders, deliveries, settlements, corrections and removals.
+- Compare the whole server with a plain model after each of a series of orders, deliveries, settlements, follow-ups, corrections and removals.
 - Try every route as another library and in each role, and send generated requests in search of a 500.
-- Compare drawn spellings of each kind of reference with the rule, and open older data that has twins.
+- Compare drawn spellings of each kind of reference with the rule, and open older data that has twins or is from before follow-ups were kept.
 - Play a scene with and without a secret, and check that outsiders get the same replies, byte for byte. The secrets are another library's manuscript, what it delivered, and, for an assistant, a bill. Gaps in the ids aren't covered (see NOTES.md).
 - Race writes against each other and against a report, in a dozen or so orders each.
-- Run the built server on the largest manuscripts, with up to 30,000 settlements, and allow each request 10 seconds. That script needs `psql`.
+- Run the built server on the largest manuscripts, with up to 30,000 settlements or 50 follow-ups of 4,000 sides, and allow each request 10 seconds. That script needs `psql`.
 
 ### Checked at run time
 - Each report checks every saved settlement against its flag as that is now, and ignores one that no longer fits.
 - The statement that adds an order, a delivery or a bill first looks for the same reference, in any spelling. A unique index covers only the exact spelling, so a program that writes to the database itself could still add a twin.
-- The database refuses a second settlement of one flag, and a passage, image or settlement that points into another manuscript.
+- Recording makes the draft again, and compares its `basis`, in the transaction that saves it.
+- The database refuses a second settlement of one flag, a follow-up's reference in a second spelling, the removal of a follow-up that a bill names, and a passage, image, settlement or bill that points into another manuscript.
