@@ -161,9 +161,10 @@ pub Entry is Json
 
 pub fn Entry.side(self) -> Side { Side { position: @position, face: @face } }
 
-// A side's line is its wording, and then perhaps a remark.
+// A side's line is its wording, and then a remark unless it's new.
 spec fn is_line_of(row: [u8], entry: Entry) -> Bool {
-  row == "- " + entry.wording.bytes or row.starts_with("- " + entry.wording.bytes + ": ")
+  bare = "- " + entry.wording.bytes
+  if entry.kind == :new { row == bare } else { row.starts_with(bare + ": ") }
 }
 
 // After its heading, a section has a line for each entry of its kind, between two blank ones.
@@ -248,6 +249,6 @@ fn section(
 fn Entry.line(self, remarks: Map<Side, Text>) -> Text {
   claim is_line_of(result, self) and (@wording.has('\n') or not result.has('\n'))
 
-  remark = remarks.get(@side()) else return "- {@wording}"
-  "- {@wording}: {on_one_line(remark)}"
+  if @kind == :new { return "- {@wording}" }
+  "- {@wording}: {on_one_line(remarks[@side()])}"
 }
