@@ -1,7 +1,8 @@
 # Notes
 
 ## Open questions about the spec
-- Should a side that a follow-up only reminded of count as awaited in it? It does, as the ticket's cases say, and that can hide a retake. Say that F-1 orders a side, its image comes but is flagged, and F-2 reminds of it. If that image is then settled and marked unreadable, the side is `unreadable` in F-1 but `awaited` in F-2, so it's drafted as a reminder and no retake is ordered until F-2 is removed.
+- Should a reminder of a reminder go back to the follow-up that first ordered the side? It goes only by the one that it names, as the ticket says, and that can still hide a retake. Say that F-1 orders a side, its image comes but is flagged, and F-2 reminds of it. If F-1 is then removed and F-3 is recorded, F-3 names F-2. Should that image turn out to be unreadable, the side stays `awaited` in both, and no retake is ordered until they're removed. The same goes for an F-3 that was saved naming F-2 while the earlier rule was hiding the retake.
+- Do 12v and 14r follow on, if they face each other and the library has no 13? They don't here, since `12r-14v` would seem to order a leaf 13. But 12, 12a and 13 do make one run, `12r-13v`, if they're bound in that order.
 
 ## Rules that must always hold
 1. A side counts as delivered only when a readable image shows that very side of that very leaf, whatever numbers the order and the delivery used.
@@ -16,6 +17,8 @@
 10. A sent follow-up keeps exactly the letter and sides of the draft that I read, whatever changes later or at the same moment.
 11. A side that's awaited is never drafted as new or as a retake, and no other side is drafted as a reminder.
 12. A bill never names another manuscript's follow-up, or one that has been removed. Assistants learn nothing of bills.
+13. A range in a letter means exactly the sides that its line stands for, whether the library turns the leaves from one end to the other or goes by its numbers.
+14. Writing runs changes nothing but the letter's lines and the draft's `basis`. A letter that was saved with a line for each side keeps those lines.
 
 ## Other rules
 - Deliveries and bills belong to a manuscript, and not to one order. An image counts toward every passage that wants its side, and the follow-up covers all of the manuscript's orders.
@@ -25,10 +28,12 @@
 - `sent_on` may be any date, and is only shown. Which follow-up is first, and which images came after it, go by the order of entry. Correcting an image's label doesn't enter it again, and a delivery's images are entered in the order that it lists them.
 - A numbering is as it was only if the table has as many leaves, each leaf that had a number in it has the same one, and each that had none still has none.
 - A side's state is worked out afresh, so it can go back to `awaited`, as when the delivery that answered it is removed.
-- Removing a follow-up changes no other. A later one still names it as it was sent, and the sides that it reminded of are still awaited there.
+- A side that was sent as a reminder is `unreadable` if an image of it was entered after the follow-up that it names. That goes for follow-ups that were saved before this rule, too.
+- Removing a follow-up changes no other's letter or sides. A later one still names it as it was sent, but its reminders then go by the images entered after itself, so one may go back from `unreadable` to `awaited`.
 - A bill's `follow_up_id` is checked before its reference. Several bills may name one follow-up.
 - If a file's name or a reference was saved with a line break, the letter has a space in its place.
-- If the library's numbering repeats a leaf's number, or has none for it, the follow-up describes where the leaf is bound.
+- If the library's numbering repeats a leaf's number, or has none for it, the follow-up describes where the leaf is bound. Each side of such a leaf has a line to itself.
+- A run goes on from one leaf to the next only if that's next both in the binding and in the library's numbers. So it stops at a leaf that's bound out of order, at a plain number that's skipped, and where an inserted number, such as 12a, is bound elsewhere.
 - A range implies every plain number in it. One that's on no leaf is flagged, since that leaf may be lost. Only plain numbers are implied, so `12ar-12cv` doesn't flag a lost 12b.
 - A leaf's recto is the same side in every numbering.
 - The facing page never decides which of two leaves a number means. The image is flagged even if only one of them faces the other page, since the label may be what's wrong.
