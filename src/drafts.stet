@@ -46,7 +46,7 @@ pub data History {
 
 pub fn History.load(reader: Reader, edit tx: Tx) -> History {
   History {
-    sent: Map.of(outbox.load(reader, edit tx), each => (each.id, each)),
+    sent: outbox.load(reader, edit tx),
     delivery_references: deliveries.load_references(reader, edit tx),
   }
 }
@@ -77,7 +77,7 @@ pub fn draft_follow_up(known: Dossier, history: History) -> Draft {
   claim if succeeds {
     every line in result.sides {
       (line.kind == :reminder)
-          == (any _, each in history.sent { awaits(known, each.trail.value, line.side()) })
+          == (any _, each in history.sent { awaits(known, history.sent, each, line.side()) })
         and is_first_to_await(known, history.sent, line.follow_up_id, line.side())
     }
   }

@@ -42,6 +42,7 @@ data Posted {
   draft: Reply,
   places: List<Int>,
   kinds: List<Text>,
+  reminded_of: Map<Int, Int?>,  // the id of the follow-up that each place names
   leaves: List<Leaf>,
   earlier_photos: List<Int>,
 }
@@ -217,7 +218,8 @@ fn Model.state(self, posted: Posted, sent: Int) -> Text {
   place = @trace(posted, sent) else return "untraced"
   if @holds(place) { return "received" }
   if not @wishes.any(wish => @places(wish).has(place)) { return "unwanted" }
-  if @photos_of(place).any(photo => not posted.earlier_photos.has(photo.id)) {
+  goes_by = @posted.first_where(other => other.id == posted.reminded_of[sent]) else posted
+  if @photos_of(place).any(photo => not goes_by.earlier_photos.has(photo.id)) {
     "unreadable"
   } else {
     "awaited"
@@ -548,6 +550,7 @@ fn Model.record(edit self, study: Study, reference: Str, draft: Reply) {
       draft,
       places,
       kinds: places.map(place => @kind(place)),
+      reminded_of: Map.of(places, place => (place, @awaited_in(place)?.id)),
       leaves: @leaves,
       earlier_photos: @photos.map(photo => photo.id),
     })

@@ -29,19 +29,38 @@ pub data Sent is Row {
   sent_on: Date,
   counts: AsText<Counts>,
   trail: AsText<Trail>,
+  follow_up_ids: List<Int?>,  // for each side, the follow-up that it names if it's a reminder
 }
 
-// They're in the order that they were recorded.
-pub fn load(reader: Reader, edit tx: Tx) -> List<Sent> {
-  tx.all<Sent>(
-    "select id, reference, sent_on, counts, trail from {reader.follow_ups()} order by id"
-  )
+// The ids are picked out of the saved sides, so every follow-up has them, however old it is.
+const sent_columns: Sql = """
+  id, reference, sent_on, counts, trail,
+  array(select (side->>'follow_up_id')::bigint
+    from jsonb_array_elements(follow_up.sides) with ordinality as listed (side, nth) order by nth)
+  as follow_up_ids
+  """
+
+// They're by id, in the order that they were recorded.
+pub fn load(reader: Reader, edit tx: Tx) -> Map<Int, Sent> {
+  by_id(tx.all<Sent>("select {sent_columns} from {reader.follow_ups()} order by id"))
 }
+
+// Those that its reminders name, unless they've been removed.
+pub fn load_named_by(reader: Reader, edit tx: Tx, sent: Sent) -> Map<Int, Sent> {
+  ids = Set.of(sent.follow_up_ids.filter_map(id => id)).keys()
+  by_id(tx.all<Sent>("select {sent_columns} from {reader.follow_ups()} where id = any({ids})"))
+}
+
+fn by_id(rows: [Sent]) -> Map<Int, Sent> { Map.of(rows, each => (each.id, each)) }
 
 pub data InFull is Row { sent: Sent, letter: Text, sides: AsText<List<Entry>> }
 
 pub fn load_one(reader: Reader, edit tx: Tx, id: Int) -> InFull {
-  error.found(tx.one<InFull>("select * from {reader.follow_ups()} where id = {id}"))
+  error.found(
+    tx.one<InFull>(
+      "select {sent_columns}, letter, sides from {reader.follow_ups()} where id = {id}"
+    )
+  )
 }
 
 pub fn check_exists(reader: Reader, edit tx: Tx, id: Int) {

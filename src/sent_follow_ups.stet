@@ -55,8 +55,12 @@ fn check_draft(known: Dossier, history: History, new: NewFollowUp) -> Unsaved {
   }
 
   // Each of its sides is then awaited, so the next draft can't order any of them again.
-  claim if succeeds {
-    every entry in result.sides { awaits(known, result.trail, entry.side()) }
+  claim every saved: Sent {
+    if succeeds
+        and saved.trail.value == result.trail
+        and saved.follow_up_ids == result.sides.map(entry => entry.follow_up_id) {
+      every entry in result.sides { awaits(known, history.sent, saved, entry.side()) }
+    }
   }
 
   draft = draft_follow_up(known, history)
@@ -107,7 +111,7 @@ fn list_follow_ups(reader: Reader, request: http.Request) -> Items<Summary> {
     tx => outbox.load(reader, edit tx),
     (known, all) => {
       standing = Standing.of(known)
-      Items { items: all.map(sent => summarize(sent, states(known, standing, sent.trail.value))) }
+      Items { items: all.map((_, sent) => summarize(sent, states(known, standing, all, sent))) }
     },
   )
 }
@@ -122,19 +126,26 @@ data FollowUpView is Json {
 }
 
 fn show_follow_up(reader: Reader, request: http.Request, id: Int) -> FollowUpView {
-  dossier.report_with(reader, request, tx => outbox.load_one(reader, edit tx, id), view_of)
+  dossier.report_with(
+    reader,
+    request,
+    tx => {
+      full = outbox.load_one(reader, edit tx, id)
+      named = outbox.load_named_by(reader, edit tx, full.sent)
+      (full, named)
+    },
+    (known, (full, named)) => view_of(known, full, named),
+  )
 }
 
-fn view_of(known: Dossier, full: InFull) -> FollowUpView {
+fn view_of(known: Dossier, full: InFull, named: Map<Int, Sent>) -> FollowUpView {
   // Whatever the dossier has now, the letter and the sides are those that were saved.
   claim result.letter == full.letter
   claim result.sides.map(side => side.entry.value) == full.sides.value
-  claim every at, side in result.sides {
-    has_state(known, full.sent.trail.value, full.sent.trail.value.sides[at], side.state)
-  }
+  claim every at, side in result.sides { has_state(known, named, full.sent, at, side.state) }
 
   (trail, entries) = (full.sent.trail.value, full.sides.value)
-  present = states(known, Standing.of(known), trail)
+  present = states(known, Standing.of(known), named, full.sent)
   FollowUpView {
     summary: Flat(summarize(full.sent, present)),
     numbering: trail.numbering,

@@ -334,8 +334,7 @@ test "a side is still awaited after the library has renumbered, until its follow
   with_server(() => {
     study = Study("Hunt")
     study.enter_table("/1 /2")
-    order = scene.order_of("March", ["2r"]).replace("catalog", "pencil")
-    expect historian().post("{study.path}/orders", order).status() == 201
+    order_in_pencil(study, "March", ["2r"])
     expect study.record("F-1").status() == 201
 
     inked = `{"library_numbering":"ink","leaves":[{"pencil":1,"ink":2},{"pencil":2,"ink":3}]}`
@@ -360,6 +359,77 @@ test "when one draft is recorded twice at once, its sides are ordered once" {
     winner = replies.find_where(reply => reply.status() == 201) else panic("one is accepted")
     expect refusal(replies[1 - winner]) == "draft_changed"
     expect column(historian().get(path), "items", "reference") == ["F-{winner}"]
+  })
+}
+
+// ## A reminder's state
+
+fn order_in_pencil(study: Study, reference: Str, passages: [Str]) {
+  order = scene.order_of(reference, passages).replace("catalog", "pencil")
+  expect historian().post("{study.path}/orders", order).status() == 201
+}
+
+// F-1 orders 2r, and F-2 reminds of it while its image, whose id is 1, is flagged.
+fn study_with_a_flagged_answer() -> Study {
+  study = Study("Hunt")
+  study.enter_table("1/2 2/3")
+  order_in_pencil(study, "March", ["2r"])
+  expect study.record("F-1").status() == 201
+  expect study.deliver("D-1", ["2r"], numbering: none) == [1]
+  expect study.draft().json_at("flagged_images") == "[1]" and drafted(study) == ["1r reminder 1"]
+  expect study.record("F-2").status() == 201
+  study
+}
+
+fn settle_as_unreadable(study: Study) {
+  expect study.settle(study.assistant, [1]).status() == 204
+  study.mark_unreadable(1)
+}
+
+test "a reminder doesn't hide a retake" {
+  with_server(() => {
+    study = study_with_a_flagged_answer()
+    settle_as_unreadable(study)
+    expect states_in(study, 1) == ["unreadable"] and states_in(study, 2) == ["unreadable"]
+    expect drafted(study) == ["1r retake"]
+    expect study.record("F-3").status() == 201
+    expect drafted(study) == ["1r reminder 3"]
+  })
+}
+
+test "each side of a follow-up goes by the one that it names, or else by its own" {
+  with_server(() => {
+    study = Study("Hunt")
+    study.enter_table("1/1 2/2")
+    _ = study.order("March", ["2r"])
+    expect study.record("F-1").status() == 201
+    between = study.deliver("D-1", ["9r", "9r", "9r"])
+    _ = study.order("April", ["1v"])
+    expect study.record("F-2").status() == 201
+    _ = study.order("May", ["1r"])
+    expect study.record("F-3").status() == 201
+    expect drafted(study) == ["1r reminder 3", "1v reminder 2", "2r reminder 1"]
+
+    for at, side in ["1r", "1v", "2r"] {
+      label = json.object().put("numbering", "pencil").put("label", side).finish()
+      expect study.librarian.put("{study.path}/images/{between[at]}/label", label).status() == 204
+      study.mark_unreadable(between[at])
+    }
+
+    expect states_in(study, 3) == ["awaited", "awaited", "unreadable"]
+    expect drafted(study) == ["1r reminder 3", "1v reminder 2", "2r retake"]
+  })
+}
+
+test "a reminder goes by its own follow-up once the one that it names is removed" {
+  with_server(() => {
+    study = study_with_a_flagged_answer()
+    settle_as_unreadable(study)
+    expect historian().delete("{study.path}/follow-ups/1").status() == 204
+    expect states_in(study, 2) == ["awaited"] and drafted(study) == ["1r reminder 2"]
+
+    study.mark_unreadable(study.deliver("D-2", ["2r"])[0])
+    expect states_in(study, 2) == ["unreadable"] and drafted(study) == ["1r retake"]
   })
 }
 

@@ -5,29 +5,46 @@ import ./dossier { Dossier }
 import ./follow_up
 import ./images { held_sides }
 import ./outbox { Sent }
-import ./tracing { Trail }
 
 pub type State = untraced | received | unwanted | unreadable | awaited
 pub State is Json
 
-// The state of a sent side that has been traced to this one.
-spec fn true_state(known: Dossier, trail: Trail, side: Side) -> State {
+// Whether the image was entered after the follow-up, or after one that the side at this index
+// names and that hasn't been removed. That one is the earlier, so a reminder goes by it.
+spec fn is_answer(all: Map<Int, Sent>, sent: Sent, at: Int, image_id: Int) -> Bool {
+  image_id > sent.trail.value.last_image_id
+    or (sent.follow_up_ids.get(at) is some(some(id))
+      and all.get(id) is some(named)
+      and image_id > named.trail.value.last_image_id)
+}
+
+// The state of the side that was sent at this index, and has been traced to `side`.
+spec fn true_state(known: Dossier, all: Map<Int, Sent>, sent: Sent, at: Int, side: Side) -> State {
   if known.holds(side) { return :received }
   if not known.wants(side) { return :unwanted }
   has_come = any id, each in known.delivered {
-    id > trail.last_image_id and each.image.shows(known.book.leaves, side)
+    is_answer(all, sent, at, id) and each.image.shows(known.book.leaves, side)
   }
 
   if has_come { :unreadable } else { :awaited }
 }
 
-pub spec fn has_state(known: Dossier, trail: Trail, sent: Side, state: State) -> Bool {
+pub spec fn has_state(
+  known: Dossier,
+  all: Map<Int, Sent>,
+  sent: Sent,
+  at: Int,
+  state: State,
+) -> Bool {
+  trail = sent.trail.value
+  as_sent = trail.sides.get(at) else return false
   if state == :untraced {
-    return every side: Side { not trail.finds(known.book.leaves, sent, side) }
+    return every side: Side { not trail.finds(known.book.leaves, as_sent, side) }
   }
 
   any side: Side {
-    trail.finds(known.book.leaves, sent, side) and state == true_state(known, trail, side)
+    trail.finds(known.book.leaves, as_sent, side)
+      and state == true_state(known, all, sent, at, side)
   }
 }
 
@@ -52,38 +69,58 @@ pub fn Standing.of(known: Dossier) -> Standing {
   }
 }
 
-fn Standing.state(self, trail: Trail, side: Side) -> State {
+// The id of the last image that had been entered when the wait for the side at this index began.
+fn waits_since(all: Map<Int, Sent>, sent: Sent, at: Int) -> Int {
+  claim every image_id: Int { (image_id > result) == is_answer(all, sent, at, image_id) }
+
+  own = sent.trail.value.last_image_id
+  named = all.get(sent.follow_up_ids[at] else return own) else return own
+  min(own, named.trail.value.last_image_id)
+}
+
+fn Standing.state(self, side: Side, since: Int) -> State {
   if @held.has(side) { return :received }
   if not @missing.has(side) { return :unwanted }
-  if @last_unreadable.get(side) is some(id) and id > trail.last_image_id { return :unreadable }
+  if @last_unreadable.get(side) is some(id) and id > since { return :unreadable }
   :awaited
 }
 
-// They're in the order that the sides were sent.
-pub fn states(known: Dossier, standing: Standing, trail: Trail) -> List<State> {
+// They're in the order that the sides were sent. `all` needs only the follow-ups that they name.
+pub fn states(known: Dossier, standing: Standing, all: Map<Int, Sent>, sent: Sent) -> List<State> {
   proved require standing.is_true_of(known)
-  claim result.size == trail.sides.size
-  claim every at, sent in trail.sides { has_state(known, trail, sent, result[at]) }
+  claim result.size == sent.trail.value.sides.size
+  claim every at, state in result { has_state(known, all, sent, at, state) }
 
-  trail.trace(known.book).map(found => standing.state(trail, found else return :untraced))
+  traced = sent.trail.value.trace(known.book)
+  List.filled_by(traced.size, at => {
+    standing.state(traced[at] else return :untraced, waits_since(all, sent, at))
+  })
 }
 
 // Whether the follow-up is waiting for the side that's now here.
-pub spec fn awaits(known: Dossier, trail: Trail, side: Side) -> Bool {
-  true_state(known, trail, side) == :awaited
-    and any sent in trail.sides { trail.finds(known.book.leaves, sent, side) }
+pub spec fn awaits(known: Dossier, all: Map<Int, Sent>, sent: Sent, side: Side) -> Bool {
+  any at, as_sent in sent.trail.value.sides {
+    sent.trail.value.finds(known.book.leaves, as_sent, side)
+      and true_state(known, all, sent, at, side) == :awaited
+  }
 }
 
-fn awaited_sides(known: Dossier, standing: Standing, trail: Trail) -> List<Side> {
+fn awaited_sides(
+  known: Dossier,
+  standing: Standing,
+  all: Map<Int, Sent>,
+  sent: Sent,
+) -> List<Side> {
   proved require standing.is_true_of(known)
-  claim every side: Side { result.has(side) == awaits(known, trail, side) }
+  claim every side: Side { result.has(side) == awaits(known, all, sent, side) }
 
-  traced = trail.trace(known.book)
-  prove every side: Side {
-    traced.has(side) == any sent in trail.sides { trail.finds(known.book.leaves, sent, side) }
+  var sides = List<Side>()
+  for at, found in sent.trail.value.trace(known.book) {
+    side = found else continue
+    if standing.state(side, waits_since(all, sent, at)) == :awaited { sides.push(side) }
   }
 
-  traced.filter_map(found => found).filter(side => standing.state(trail, side) == :awaited)
+  sides
 }
 
 // A manuscript's follow-ups are recorded one at a time, so an earlier one has a lower id.
@@ -94,10 +131,10 @@ pub spec fn is_first_to_await(
   side: Side,
 ) -> Bool {
   (every id, each in sent {
-    if awaits(known, each.trail.value, side) { first is some(found) and found <= id }
+    if awaits(known, sent, each, side) { first is some(found) and found <= id }
   })
     and if first is some(id) {
-      sent.get(id) is some(each) and awaits(known, each.trail.value, side)
+      sent.get(id) is some(each) and awaits(known, sent, each, side)
     }
 }
 
@@ -109,19 +146,19 @@ pub fn first_to_await(known: Dossier, standing: Standing, sent: Map<Int, Sent>) 
   var found = Map<Side, Int>()
   for id, each in sent {
     invariant every side, first in found {
-      sent.get(first) is some(other) and awaits(known, other.trail.value, side)
+      sent.get(first) is some(other) and awaits(known, sent, other, side)
     }
 
     invariant every done: Int, side: Side {
       if not _rest.has(done)
           and sent.get(done) is some(other)
-          and awaits(known, other.trail.value, side) {
+          and awaits(known, sent, other, side) {
         found.get(side) is some(first) and first <= done
       }
     }
 
     spec before = found
-    sides = awaited_sides(known, standing, each.trail.value)
+    sides = awaited_sides(known, standing, sent, each)
     for at, side in sides {
       invariant every other: Side {
         found.get(other)
