@@ -11,7 +11,7 @@ import ./concordance { Numbering, Side }
 import ./deliveries
 import ./dossier { Dossier }
 import ./folio { Folio }
-import ./follow_up { Entry, Kind, has_sections, leads_to }
+import ./follow_up { Entry, Kind, Run, are_runs_of, has_sections, leads_to }
 import ./outbox { Sent }
 import ./passages { never_drops_a_side }
 import ./states { Standing, awaits, is_first_to_await }
@@ -91,16 +91,21 @@ pub fn draft_follow_up(known: Dossier, history: History) -> Draft {
     }
   }
 
-  // The letter has a line for each of those, whose words lead to that side and no other.
+  // Each has words that lead to that side and no other.
   claim if succeeds {
     every line in result.sides {
       leads_to(line.wording, known.book.leaves, result.numbering, line.side())
     }
   }
 
+  // The letter has a line for each run of them.
   claim if succeeds and not known.manuscript.shelfmark.has('\n') {
     match result.letter {
-      some(letter) => result.sides.size > 0 and has_sections(letter, result.sides)
+      some(letter) => result.sides.size > 0 and any runs: List<Run>, retaken: Map<Side, Int> {
+        known.has_last_unreadable(retaken)
+          and are_runs_of(runs, result.sides, known.book.leaves, result.numbering, retaken)
+          and has_sections(letter, runs)
+      }
       none => result.sides.is_empty()
     }
   }
@@ -153,7 +158,8 @@ pub fn draft_follow_up(known: Dossier, history: History) -> Draft {
   })
 
   remarks = remarks_on(known, history, standing.last_unreadable, sides)
-  letter = follow_up.letter(manuscript.shelfmark, numbering, sides, remarks)
+  runs = follow_up.runs_of(known.book, numbering, sides, standing.last_unreadable)
+  letter = follow_up.letter(manuscript.shelfmark, numbering, runs, remarks)
   basis = basis_of(sides, letter)
   (flagged_passages, flagged_images) = (flagged_passage_ids(known), flagged_image_ids(known))
   is_final = flagged_passages.is_empty() and flagged_images.is_empty()

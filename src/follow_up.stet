@@ -5,6 +5,7 @@ import ./fields { on_one_line }
 import ./folio { Face, Folio }
 import ./images { Image, held_sides, is_held }
 import ./passages { Passage }
+import ./runs { follows_on, is_range, place }
 
 pub spec fn is_missing(
   leaves: [Numbers],
@@ -161,54 +162,135 @@ pub Entry is Json
 
 pub fn Entry.side(self) -> Side { Side { position: @position, face: @face } }
 
-// A side's line is its wording, and then a remark unless it's new.
-spec fn is_line_of(row: [u8], entry: Entry) -> Bool {
-  bare = "- " + entry.wording.bytes
-  if entry.kind == :new { row == bare } else { row.starts_with(bare + ": ") }
+// The sides that share a line. A side that's in no run has one of its own, whose size is 1.
+pub data Run { first: Entry, last: Entry, size: Int }
+
+spec fn Run.spans(self, side: Side) -> Bool {
+  place(@first.side()) <= place(side) <= place(@last.side())
 }
 
-// After its heading, a section has a line for each entry of its kind, between two blank ones.
-spec fn is_section(rows: [[u8]], kind: Kind, entries: [Entry]) -> Bool {
-  listed = entries.filter(entry => entry.kind == kind)
+// They're of one kind, and name the same follow-up or the same image. Those go by their ids, as
+// two images' names may read the same.
+spec fn are_alike(a: Entry, b: Entry, retaken: Map<Side, Int>) -> Bool {
+  a.kind == b.kind
+    and a.follow_up_id == b.follow_up_id
+    and (a.kind != :retake or retaken.get(a.side()) == retaken.get(b.side()))
+}
+
+pub spec fn are_runs_of(
+  runs: [Run],
+  entries: [Entry],
+  leaves: [Numbers],
+  library: Numbering,
+  retaken: Map<Side, Int>,
+) -> Bool {
+  // No side is lost, repeated or added.
+  (every side: Side {
+    runs.count(run => run.spans(side)) == entries.count(entry => entry.side() == side)
+  })
+    // Each is one entry, or a range of entries that are alike.
+    and (every run in runs {
+      entries.has(run.first)
+        and entries.has(run.last)
+        and run.size == place(run.last.side()) - place(run.first.side()) + 1
+        and (run.size == 1 or is_range(leaves, library, run.first.side(), run.last.side()))
+        and every side: Side {
+          if run.spans(side) {
+            any entry in entries {
+              entry.side() == side and are_alike(run.first, entry, retaken)
+            }
+          }
+        }
+    })
+    // None stops where it could have gone on into the next.
+    and every at in 1..runs.size {
+      (last, next) = (runs[at - 1].last, runs[at].first)
+      not (are_alike(last, next, retaken)
+        and place(next.side()) == place(last.side()) + 1
+        and is_range(leaves, library, last.side(), next.side()))
+    }
+}
+
+// The entries are in the order of the binding. `retaken` has the id of the image that each retake
+// names.
+pub fn runs_of(
+  book: Concordance,
+  library: Numbering,
+  entries: [Entry],
+  retaken: Map<Side, Int>,
+) -> List<Run> {
+  claim are_runs_of(result, entries, book.leaves, library, retaken)
+
+  var found = List<Run>()
+  for entry in entries {
+    if found.last() is some(run)
+        and run.last.is_like(entry, retaken)
+        and follows_on(book, library, run.last.side(), entry.side()) {
+      found[found.size - 1] = Run { first: run.first, last: entry, size: run.size + 1 }
+    } else {
+      found.push(Run { first: entry, last: entry, size: 1 })
+    }
+  }
+
+  found
+}
+
+fn Entry.is_like(self, other: Entry, retaken: Map<Side, Int>) -> Bool {
+  @kind == other.kind and @follow_up_id == other.follow_up_id and match @kind {
+    :new | :reminder => true
+    :retake => retaken.get(@side()) == retaken.get(other.side())
+  }
+}
+
+// A line has one side's wording or the two ends of a run, and then a remark unless it's new.
+spec fn is_line_of(row: [u8], run: Run) -> Bool {
+  if run.size == 1 { return says(row, run.first.wording.bytes, run.first.kind) }
+  first = run.first.folio else return false
+  last = run.last.folio else return false
+  says(row, spelling(first) + "-" + spelling(last), run.first.kind)
+}
+
+spec fn says(row: [u8], words: [u8], kind: Kind) -> Bool {
+  if kind == :new { row == "- " + words } else { row.starts_with("- " + words + ": ") }
+}
+
+// After its heading, a section has a line for each run of its kind, between two blank ones.
+spec fn is_section(rows: [[u8]], kind: Kind, runs: [Run]) -> Bool {
+  listed = runs.filter(run => run.first.kind == kind)
   if listed.is_empty() { return rows.is_empty() }
   rows.size == listed.size + 3
     and rows[0].starts_with(kind.opening)
     and rows[1].is_empty()
     and rows[rows.size - 1].is_empty()
-    and every at, entry in listed { is_line_of(rows[at + 2], entry) }
+    and every at, run in listed { is_line_of(rows[at + 2], run) }
 }
 
-spec fn section_size(kind: Kind, entries: [Entry]) -> Int {
-  listed = entries.filter(entry => entry.kind == kind)
+spec fn section_size(kind: Kind, runs: [Run]) -> Int {
+  listed = runs.filter(run => run.first.kind == kind)
   if listed.is_empty() { 0 } else { listed.size + 3 }
 }
 
 // The letter is those sections, in this order, and nothing else.
-pub spec fn has_sections(letter: [u8], entries: [Entry]) -> Bool {
+pub spec fn has_sections(letter: [u8], runs: [Run]) -> Bool {
   rows = letter.parts('\n')
-  retakes = section_size(:new, entries)
-  reminders = retakes + section_size(:retake, entries)
+  retakes = section_size(:new, runs)
+  reminders = retakes + section_size(:retake, runs)
   reminders <= rows.size
-    and is_section(rows[..retakes], :new, entries)
-    and is_section(rows[retakes..reminders], :retake, entries)
-    and is_section(rows[reminders..], :reminder, entries)
+    and is_section(rows[..retakes], :new, runs)
+    and is_section(rows[retakes..reminders], :retake, runs)
+    and is_section(rows[reminders..], :reminder, runs)
 }
 
 // There's none if there's nothing to ask for.
-pub fn letter(
-  shelfmark: Str,
-  library: Numbering,
-  entries: [Entry],
-  remarks: Map<Side, Text>,
-) -> Text? {
-  proved require every entry in entries { not entry.wording.has('\n') }
-  claim (result is none) == entries.is_empty()
-  claim if result is some(text) and not shelfmark.has('\n') { has_sections(text, entries) }
+pub fn letter(shelfmark: Str, library: Numbering, runs: [Run], remarks: Map<Side, Text>) -> Text? {
+  proved require every run in runs { not run.first.wording.has('\n') }
+  claim (result is none) == runs.is_empty()
+  claim if result is some(text) and not shelfmark.has('\n') { has_sections(text, runs) }
 
-  if entries.is_empty() { return none }
-  new = section(shelfmark, library, :new, entries, remarks)
-  retakes = section(shelfmark, library, :retake, entries, remarks)
-  reminders = section(shelfmark, library, :reminder, entries, remarks)
+  if runs.is_empty() { return none }
+  new = section(shelfmark, library, :new, runs, remarks)
+  retakes = section(shelfmark, library, :retake, runs, remarks)
+  reminders = section(shelfmark, library, :reminder, runs, remarks)
   joined(new + retakes + reminders)
 }
 
@@ -226,29 +308,36 @@ fn section(
   shelfmark: Str,
   library: Numbering,
   kind: Kind,
-  entries: [Entry],
+  runs: [Run],
   remarks: Map<Side, Text>,
 ) -> List<Text> {
-  proved require every entry in entries { not entry.wording.has('\n') }
-  claim is_section(as_bytes(result), kind, entries)
+  proved require every run in runs { not run.first.wording.has('\n') }
+  claim is_section(as_bytes(result), kind, runs)
   claim if not shelfmark.has('\n') {
     every row in result { not row.has('\n') }
   }
 
-  listed = entries.filter(entry => entry.kind == kind)
+  listed = runs.filter(run => run.first.kind == kind)
   if listed.is_empty() { return [] }
 
-  var heading = "{kind.opening}{listed.size.with_noun("side", "sides")} of {shelfmark}{kind.ending}"
+  sides = listed.sum(run => run.size).with_noun("side", "sides")
+  var heading = "{kind.opening}{sides} of {shelfmark}{kind.ending}"
   heading.add(" The numbers are those of your own numbering ({library}).")
   var rows: List<Text> = [heading, ""]
-  for entry in listed { rows.push(entry.line(remarks)) }
+  for run in listed { rows.push(run.line(remarks)) }
   rows.push("")
   rows
 }
 
-fn Entry.line(self, remarks: Map<Side, Text>) -> Text {
-  claim is_line_of(result, self) and (@wording.has('\n') or not result.has('\n'))
+fn Run.line(self, remarks: Map<Side, Text>) -> Text {
+  claim is_line_of(result, self) and (@first.wording.has('\n') or not result.has('\n'))
 
-  if @kind == :new { return "- {@wording}" }
-  "- {@wording}: {on_one_line(remarks[@side()])}"
+  if @first.kind == :new { return "- {@wording()}" }
+  "- {@wording()}: {on_one_line(remarks[@first.side()])}"
+}
+
+fn Run.wording(self) -> Text {
+  if @size == 1 { return @first.wording }
+  (some(first), some(last)) = (@first.folio, @last.folio) else panic("a run's sides have numbers")
+  "{first}-{last}"
 }

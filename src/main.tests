@@ -280,17 +280,50 @@ fn Model.expect_sides(self, study: Study, wish: Wish) {
 
 const openings: [Str] = ["Please photograph", "Please retake", "This is a reminder of"]
 
+// The library's name for the place, if it has that name for no other.
+fn Model.bare_name(self, place: Int) -> Int? {
+  number = try @leaves[place / 2 - 1].pencil
+  if @positions("pencil", number).size == 1 { number * 2 + place % 2 } else { none }
+}
+
+// Whether counting from the one's name to the other's leads through just the places between them.
+// A count takes in 2bis only if some leaf has it.
+fn Model.is_run(self, first: Int, last: Int) -> Bool {
+  (some(from), some(to)) = (@bare_name(first), @bare_name(last)) else return false
+  var counted = List<Int?>()
+  for name in from..=to {
+    if numbers[name / 2] != "2bis" or @positions("pencil", name / 2).size > 0 { counted.push(name) }
+  }
+
+  counted == List.filled_by(last - first + 1, at => @bare_name(first + at))
+}
+
+fn Model.lines(self, kind: Str, missing: [Int], wordings: [Text]) -> List<Text> {
+  var lines = List<Text>(), done = 0
+  for at, first in missing {
+    if first <= done or @kind(first) != kind { continue }
+    done = first
+    while missing.has(done + 1)
+        and @kind(done + 1) == kind
+        and @remark(done + 1) == @remark(first)
+        and @is_run(first, done + 1) {
+      done += 1
+    }
+
+    ending = if done > first { "-{wordings[at + done - first]}" } else { "" }
+    lines.push("- {wordings[at]}{ending}{@remark(first)}")
+  }
+
+  lines
+}
+
 fn Model.expect_letter(self, letter: Str, missing: [Int], wordings: [Text]) {
   var paragraphs = "{letter}\n".split_text("\n\n").map(paragraph => "{paragraph}")
   for nth, kind in kinds {
-    var items = List<Text>()
-    for at, place in missing {
-      if @kind(place) == kind { items.push("- {wordings[at]}{@remark(place)}") }
-    }
-
-    if items.is_empty() { continue }
-    expect paragraphs.remove(0).starts_with("{openings[nth]} {items.size} side")
-    expect paragraphs.remove(0) == items.join("\n")
+    count = missing.count(place => @kind(place) == kind)
+    if count == 0 { continue }
+    expect paragraphs.remove(0).starts_with("{openings[nth]} {count} side")
+    expect paragraphs.remove(0) == @lines(kind, missing, wordings).join("\n")
   }
 
   expect paragraphs == [""]

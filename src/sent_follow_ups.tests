@@ -58,8 +58,7 @@ test "the historian records the draft, and whoever sees the manuscript reads tha
     expect draft.text_at("letter") == """
       Please photograph 3 sides of Hunt 214. The numbers are those of your own numbering (pencil).
 
-      - 3r
-      - 3v
+      - 3r-3v
       - {leaf_x}
 
       Please retake 1 side of Hunt 214, as the images that we have can't be read. The numbers are those of your own numbering (pencil).
@@ -277,9 +276,7 @@ test "a letter of reminders orders nothing, and names the follow-up that did" {
     expect study.draft().text_at("letter") == """
       This is a reminder of 4 sides of Hunt 214. These are already on order, and aren't being ordered again. The numbers are those of your own numbering (pencil).
 
-      - 2v: see F-1, sent on 2027-01-08
-      - 3r: see F-1, sent on 2027-01-08
-      - 3v: see F-1, sent on 2027-01-08
+      - 2v-3v: see F-1, sent on 2027-01-08
       - {leaf_x}: see F-1, sent on 2027-01-08
 
       """
@@ -300,10 +297,9 @@ test "two follow-ups are followed until nothing is missing" {
     study.mark_unreadable(second.int_at("image_ids.0"))
     expect states_in(study, 1) == ["unreadable", "unreadable", "received", "awaited"]
     expect drafted(study) == ["2v retake", "3r retake", "4r reminder 1"]
-    expect study.draft().text_at("letter").contains("""
-      - 2v: in place of c.tif, from delivery D-2
-      - 3r: in place of c.tif, from delivery D-2
-      """)
+    expect study.draft()
+      .text_at("letter")
+      .contains("\n- 2v-3r: in place of c.tif, from delivery D-2\n")
 
     expect study.record("F-2").status() == 201
     expect historian().get("{study.path}/follow-ups/2").json_at("counts")
@@ -362,12 +358,115 @@ test "when one draft is recorded twice at once, its sides are ordered once" {
   })
 }
 
-// ## A reminder's state
+// ## Runs
 
 fn order_in_pencil(study: Study, reference: Str, passages: [Str]) {
   order = scene.order_of(reference, passages).replace("catalog", "pencil")
   expect historian().post("{study.path}/orders", order).status() == 201
 }
+
+// The draft's letter without its blank lines, and with each heading cut short after its count.
+fn outline(study: Study) -> List<Text> {
+  study.draft()
+    .text_at("letter")
+    .lines()
+    .filter(line => not line.is_empty())
+    .map(line => "{line.cut_text(" of Hunt 214").0}")
+}
+
+test "runs are written as ranges, in each section" {
+  with_server(() => {
+    study = Study("Hunt")
+    study.enter_table("/1 1/2 2/3 3/4 4/5 5/6 6/7 7/8 8/9 9/10 10/11 11/12")
+    _ = study.order("March", ["1r-3v", "6v-8r", "10r"])
+    sides = ["2r", "2v", "3r", "3v", "4r", "4v", "7v", "8r", "8v", "9r", "11r"]
+    expect study.follow_up() == sides.map(side => "{side}")
+    expect outline(study) == ["Please photograph 11 sides", "- 2r-4v", "- 7v-9r", "- 11r"]
+
+    letter = study.draft().text_at("letter")
+    expect study.record("F-1").status() == 201
+    expect historian().get("{study.path}/follow-ups/1").text_at("letter") == letter
+    expect states_in(study, 1) == List<Text>.filled(11, "awaited")
+    expect outline(study) == [
+      "This is a reminder of 11 sides",
+      "- 2r-4v: see F-1, sent on 2027-01-08",
+      "- 7v-9r: see F-1, sent on 2027-01-08",
+      "- 11r: see F-1, sent on 2027-01-08",
+    ]
+
+    delivered = deliver(study, "D-1", [("a.tif", "2v-3r"), ("b.tif", "3v-4r")])
+    for at in 0..2 { study.mark_unreadable(delivered.int_at("image_ids.{at}")) }
+    expect outline(study) == [
+      "Please retake 4 sides",
+      "- 2v-3r: in place of a.tif, from delivery D-1",
+      "- 3v-4r: in place of b.tif, from delivery D-1",
+      "This is a reminder of 7 sides",
+      "- 2r: see F-1, sent on 2027-01-08",
+      "- 4v: see F-1, sent on 2027-01-08",
+      "- 7v-9r: see F-1, sent on 2027-01-08",
+      "- 11r: see F-1, sent on 2027-01-08",
+    ]
+
+    expect study.record("F-2").status() == 201
+    expect outline(study) == [
+      "This is a reminder of 11 sides",
+      "- 2r: see F-1, sent on 2027-01-08",
+      "- 2v-4r: see F-2, sent on 2027-01-08",
+      "- 4v: see F-1, sent on 2027-01-08",
+      "- 7v-9r: see F-1, sent on 2027-01-08",
+      "- 11r: see F-1, sent on 2027-01-08",
+    ]
+  })
+}
+
+test "a run goes on from one order into another, and stops at a side that's held" {
+  with_server(() => {
+    study = Study("Hunt")
+    study.enter_table("/1 /2 /3")
+    order_in_pencil(study, "March", ["1r-1v"])
+    order_in_pencil(study, "April", ["2r-3r"])
+    expect outline(study) == ["Please photograph 5 sides", "- 1r-3r"]
+    _ = study.deliver("D-1", ["2r"])
+    expect outline(study) == ["Please photograph 4 sides", "- 1r-1v", "- 2v-3r"]
+  })
+}
+
+test "a range never stands for a leaf that isn't wanted, or that its numbers wouldn't find" {
+  with_server(() => {
+    study = Study("Hunt")
+    study.enter_table("1/1 2/3 3/2 4/4 /4a 5/5 6/5a 7/6 8 9/7 10/8 /8")
+    _ = study.order("March", ["1r-7v", "8v-10r"])
+    expect outline(study) == [
+      "Please photograph 18 sides",
+      "- 1r-1v",
+      "- 3r-3v",
+      "- 2r-2v",
+      "- 4r-4v",
+      "- 5r-6v",
+      "- the verso of the 1st unnumbered leaf after 6 (the 9th leaf of the volume)",
+      "- 7r-7v",
+      "- 8r, on the 1st of the 2 leaves numbered 8 (the 11th leaf of the volume)",
+    ]
+  })
+}
+
+test "retakes of two images have two lines, even if their names read the same" {
+  with_server(() => {
+    study = Study("Hunt")
+    study.enter_table("1/1")
+    _ = study.order("March", ["1r-1v"])
+    first = deliver(study, "C", [("a, from delivery B", "1r")])
+    second = deliver(study, "B, from delivery C", [("a", "1v")])
+    for reply in [first, second] { study.mark_unreadable(reply.int_at("image_ids.0")) }
+    expect outline(study) == [
+      "Please retake 2 sides",
+      "- 1r: in place of a, from delivery B, from delivery C",
+      "- 1v: in place of a, from delivery B, from delivery C",
+    ]
+  })
+}
+
+// ## A reminder's state
 
 // F-1 orders 2r, and F-2 reminds of it while its image, whose id is 1, is flagged.
 fn study_with_a_flagged_answer() -> Study {
