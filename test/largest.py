@@ -99,6 +99,10 @@ def record(path, reference, status=201):
     return draft, call("POST", f"{path}/follow-ups", sent, status)
 
 
+def lines_of(draft):
+    return [line for line in draft["letter"].split("\n") if line.startswith("- ")]
+
+
 def bound_backward(library_id):
     """The catalog counts from the other end, and only the first hundred openings have come."""
     leaves = [
@@ -112,7 +116,9 @@ def bound_backward(library_id):
     assert len(call("GET", f"{path}/passages/{passage_id}/sides")["items"]) == 2 * LEAVES
 
     missing = ["1r", "101v"] + [f"{n}{face}" for n in range(102, LEAVES + 1) for face in "rv"]
-    assert [side["wording"] for side in call("GET", f"{path}/follow-up")["sides"]] == missing
+    draft = call("GET", f"{path}/follow-up")
+    assert [side["wording"] for side in draft["sides"]] == missing
+    assert lines_of(draft) == ["- 1r", f"- 101v-{LEAVES}v"]
 
 
 def all_in_doubt(library_id):
@@ -210,12 +216,25 @@ def never_answered(library_id):
     assert record(path, "one more", 409)[1]["code"] == "too_many"
     assert {side["kind"] for side in retakes["sides"]} == {"retake"}
     assert {side["follow_up_id"] for side in reminders["sides"]} == {first["id"]}
+    assert len(lines_of(retakes)) == 2 * LEAVES
+    assert [line.split(":")[0] for line in lines_of(reminders)] == [f"- 1r-{LEAVES}v"]
 
     listed = call("GET", f"{path}/follow-ups")["items"]
     assert [each["awaited"] for each in listed] == [2 * LEAVES] * FOLLOW_UPS
     kept = call("GET", f"{path}/follow-ups/{first['id']}")
     assert kept["letter"] == retakes["letter"]
     assert kept["sides"] == [{**side, "state": "awaited"} for side in retakes["sides"]]
+
+    # Every later follow-up becomes one of reminders, which name each of those before it in turn.
+    psql(f"""
+        update follow_up set sides = (
+          select jsonb_agg(side || jsonb_build_object(
+            'kind', 'reminder', 'follow_up_id', {first["id"]} + nth % (id - {first["id"]})) order by nth)
+          from jsonb_array_elements(sides) with ordinality as listed (side, nth))
+        where id > {first["id"]}""")
+    assert call("GET", f"{path}/follow-ups")["items"] == listed
+    assert call("GET", f"{path}/follow-ups/{last['id']}")["awaited"] == 2 * LEAVES
+    assert call("GET", f"{path}/follow-up") == reminders
 
     psql(f"""
         insert into bill (manuscript_id, reference, issued_on, amount, currency, follow_up_id)
