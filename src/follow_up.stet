@@ -5,7 +5,7 @@ import ./fields { on_one_line }
 import ./folio { Face, Folio }
 import ./images { Image, held_sides, is_held }
 import ./passages { Passage }
-import ./runs { follows_on, is_range, place }
+import ./runs { follows_on, is_range, place, ranges_join }
 
 pub spec fn is_missing(
   leaves: [Numbers],
@@ -177,6 +177,40 @@ spec fn are_alike(a: Entry, b: Entry, retaken: Map<Side, Int>) -> Bool {
     and (a.kind != :retake or retaken.get(a.side()) == retaken.get(b.side()))
 }
 
+// It's one entry, or a range of entries that are alike.
+spec fn Run.is_among(
+  self,
+  entries: [Entry],
+  leaves: [Numbers],
+  library: Numbering,
+  retaken: Map<Side, Int>,
+) -> Bool {
+  entries.has(@first)
+    and entries.has(@last)
+    and @size >= 1
+    and @size == place(@last.side()) - place(@first.side()) + 1
+    and (@size == 1 or is_range(leaves, library, @first.side(), @last.side()))
+    and are_alike(@first, @last, retaken)
+    and every side: Side {
+      if @spans(side) {
+        any entry in entries { entry.side() == side and are_alike(@first, entry, retaken) }
+      }
+    }
+}
+
+spec fn goes_on(
+  last: Entry,
+  next: Entry,
+  leaves: [Numbers],
+  library: Numbering,
+  retaken: Map<Side, Int>,
+) -> Bool {
+  are_alike(last, next, retaken)
+    and place(next.side()) == place(last.side()) + 1
+    and is_range(leaves, library, last.side(), next.side())
+}
+
+// No side is lost, repeated or added, and no run stops where it could have gone on into the next.
 pub spec fn are_runs_of(
   runs: [Run],
   entries: [Entry],
@@ -184,30 +218,12 @@ pub spec fn are_runs_of(
   library: Numbering,
   retaken: Map<Side, Int>,
 ) -> Bool {
-  // No side is lost, repeated or added.
   (every side: Side {
     runs.count(run => run.spans(side)) == entries.count(entry => entry.side() == side)
   })
-    // Each is one entry, or a range of entries that are alike.
-    and (every run in runs {
-      entries.has(run.first)
-        and entries.has(run.last)
-        and run.size == place(run.last.side()) - place(run.first.side()) + 1
-        and (run.size == 1 or is_range(leaves, library, run.first.side(), run.last.side()))
-        and every side: Side {
-          if run.spans(side) {
-            any entry in entries {
-              entry.side() == side and are_alike(run.first, entry, retaken)
-            }
-          }
-        }
-    })
-    // None stops where it could have gone on into the next.
+    and (every run in runs { run.is_among(entries, leaves, library, retaken) })
     and every at in 1..runs.size {
-      (last, next) = (runs[at - 1].last, runs[at].first)
-      not (are_alike(last, next, retaken)
-        and place(next.side()) == place(last.side()) + 1
-        and is_range(leaves, library, last.side(), next.side()))
+      not goes_on(runs[at - 1].last, runs[at].first, leaves, library, retaken)
     }
 }
 
@@ -220,12 +236,27 @@ pub fn runs_of(
   retaken: Map<Side, Int>,
 ) -> List<Run> {
   claim are_runs_of(result, entries, book.leaves, library, retaken)
+  claim result.is_empty() == entries.is_empty()
 
   var found = List<Run>()
-  for entry in entries {
+  for at, entry in entries {
+    invariant found.is_empty() == (at == 0)
+    invariant every side: Side {
+      found.count(run => run.spans(side)) == entries[..at].count(done => done.side() == side)
+    }
+
+    invariant every run in found { run.is_among(entries, book.leaves, library, retaken) }
+    invariant every nth in 1..found.size {
+      not goes_on(found[nth - 1].last, found[nth].first, book.leaves, library, retaken)
+    }
+
     if found.last() is some(run)
         and run.last.is_like(entry, retaken)
         and follows_on(book, library, run.last.side(), entry.side()) {
+      if run.size > 1 {
+        proof ranges_join(book.leaves, library, run.first.side(), run.last.side(), entry.side())
+      }
+
       found[found.size - 1] = Run { first: run.first, last: entry, size: run.size + 1 }
     } else {
       found.push(Run { first: entry, last: entry, size: 1 })

@@ -115,7 +115,14 @@ fn awaited_sides(
   claim every side: Side { result.has(side) == awaits(known, all, sent, side) }
 
   var sides = List<Side>()
-  for at, found in sent.trail.value.trace(known.book) {
+  traced = sent.trail.value.trace(known.book)
+  for at, found in traced {
+    invariant every side: Side {
+      sides.has(side) == any done in 0..at {
+        traced[done] == side and true_state(known, all, sent, done, side) == :awaited
+      }
+    }
+
     side = found else continue
     if standing.state(side, waits_since(all, sent, at)) == :awaited { sides.push(side) }
   }
