@@ -1,7 +1,7 @@
 # Notes
 
 ## Open questions about the spec
-- Should a reminder of a reminder go back to the follow-up that first ordered the side? It goes only by the one that it names, as the ticket says, and that can still hide a retake. Say that F-1 orders a side, its image comes but is flagged, and F-2 reminds of it. If F-1 is then removed and F-3 is recorded, F-3 names F-2. Should that image turn out to be unreadable, the side stays `awaited` in both, and no retake is ordered until they're removed. The same goes for an F-3 that was saved naming F-2 while the earlier rule was hiding the retake.
+- Should a reminder of a reminder go back to the follow-up that first ordered the side? It goes only by the one that it names, as the ticket says, and that can still hide a retake in older data. Say that F-1 ordered a side, its image came, F-2 reminded of it, and the image was then marked unreadable. If the earlier rule hid that retake and an F-3 was recorded, F-3 names F-2, which came after the image. So the side is `unreadable` in F-1 and F-2 but `awaited` in F-3, and no retake is ordered until F-3 is removed.
 - Do 12v and 14r follow on, if they face each other and the library has no 13? They don't here, since `12r-14v` would seem to order a leaf 13. But 12, 12a and 13 do make one run, `12r-13v`, if they're bound in that order.
 
 ## Rules that must always hold

@@ -32,7 +32,7 @@ api PUT /manuscripts/1/passages/2/settlements/4 '{"basis": "a172294da548e87d0670
 api GET /manuscripts/1/passages    # "Legacies" is now complete.
 ```
 
-A round of sending and receiving goes on from there. The historian sends the draft's letter, and records it with the draft's `basis`. The library sends one of the two sides, blurred, and bills for the follow-up.
+A round of sending and receiving goes on from there. The historian sends the draft's letter, and records it with the draft's `basis`. The library sends one of the two sides, blurred, and bills for the follow-up. Meanwhile the historian orders three more sides.
 
 ```sh
 api GET /manuscripts/1/follow-up      # 2v is a retake, and 4r is new.
@@ -42,6 +42,8 @@ api POST /manuscripts/1/deliveries '{"reference": "D-18", "numbering": "pencil",
   {"file": "d.tif", "label": "4r"}]}'
 api GET /manuscripts/1/follow-ups/1   # 2v is awaited, and 4r is received.
 api PUT /manuscripts/1/images/4/unreadable '{"reason": "Blurred"}'
+api POST /manuscripts/1/orders '{"reference": "April", "numbering": "pencil", "passages": [
+  {"title": "Dowries", "ranges": ["5v-6r"]}, {"title": "Colophon", "ranges": ["6v"]}]}'
 api GET /manuscripts/1/follow-up      # Its letter is below.
 api POST /manuscripts/1/bills '{"reference": "INV-1", "issued_on": "2027-04-02", "amount": 24,
   "currency": "GBP", "follow_up_id": 1}'
@@ -49,6 +51,10 @@ api GET /manuscripts/1/bills          # The bill's counts are 1 new, 1 retake an
 ```
 
 ```text
+Please photograph 3 sides of MS. Huntington 214. The numbers are those of your own numbering (pencil).
+
+- 5v-6v
+
 Please retake 1 side of MS. Huntington 214, as the images that we have can't be read. The numbers are those of your own numbering (pencil).
 
 - 4r: in place of d.tif, from delivery D-18
@@ -70,9 +76,10 @@ This is a reminder of 1 side of MS. Huntington 214. These are already on order, 
 
 ## Follow-ups
 - The **draft**, `M/follow-up`, has every missing side. A side's `kind` is `reminder` if some follow-up awaits it, and it then has the `follow_up_id` of the first that does. Otherwise it's `retake` if an unreadable image shows it, or else `new`. The letter has a section for each kind that has sides: new, retakes, then reminders.
+- In each section, a **run** of sides has one line, such as `- 13r-26v`. Its sides follow on from each other both in the binding and in the library's numbering, and each has a number that's on no other leaf. Retakes share a line only if they name the same image, and reminders only if they name the same follow-up. The headings count sides, and `sides` has an entry for each.
 - **Recording** saves the draft as sent, final or not. It's refused with 409 and the first of these codes that fits: `reference_taken`, `no_table`, `draft_changed` if the sides or the letter aren't those that came with the `basis`, `nothing_missing`, and `too_many` beyond 50.
 - The list of sent follow-ups gives each one's `counts` of each kind, as sent, and how many sides are `awaited` now. `M/follow-ups/ID` adds the `numbering`, `letter` and `sides` as sent.
-- A sent side's `state` is the first that fits: `untraced` if its leaf can't be found, `received` if it's held, `unwanted` if no passage wants it, `unreadable` if an image that was entered after the follow-up shows it, and `awaited`.
+- A sent side's `state` is the first that fits: `untraced` if its leaf can't be found, `received` if it's held, `unwanted` if no passage wants it, `unreadable` if an image that was entered after the follow-up shows it, and `awaited`. For a side that was sent as a reminder, `unreadable` goes by the follow-up that it names, unless that has been removed.
 - A leaf is found by the numbering that the letter used. If it was alone in having its number, it's the one leaf that has that number now. Any other is found by its position, and only while that numbering is as it was. An untraced side isn't awaited, so the draft orders it again if it's missing.
 - A bill may give a `follow_up_id`, and is then listed with that follow-up's `counts`. An id that isn't this manuscript's gets 404. Removing a follow-up that a bill names gets 409, `has_bills`.
 
@@ -129,12 +136,14 @@ These hold for every table, and for any passages, images, saved settlements and 
 - It names exactly the flagged passages and the readable images that aren't yet placed, and `is_final` is true exactly when there are none.
 - If a final draft is filled, every side in every range is held, on a leaf that has its number, unless no leaf has that number.
 - A side is a `reminder` exactly when some follow-up awaits it, and names the one of those with the lowest id. Any other is a `retake` exactly when an unreadable image shows it.
-- The letter has a section for each kind that has sides, in the order above. Each has one line for each side of its kind, which begins with that side's wording, and no other. A wording is a bare number only if the library has that number on no other leaf, and otherwise gives the leaf's position in the volume. So two different sides never get the same wording.
+- The letter has a section for each kind that has sides, in the order above. Each side is on exactly one line, in its own section, and no other side is on any. A line begins with one side's wording, or with the library's numbers for the two ends of a run.
+- A run has the same sides whether it's read by turning the leaves or by the library's numbers, and takes in no number that's on two leaves, and no plain number that's on none. Its sides name the same image or follow-up. No line stops short where the draft's next side could have joined it.
+- A wording is a bare number only if the library has that number on no other leaf, and otherwise gives the leaf's position in the volume. So two different sides never get the same wording.
 
 **Sent follow-ups**
 - What goes to be saved is a letter and sides that have the `basis` which the historian sent, and each of those sides is awaited at that moment.
 - A follow-up is shown with the letter and the sides that were loaded, whatever the table and the images are now.
-- Each side's leaf is found as described above, and its `state` is the first that fits.
+- Each side's leaf is found as described above, and its `state` is the first that fits. A reminder's counts the images entered after its own follow-up or after the one that it names.
 
 ### Where the proofs stop
 They begin with the rows as they've been loaded, and end with the report before it's written as JSON. They're about calls that return, so they don't rule out a panic or a timeout. These links are only tested:
@@ -143,15 +152,16 @@ They begin with the rows as they've been loaded, and end with the report before 
 - That a draft's `basis`, which is also a hash, changes whenever its sides or its letter do.
 - That a valid answer is accepted and takes effect, that a current draft can be recorded, and the order of the refusals.
 - That ids follow the order of entry, and that a follow-up is saved with the last image's id. The proofs go by those to tell which follow-up is first, and which images came after it.
+- Picking the follow-up that each reminder names out of the saved sides, and loading that one.
 - A follow-up's `counts`, and the number that are `awaited`.
-- Putting each flag's question and `basis` in the reply, its `reason`, the pages of flags, and the order of every list but `passed_over`.
-- The headings of the letter's sections, what a retake's or a reminder's line adds, and the words that describe a leaf, as in "the 2nd of the 2 leaves numbered 7". The proof about its lines takes the shelfmark to be one line, and it's tested that any other is refused.
+- Putting each flag's question and `basis` in the reply, its `reason`, the pages of flags, and the order of every list but `passed_over`, and so of the letter's lines.
+- The headings of the letter's sections with their counts, what a retake's or a reminder's line adds, and the words that describe a leaf, as in "the 2nd of the 2 leaves numbered 7". The proof about its lines takes the shelfmark to be one line, and it's tested that any other is refused.
 
 ### Only tested
 Who may see and do what, that a librarian can't take a mark away, which references are the same, bills, the limits on sizes, retries, and requests that arrive together. The tests do the following:
 - Compare the whole server with a plain model after each of a series of orders, deliveries, settlements, follow-ups, corrections and removals.
 - Try every route as another library and in each role, and send generated requests in search of a 500.
-- Compare drawn spellings of each kind of reference with the rule, and open older data that has twins or is from before follow-ups were kept.
+- Compare drawn spellings of each kind of reference with the rule, and open older data that has twins or is from before follow-ups were kept or had runs.
 - Play a scene with and without a secret, and check that outsiders get the same replies, byte for byte. The secrets are another library's manuscript, what it delivered, and, for an assistant, a bill. Gaps in the ids aren't covered (see NOTES.md).
 - Race writes against each other and against a report, in a dozen or so orders each.
 - Run the built server on the largest manuscripts, with up to 30,000 settlements or 50 follow-ups of 4,000 sides, and allow each request 10 seconds. That script needs `psql`.
