@@ -113,15 +113,15 @@ If a list has a `next`, pass it as `?after=` for more. Flags come 50 at a time. 
 
 ## What's proved, and what's tested
 ### Proved
-These hold for every table, and for any passages, images, saved settlements and sent follow-ups.
+These hold for every table, and for any passages, images, saved settlements and sent follow-ups. They take what people entered on trust: an image shows what its label, the table and any settlement say, and it's readable until someone marks it.
 
 **Matching**
 - A side is held exactly when a readable image shows that physical side, and a two-page image only shows sides that face each other in the binding.
 - A number that could mean two leaves counts for neither until a person has chosen, and then only for a leaf that has that number.
 
 **Passages**
-- The list has each passage once. It's `flagged` exactly when one of its numbers is waiting to be settled. Otherwise it's `incomplete` if one of its sides isn't held, `complete` if it has sides and all are held, and `empty` if it has none. Its counts and its unsettled numbers are right too.
-- Its `passed_over` has every leaf that the rule above describes, once, in the order of the binding, and no other.
+- The list has each passage once. It's `flagged` exactly when one of its numbers is waiting to be settled. Otherwise it's `incomplete` if one of its sides isn't held, `complete` if it has sides and all are held, and `empty` if it has none. Its counts and its unsettled numbers are right too. A `complete` passage may still lack a leaf that its numbering missed, or a lost leaf with a number such as 12b.
+- Its `passed_over` has every leaf that the rule in "Leaves and numbers" describes, once, in the order of the binding, and no other.
 - Until the table has a passage's numbering, its numbers stay flagged, whatever was answered.
 - A passage is never `empty` while some leaf has a number in its ranges, whatever was settled.
 - The list of a passage's sides has each of them once and no other, says rightly whether it's held, and names just the images that show it.
@@ -133,17 +133,18 @@ These hold for every table, and for any passages, images, saved settlements and 
 
 **The draft**
 - Once there's a table, there's always a draft. It has each side that's requested and not held, once, with the library's number for that leaf, and has no other side.
-- It names exactly the flagged passages and the readable images that aren't yet placed, and `is_final` is true exactly when there are none.
-- If a final draft is filled, every side in every range is held, on a leaf that has its number, unless no leaf has that number.
-- A side is a `reminder` exactly when some follow-up awaits it, and names the one of those with the lowest id. Any other is a `retake` exactly when an unreadable image shows it.
-- The letter has a section for each kind that has sides, in the order above. Each side is on exactly one line, in its own section, and no other side is on any. A line begins with one side's wording, or with the library's numbers for the two ends of a run.
-- A run has the same sides whether it's read by turning the leaves or by the library's numbers, and takes in no number that's on two leaves, and no plain number that's on none. Its sides name the same image or follow-up. No line stops short where the draft's next side could have joined it.
-- A wording is a bare number only if the library has that number on no other leaf, and otherwise gives the leaf's position in the volume. So two different sides never get the same wording.
+- It names exactly the flagged passages and the readable images that aren't yet placed, and `is_final` is true exactly when there are none. Flagged images that are marked unreadable are left out, so settling one can still turn a final draft's reminder or new side into a retake (see REVIEWS.md).
+- Once readable images of all of a final draft's sides have come, every ordered side is held, unless no leaf has its number.
+- A side is a `reminder` exactly when some follow-up awaits it, and names the first that does. Any other is a `retake` exactly when an unreadable image shows it.
+- The letter has a section for each kind that has sides: new, retakes, then reminders. Each side is on exactly one line, in its own section, and no other side is on any. A line begins with one side's wording, or with the library's numbers for the two ends of a run.
+- A run has the same sides whether the library turns the leaves or goes by its numbers. None of those numbers is on two leaves, and no plain number (one with no ending such as `a`) is skipped.
+- The sides of a run name the same image or follow-up. No line stops short where the draft's next side could have joined it.
+- A side's wording is a bare number only if the library has that number on no other leaf, and otherwise gives the leaf's position in the volume. So two different sides never get the same wording.
 
 **Sent follow-ups**
-- What goes to be saved is a letter and sides that have the `basis` which the historian sent, and each of those sides is awaited at that moment.
+- The letter and sides that go to be saved match the `basis` that the historian sent. Each of those sides is awaited at that moment.
 - A follow-up is shown with the letter and the sides that were loaded, whatever the table and the images are now.
-- Each side's leaf is found as described above, and its `state` is the first that fits. A reminder's counts the images entered after its own follow-up or after the one that it names.
+- Each side's leaf is found, and its `state` chosen, by the rules in "Follow-ups", from the numbers that were saved with the follow-up.
 
 ### Where the proofs stop
 They begin with the rows as they've been loaded, and end with the report before it's written as JSON. They're about calls that return, so they don't rule out a panic or a timeout. These links are only tested:
@@ -151,6 +152,7 @@ They begin with the rows as they've been loaded, and end with the report before 
 - That a flag's `basis` changes whenever the label or a candidate does. It's a hash, which is tested on the questions about every table of three leaves that uses the numbers 1 and 2.
 - That a draft's `basis`, which is also a hash, changes whenever its sides or its letter do.
 - That a valid answer is accepted and takes effect, that a current draft can be recorded, and the order of the refusals.
+- That a follow-up is saved with the numbering that its letter used, and with each leaf's number in it at the time.
 - That ids follow the order of entry, and that a follow-up is saved with the last image's id. The proofs go by those to tell which follow-up is first, and which images came after it.
 - Picking the follow-up that each reminder names out of the saved sides, and loading that one.
 - A follow-up's `counts`, and the number that are `awaited`.
