@@ -84,6 +84,53 @@ test "a number is settled as skipped only until its leaf turns up" {
   })
 }
 
+test "a number whose leaf is lost is settled as none of the other treatises' leaves" {
+  with_server(() => {
+    study = Study("Hunt")
+    treatises = "1/1 3/2 1/3 2/4 3/5 1/6 2/7"
+    study.enter_table(treatises)
+    _ = study.order("first", ["1r-3v"])
+    expect study.settle(study.assistant, [1]).status() == 204
+    expect study.settle(study.assistant, [2], offset: 1).status() == 204
+    expect study.settle(study.assistant, []).status() == 204
+
+    draft = study.draft()
+    expect draft.json_at("is_final") == "true" and draft.int_at("sides.size") == 4
+    expect draft.text_at("letter").ends_with("\n\n- 1r-2v\n")
+    _ = study.deliver("first", ["1r", "1v-2r", "2v"])
+    expect study.statuses() == ["complete"]
+    expect historian().get("{study.path}/passages").int_at("items.0.sides_held") == 4
+
+    _ = study.order("second", ["2r"])
+    expect study.statuses() == ["complete", "flagged"]
+    expect study.settle(study.assistant, []).status() == 204
+    expect study.statuses() == ["complete", "empty"]
+
+    // Nobody has said that it isn't this leaf.
+    study.enter_table("{treatises} 2/8")
+    listed = historian().get("{study.path}/passages")
+    expect study.statuses() == ["flagged", "flagged"]
+    for at in 0..2 { expect listed.json_at("items.{at}.unsettled") == `["2"]` }
+  })
+}
+
+test "an image can't be settled as no leaf" {
+  with_server(() => {
+    study = Study("Hunt")
+    study.enter_table("1/7 2/7")
+    _ = study.deliver("first", ["7r", "9r"])
+    flags = historian().get("{study.path}/flags")
+    for at, basis in column(flags, "items", "basis") {
+      for rest in ["", `,"position":null`, `,"positions":[]`] {
+        answer = "\{\"basis\":\"{basis}\"{rest}}"
+        expect historian().put("{study.path}/images/{at + 1}/settlement", answer).status() == 400
+      }
+    }
+
+    expect historian().get("{study.path}/flags").int_at("total") == 2
+  })
+}
+
 test "a number can't be settled as skipped before the table has its numbering" {
   with_server(() => {
     study = Study("Hunt")
