@@ -543,7 +543,8 @@ fn Model.clear_mark(edit self, study: Study) {
   photo.is_readable = true
 }
 
-// Answers a flag. An image that fits no leaf has no answer, nor has a number with no table.
+// Answers a flag, with one of an image's leaves or any set of a number's. An image that fits no
+// leaf has no answer, nor has a number with no table.
 fn Model.settle(edit self, edit rng: random.Rng, study: Study, is_settled: Bool) {
   flags = @flags(is_settled)
   if flags.is_empty() { return }
@@ -551,7 +552,7 @@ fn Model.settle(edit self, edit rng: random.Rng, study: Study, is_settled: Bool)
   (flag, seen) = (flags[offset], @seen(flags[offset]))
   var positions = seen.choices.keys()
   rng.shuffle(edit positions)
-  positions.truncate(if flag is :photo(_) { 1 } else { 1 + rng.below(2) })
+  positions.truncate(if flag is :photo(_) { 1 } else { rng.below(positions.size + 1) })
   if flag is :photo(_) and positions.is_empty() { return }
 
   who = if flag is :photo(_) { study.librarian } else { study.assistant }

@@ -97,11 +97,11 @@ pub fn about(book: Concordance, topic: Topic) -> Question {
   }
 }
 
-// An answer is some of the candidates. It's none of them only if there's none to choose, and
-// without a table nobody can tell that.
+// An answer is any of the candidates, or none of them, since the leaf that's meant may be lost.
+// Without a table nobody can tell that.
 pub spec fn Question.accepts(self, positions: [Int]) -> Bool {
   (every position in positions { @offers(position) })
-    and (positions.size > 0 or (@reason != :no_table and @candidates.size == 0))
+    and (positions.size > 0 or @reason != :no_table)
 }
 
 // All that an answer is checked against. It's much smaller than the question.
