@@ -19,6 +19,7 @@
 12. A bill never names another manuscript's follow-up, or one that has been removed. Assistants learn nothing of bills.
 13. A range in a letter means exactly the sides that its line stands for, whether the library turns the leaves from one end to the other or goes by its numbers.
 14. Writing runs changes nothing but the letter's lines and the draft's `basis`. A letter that was saved with a line for each side keeps those lines.
+15. A number that's on some leaf drops out of a passage only by a person's answer to its present flag.
 
 ## Other rules
 - Deliveries and bills belong to a manuscript, and not to one order. An image counts toward every passage that wants its side, and the follow-up covers all of the manuscript's orders.
@@ -39,7 +40,7 @@
 - The facing page never decides which of two leaves a number means. The image is flagged even if only one of them faces the other page, since the label may be what's wrong.
 - A manuscript has one binding, the present one. An older photograph of sides that no longer face each other is flagged. It has to be entered as two single sides, in separate deliveries, since a delivery lists each file once.
 - A settlement is for one image, or one number in one passage. A later one replaces it. It's in force only while the label, and the positions and numbers of all its candidates, are as they were. For a two-page image, that includes the recto's leaves. So inserting an earlier leaf or adding a numbering reopens the flag.
-- A number that's settled as skipped has no candidates, so it stays skipped for as long as the table has its numbering and no leaf has that number.
+- An answer of no positions lapses as any other does. So if the number had no candidates, it stays settled for as long as the table has its numbering and no leaf has that number. If it's left on just one leaf, it has no flag, and that leaf is wanted.
 - If a number is settled as several leaves, both sides of each are wanted, even where a range stops halfway through that number.
 - An unreadable mark takes both halves of a two-page photograph, so both sides are ordered again.
 - An unreadable mark doesn't follow the file's name, so a retake under the same name, in a new delivery, counts.

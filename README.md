@@ -70,8 +70,9 @@ This is a reminder of 1 side of MS. Huntington 214. These are already on order, 
 - One limit is that a leaf's recto is the same side in every numbering. A catalog that counted from the other end would get the wrong sides, and nothing would be flagged.
 - A passage's **range**, such as `12r-15v`, follows the numbers, wherever those leaves are bound.
 - An image's **label** is one side, or a verso and the recto that faces it in the binding, as in `12v-40r`. If a delivery has no `numbering`, its numbers are looked up in all of them.
-- A **flag** is `ambiguous` if a number could mean several leaves, `no_such_leaf` if it fits none, and `not_facing` if a label's two sides don't face each other. An ordered number is `no_table`, and can't be settled, until the table has its numbering. Settle any other flag by sending its `basis` back with your choice of its `candidates`, or else correct the label or the table. A two-page image's candidate is the verso's leaf, and has the recto's numbers as `facing`. For a passage you may choose several leaves, or none if it has no candidates because the numbering skipped that number.
-- A passage is `complete`, `incomplete`, `flagged`, or `empty` if all of its numbers were skipped.
+- A **flag** is `ambiguous` if a number could mean several leaves, `no_such_leaf` if it fits none, and `not_facing` if a label's two sides don't face each other. An ordered number is `no_table`, and can't be settled, until the table has its numbering. Settle any other flag by sending its `basis` back with your choice of its `candidates`, or else correct the label or the table. A two-page image's candidate is the verso's leaf, and has the recto's numbers as `facing`. An image is settled as one leaf. For a passage you may choose several, or none, as when the numbering skipped that number or its leaf is lost. The passage then wants nothing for that number.
+- Another limit is that a number that's on just one leaf is never flagged. So if two treatises are each numbered from 1, and the first has lost its leaf 2, an order for the first gets the second's leaf 2. The way round it is a numbering for each treatise, such as `catalog-1` and `catalog-2`. The lost number is then flagged.
+- A passage is `complete`, `incomplete`, `flagged`, or `empty` if all of its numbers were settled as no leaf.
 - A passage's `passed_over` lists the positions of the leaves that its numbering missed, in the order of the binding. Such a leaf has no number in that numbering, and the passage wants the verso of the nearest numbered leaf before it and the recto of the nearest after it. It's listed whether or not it's held, and changes no status, count, flag or follow-up. To get such a leaf, order it under a numbering that counts it.
 
 ## Follow-ups
@@ -120,10 +121,10 @@ These hold for every table, and for any passages, images, saved settlements and 
 - A number that could mean two leaves counts for neither until a person has chosen, and then only for a leaf that has that number.
 
 **Passages**
-- The list has each passage once. It's `flagged` exactly when one of its numbers is waiting to be settled. Otherwise it's `incomplete` if one of its sides isn't held, `complete` if it has sides and all are held, and `empty` if it has none. Its counts and its unsettled numbers are right too. A `complete` passage may still lack a leaf that its numbering missed, or a lost leaf with a number such as 12b.
+- The list has each passage once. It's `flagged` exactly when one of its numbers is waiting to be settled. Otherwise it's `incomplete` if one of its sides isn't held, `complete` if it has sides and all are held, and `empty` if it has none. Its counts and its unsettled numbers are right too. A `complete` passage may still lack a leaf that its numbering missed, or a lost leaf that has a number such as 12b, was settled as none, or whose number is on one other leaf.
 - Its `passed_over` has every leaf that the rule in "Leaves and numbers" describes, once, in the order of the binding, and no other.
 - Until the table has a passage's numbering, its numbers stay flagged, whatever was answered.
-- A passage is never `empty` while some leaf has a number in its ranges, whatever was settled.
+- A number that's in a passage's ranges and on some leaf is flagged, or wanted on a leaf that has it, unless a person has answered its present flag with no positions. Short of such an answer, the passage is never `empty`.
 - The list of a passage's sides has each of them once and no other, says rightly whether it's held, and names just the images that show it.
 
 **Flags**
@@ -134,7 +135,7 @@ These hold for every table, and for any passages, images, saved settlements and 
 **The draft**
 - Once there's a table, there's always a draft. It has each side that's requested and not held, once, with the library's number for that leaf, and has no other side.
 - It names exactly the flagged passages and the readable images that aren't yet placed, and `is_final` is true exactly when there are none. Flagged images that are marked unreadable are left out, so settling one can still turn a final draft's reminder or new side into a retake (see REVIEWS.md).
-- Once readable images of all of a final draft's sides have come, every ordered side is held, unless no leaf has its number.
+- Once readable images of all of a final draft's sides have come, every ordered side is held, unless no leaf has its number or a person has settled it as none.
 - A side is a `reminder` exactly when some follow-up awaits it, and names the first that does. Any other is a `retake` exactly when an unreadable image shows it.
 - The letter has a section for each kind that has sides: new, retakes, then reminders. Each side is on exactly one line, in its own section, and no other side is on any. A line begins with one side's wording, or with the library's numbers for the two ends of a run.
 - A run has the same sides whether the library turns the leaves or goes by its numbers. None of those numbers is on two leaves, and no plain number (one with no ending such as `a`) is skipped.

@@ -5,12 +5,12 @@ import server/http
 import ./access { Reader }
 import ./concordance { Concordance, Side }
 import ./deliveries { ImageRow }
-import ./folio { Number }
+import ./folio { Folio, Number }
 import ./images { Image, is_held }
 import ./manuscripts { Manuscript }
 import ./numbering_tables
 import ./orders { PassageRow }
-import ./passages { Passage }
+import ./passages { Passage, never_drops_a_side }
 import ./questions { Question, Terms, Topic }
 import ./settlements { Settlement, Subject }
 
@@ -55,8 +55,7 @@ pub type Dossier {
       settlement.basis == questions.about_image(@book, each.row.image()).basis()
     }
   }
-  // A number is only settled as leaves that have it, and as none only if the table has its
-  // numbering and no leaf has that number.
+  // A number is only settled as leaves that have it, and only if the table has its numbering.
   claim every _, each in @requested { each.passage.has_sound_choices(@book.leaves) }
 
 // Routes that read a dossier need these, as the largest has some tens of thousands of rows.
@@ -305,4 +304,31 @@ fn Dossier.topic(self, subject: Subject) -> Topic {
 
 pub fn Dossier.question(self, subject: Subject) -> Question {
   questions.about(@book, @topic(subject))
+}
+
+// Whether a person has answered "none of these" to the flag as it is now.
+pub spec fn Dossier.is_answered_with_none(self, subject: Subject) -> Bool {
+  @needs_a_person(subject)
+    and @settled.get(subject) is some(answer)
+    and answer.basis == @question(subject).basis()
+    and answer.positions.is_empty()
+}
+
+// A number that's on some leaf drops out of a passage by such an answer, and in no other way.
+pub proof fn only_a_person_drops(known: Dossier, id: Int, folio: Folio, position: Int) {
+  require known.requested.has(id)
+  require known.requested[id].passage.cite(folio.number).fits(known.book.leaves, position)
+  require any range in known.requested[id].row.ranges { range.covers(folio) }
+  claim known.is_answered_with_none(:passage(id, folio.number))
+    or known.requested[id].passage.awaits_a_person(known.book.leaves, folio.number)
+    or any side: Side {
+      side.face == folio.face
+        and known.requested[id].passage.cite(folio.number).fits(known.book.leaves, side.position)
+        and known.requested[id].passage.requests(known.book.leaves, side)
+    }
+
+  passage = known.requested[id].passage
+  if not passage.is_settled_as_none(known.book.leaves, folio.number) {
+    never_drops_a_side(passage, known.book.leaves, folio, position)
+  }
 }

@@ -9,11 +9,10 @@ import server/verbs { Verbs }
 import ./access { Reader }
 import ./concordance { Numbering, Side }
 import ./deliveries
-import ./dossier { Dossier }
+import ./dossier { Dossier, only_a_person_drops }
 import ./folio { Folio }
 import ./follow_up { Entry, Kind, Run, are_runs_of, has_sections, leads_to }
 import ./outbox { Sent }
-import ./passages { never_drops_a_side }
 import ./states { Standing, awaits, is_first_to_await }
 
 pub fn add_routes(edit router: http.Router<Text>) {
@@ -123,12 +122,13 @@ pub fn draft_follow_up(known: Dossier, history: History) -> Draft {
   }
 
   // Once a final draft is filled, the historian has every side that was ordered, unless no leaf
-  // has its number.
+  // has its number, or a person has said that it's none of those that do.
   claim every id: Int, folio: Folio, position: Int {
     if succeeds
         and result.is_final
         and known.requested.get(id) is some(each)
         and each.passage.cite(folio.number).fits(known.book.leaves, position)
+        and not known.is_answered_with_none(:passage(id, folio.number))
         and any range in each.row.ranges { range.covers(folio) } {
       any side: Side {
         side.face == folio.face
@@ -137,7 +137,7 @@ pub fn draft_follow_up(known: Dossier, history: History) -> Draft {
       }
     }
   } by {
-    never_drops_a_side(known.requested[id].passage, known.book.leaves, folio, position)
+    only_a_person_drops(known, id, folio, position)
   }
 
   manuscript = known.manuscript

@@ -130,6 +130,5 @@ fn check_answer(known: Dossier, subject: Subject, basis: Str, positions: [Int]) 
     chosen.size == positions.size and positions.all(each => chosen.has(each)),
     "Choose among the flag's candidates, each at most once.",
   )
-  error.check(terms.are_met_by(basis, chosen), "Choose at least one leaf.")
   chosen
 }

@@ -52,7 +52,6 @@ test "settling an ordered number adds its leaf to the follow-up, for that passag
     study.enter_table("1/1 2/2 2/3")
     _ = study.order("first", ["1v-2r", "2v"])
     expect study.settle(study.librarian, [3]).status() == 403
-    expect study.settle(study.assistant, []).status() == 400
     expect study.settle(study.assistant, [1]).status() == 400
     expect study.settle(study.assistant, [3, 3]).status() == 400
     expect study.follow_up() == ["1v"]

@@ -6,7 +6,8 @@ import ./folio { Folio, Number, Range }
 pub data Passage {
   numbering: Numbering,
   ranges: List<Range>,
-  // The leaves that a person says a number means here. There are none if the numbering skipped it.
+  // The leaves that a person says a number means here. There are none if the numbering skipped it,
+  // or its leaf is lost.
   settled: Map<Number, List<Int>> = Map(),
 }
 
@@ -186,22 +187,26 @@ pub fn Passage.unsettled_numbers(self, book: Concordance) -> List<Number> {
   @doubtful_numbers(book).filter(number => not @settled.has(number))
 }
 
-// Each number is settled as leaves that have it, and as none only if no leaf does. Nothing is
-// settled before the table has the passage's numbering.
+// Each number is settled only as leaves that have it. Nothing is settled before the table has the
+// passage's numbering.
 pub spec fn Passage.has_sound_choices(self, leaves: [Numbers]) -> Bool {
   every number, chosen in @settled {
     counts_in(leaves, @numbering)
-      and (every position in chosen { @cite(number).fits(leaves, position) })
-      and (chosen.size > 0 or every position: Int { not @cite(number).fits(leaves, position) })
+      and every position in chosen { @cite(number).fits(leaves, position) }
   }
 }
 
-// No settlement can make a side vanish. If a range has it and some leaf has its number, then either
-// that number is flagged, or the side is asked for on a leaf that has it.
+pub spec fn Passage.is_settled_as_none(self, leaves: [Numbers], number: Number) -> Bool {
+  @doubts(leaves, number) and @settled.get(number) is some(chosen) and chosen.is_empty()
+}
+
+// No side vanishes unless a person says so. If a range has it and some leaf has its number, then
+// that number is flagged or settled as none, or the side is asked for on a leaf that has it.
 pub proof fn never_drops_a_side(passage: Passage, leaves: [Numbers], folio: Folio, position: Int) {
   require passage.has_sound_choices(leaves)
   require passage.cite(folio.number).fits(leaves, position)
   require any range in passage.ranges { range.covers(folio) }
+  require not passage.is_settled_as_none(leaves, folio.number)
   claim passage.awaits_a_person(leaves, folio.number) or any side: Side {
     side.face == folio.face
       and passage.cite(folio.number).fits(leaves, side.position)
@@ -217,7 +222,7 @@ pub proof fn never_drops_a_side(passage: Passage, leaves: [Numbers], folio: Foli
 
 // ## Whether it's complete
 
-// A passage is empty if all of its numbers have been settled as skipped.
+// A passage is empty if all of its numbers have been settled as no leaf.
 pub type Status = complete | incomplete | flagged | empty
 pub Status is Json
 
@@ -250,11 +255,13 @@ pub fn Passage.progress(self, book: Concordance, all_held: Set<Side>) -> Progres
   claim (result.status == :empty)
     == (result.held.size == 0 and result.missing.size == 0 and result.unsettled.size == 0)
 
-  // The historian is never told that there's nothing to get while a leaf has a number in the range.
+  // The historian is never told that there's nothing to get while a leaf has a number in the range,
+  // unless a person has said that it's none of the leaves that have it.
   claim every position: Int, folio: Folio {
     if @has_sound_choices(book.leaves)
         and @cite(folio.number).fits(book.leaves, position)
-        and @ranges.any(range => range.covers(folio)) {
+        and @ranges.any(range => range.covers(folio))
+        and not @is_settled_as_none(book.leaves, folio.number) {
       result.status != :empty
     }
   } by {

@@ -105,7 +105,7 @@ pub spec fn Question.accepts(self, positions: [Int]) -> Bool {
 }
 
 // All that an answer is checked against. It's much smaller than the question.
-pub data Terms { basis: Text, offered: List<Int>, may_be_skipped: Bool }
+pub data Terms { basis: Text, offered: List<Int>, may_be_none: Bool }
 
 pub fn Question.terms(self) -> Terms {
   claim result.basis == @basis()
@@ -116,7 +116,7 @@ pub fn Question.terms(self) -> Terms {
   Terms {
     basis: @basis(),
     offered: @candidates.map(each => each.position),
-    may_be_skipped: @candidates.is_empty() and @reason != :no_table,
+    may_be_none: @reason != :no_table,
   }
 }
 
@@ -125,16 +125,14 @@ pub fn terms_of(book: Concordance, topic: Topic) -> Terms { about(book, topic).t
 pub fn Terms.are_met_by(self, basis: Str, positions: [Int]) -> Bool {
   basis == @basis
     and positions.all(position => @offered.has(position))
-    and (positions.size > 0 or @may_be_skipped)
+    and (positions.size > 0 or @may_be_none)
 }
 
-// They only let a number be settled as leaves that have it, or skipped in a table that lacks it.
+// They only let a number be settled as leaves that have it, or as none in a table that has its
+// numbering.
 pub spec fn Terms.are_sound(self, leaves: [Numbers], citation: Citation) -> Bool {
   (every position in @offered { citation.fits(leaves, position) })
-    and if @may_be_skipped {
-      (every position: Int { not citation.fits(leaves, position) })
-        and if citation.numbering is some(name) { counts_in(leaves, name) }
-    }
+    and if @may_be_none and citation.numbering is some(name) { counts_in(leaves, name) }
 }
 
 // A fingerprint of all that a person goes by in answering. It's saved with each settlement, so
