@@ -496,6 +496,26 @@ test "a reminder doesn't hide a retake" {
   })
 }
 
+test "a draft isn't final while a flagged, unreadable image may hide a retake" {
+  with_server(() => {
+    study = Study("Hunt")
+    study.enter_table("1/2 2/3")
+    order_in_pencil(study, "March", ["2r"])
+    expect study.record("F-1").status() == 201
+    delivery = `{"reference":"D-1","images":[{"file":"a.tif","label":"2r"}]}`
+    image = study.librarian.post("{study.path}/deliveries", delivery).int_at("image_ids.0")
+    study.mark_unreadable(image)
+    expect drafted(study) == ["1r reminder 1"]
+    expect study.draft().json_at("flagged_images") == "[{image}]"
+    expect study.draft().json_at("is_final") == "false"
+    expect study.record("F-2").status() == 201
+
+    expect study.settle(study.assistant, [1]).status() == 204
+    expect study.draft().json_at("is_final") == "true"
+    expect outline(study) == ["Please retake 1 side", "- 2r: in place of a.tif, from delivery D-1"]
+  })
+}
+
 test "each side of a follow-up goes by the one that it names, or else by its own" {
   with_server(() => {
     study = Study("Hunt")
