@@ -13,6 +13,7 @@ import ./dossier { Dossier, only_a_person_drops }
 import ./folio { Folio }
 import ./follow_up { Entry, Kind, Run, are_runs_of, has_sections, leads_to }
 import ./outbox { Sent }
+import ./settlements { Subject }
 import ./states { Standing, awaits, is_first_to_await }
 
 pub fn add_routes(edit router: http.Router<Text>) {
@@ -119,6 +120,11 @@ pub fn draft_follow_up(known: Dossier, history: History) -> Draft {
 
   claim if succeeds {
     result.is_final == (result.flagged_passages.is_empty() and result.flagged_images.is_empty())
+  }
+
+  // It's never final while the list of flags has one that's unsettled.
+  claim every subject: Subject {
+    if succeeds and result.is_final and known.needs_a_person(subject) { known.settled.has(subject) }
   }
 
   // Once a final draft is filled, the historian has every side that was ordered, unless no leaf

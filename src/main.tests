@@ -348,10 +348,11 @@ fn Model.expect_follow_up(self, study: Study) {
   if missing.size > 0 { @expect_letter(draft.text_at("letter"), missing, wordings) }
 
   wishes = @wishes.filter(wish => @status(wish) == "flagged").map(wish => wish.id)
-  photos = @photos.filter(each => each.is_readable and @start(each) is none).map(each => each.id)
+  open = @flags(is_settled: false)
+  photos = open.filter_map(flag => if flag is :photo(photo) { some(photo.id) } else { none })
   expect draft.json_at("flagged_passages") == json.encode(wishes)
   expect draft.json_at("flagged_images") == json.encode(photos)
-  expect draft.json_at("is_final") == "{wishes.size + photos.size == 0}"
+  expect draft.json_at("is_final") == "{open.is_empty()}"
 }
 
 fn Model.expect_list_of_sent(self, study: Study) {
