@@ -20,11 +20,12 @@
 13. A range in a letter means exactly the sides that its line stands for, whether the library turns the leaves from one end to the other or goes by its numbers.
 14. Writing runs changes nothing but the letter's lines and the draft's `basis`. A letter that was saved with a line for each side keeps those lines.
 15. A number that's on some leaf drops out of a passage only by a person's answer to its present flag.
+16. A draft is final only when no flag is unsettled.
 
 ## Other rules
 - Deliveries and bills belong to a manuscript, and not to one order. An image counts toward every passage that wants its side, and the follow-up covers all of the manuscript's orders.
 - The draft is saved only when the historian records it, and the service sends nothing. It needs the numbering table, but orders and deliveries may come before that, and are flagged till then.
-- The draft leaves out an ordered number that's still flagged, and keeps a side whose only image is flagged. It then lists those passages and images, and its `is_final` is false. A flagged image shows no side, so it neither makes a retake nor ends a wait.
+- The draft leaves out an ordered number that's still flagged, and keeps a side whose only image is flagged. It lists those passages, and every image whose flag is unsettled, marked or not, and its `is_final` is then false. A flagged image shows no side, so it neither makes a retake nor ends a wait. One that has no candidates keeps the draft from being final until its label or the table is corrected, or its delivery is removed.
 - A draft's `basis` goes by its sides and its letter alone. So a flag that comes or goes without changing them doesn't stop it from being recorded.
 - `sent_on` may be any date, and is only shown. Which follow-up is first, and which images came after it, go by the order of entry. Correcting an image's label doesn't enter it again, and a delivery's images are entered in the order that it lists them.
 - A numbering is as it was only if the table has as many leaves, each leaf that had a number in it has the same one, and each that had none still has none.

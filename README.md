@@ -134,7 +134,7 @@ These hold for every table, and for any passages, images, saved settlements and 
 
 **The draft**
 - Once there's a table, there's always a draft. It has each side that's requested and not held, once, with the library's number for that leaf, and has no other side.
-- It names exactly the flagged passages and the readable images that aren't yet placed, and `is_final` is true exactly when there are none. Flagged images that are marked unreadable are left out, so settling one can still turn a final draft's reminder or new side into a retake (see REVIEWS.md).
+- It names exactly the flagged passages and the images that aren't yet placed, readable or not, and `is_final` is true exactly when there are none. So it's never final while a flag is unsettled.
 - Once readable images of all of a final draft's sides have come, every ordered side is held, unless no leaf has its number or a person has settled it as none.
 - A side is a `reminder` exactly when some follow-up awaits it, and names the first that does. Any other is a `retake` exactly when an unreadable image shows it.
 - The letter has a section for each kind that has sides: new, retakes, then reminders. Each side is on exactly one line, in its own section, and no other side is on any. A line begins with one side's wording, or with the library's numbers for the two ends of a run.

@@ -27,7 +27,8 @@ pub data Draft is Json {
   sides: List<Entry>,
   letter: Text?,  // There's none if there's nothing to ask for.
   basis: Text,
-  // Settling a flagged passage may add sides, and settling a flagged image may take some away.
+  // Settling a flagged passage may add sides. Settling a flagged image may take some away, or make
+  // them retakes.
   is_final: Bool,
   flagged_passages: List<Int>,
   flagged_images: List<Int>,
@@ -215,10 +216,9 @@ fn flagged_passage_ids(known: Dossier) -> List<Int> {
   })
 }
 
-// An unreadable image is left out, since it makes no difference which leaf it shows.
+// An unreadable image counts too, since settling it may call for a retake.
 spec fn is_flagged_image(known: Dossier, id: Int) -> Bool {
   known.delivered.get(id) is some(each)
-    and each.image.is_readable
     and every side: Side { not each.image.shows(known.book.leaves, side) }
 }
 
@@ -226,7 +226,6 @@ fn flagged_image_ids(known: Dossier) -> List<Int> {
   claim every id: Int { result.has(id) == is_flagged_image(known, id) }
 
   known.delivered.filter_map((id, each) => {
-    shows_nothing = each.image.sides(known.book).is_empty()
-    if shows_nothing and each.image.is_readable { some(id) } else { none }
+    if each.image.sides(known.book).is_empty() { some(id) } else { none }
   })
 }

@@ -60,7 +60,7 @@ test "a follow-up says which flags could still change it" {
     study.mark_unreadable(study.deliver("first", ["1r", "2r", "2v"])[2])
     draft = historian().get("{study.path}/follow-up")
     expect draft.json_at("is_final") == "false" and draft.int_at("sides.size") == 1
-    expect draft.json_at("flagged_passages") == "[2]" and draft.json_at("flagged_images") == "[2]"
+    expect draft.json_at("flagged_passages") == "[2]" and draft.json_at("flagged_images") == "[2,3]"
   })
 }
 
