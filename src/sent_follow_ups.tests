@@ -540,14 +540,33 @@ test "each side of a follow-up goes by the one that it names, or else by its own
   })
 }
 
-test "a reminder goes by its own follow-up once the one that it names is removed" {
+test "a side is ordered again once the follow-up that its reminders name is removed" {
+  with_server(() => {
+    study = Study("Hunt")
+    study.enter_table("1/2 2/3")
+    _ = study.order("March", ["1r"])
+    for n in 1..=3 { expect study.record("F-{n}").status() == 201 }
+    sent = [2, 3].map(id => as_sent(study, id))
+    expect historian().delete("{study.path}/follow-ups/1").status() == 204
+    expect [2, 3].map(id => as_sent(study, id)) == sent
+    expect states_in(study, 2) == ["unordered"] and states_in(study, 3) == ["unordered"]
+    expect drafted(study) == ["1r new"]
+
+    expect study.record("F-4").status() == 201
+    expect drafted(study) == ["1r reminder 4"] and states_in(study, 2) == ["unordered"]
+  })
+}
+
+test "a reminder of a removed follow-up is unordered, until an image comes after it" {
   with_server(() => {
     study = study_with_a_flagged_answer()
-    settle_as_unreadable(study)
     expect historian().delete("{study.path}/follow-ups/1").status() == 204
-    expect states_in(study, 2) == ["awaited"] and drafted(study) == ["1r reminder 2"]
+    settle_as_unreadable(study)
+    expect states_in(study, 2) == ["unordered"] and drafted(study) == ["1r retake"]
 
-    study.mark_unreadable(study.deliver("D-2", ["2r"])[0])
+    later = study.deliver("D-2", ["2r"])[0]
+    expect states_in(study, 2) == ["received"]
+    study.mark_unreadable(later)
     expect states_in(study, 2) == ["unreadable"] and drafted(study) == ["1r retake"]
   })
 }
@@ -714,5 +733,13 @@ test "an older reminder goes by the follow-up that it names" {
     study.mark_unreadable(1)
     expect states_in(study, 2) == ["awaited", "unreadable", "awaited"]
     expect drafted(study) == ["1r reminder 1", "1v retake", "2r reminder 1"]
+  })
+}
+
+test "an older reminder is unordered once the follow-up that it names is removed" {
+  with_older_follow_ups(study => {
+    expect historian().delete("{study.path}/follow-ups/1").status() == 204
+    expect states_in(study, 2) == List<Text>.filled(3, "unordered")
+    expect outline(study) == ["Please photograph 3 sides", "- 1r-2r"]
   })
 }
