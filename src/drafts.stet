@@ -14,7 +14,7 @@ import ./folio { Folio }
 import ./follow_up { Entry, Kind, Run, are_runs_of, has_sections, leads_to }
 import ./outbox { Sent }
 import ./settlements { Subject }
-import ./states { Standing, awaits, is_first_to_await }
+import ./states { Standing, awaits, is_first_to_await, is_on_order }
 
 pub fn add_routes(edit router: http.Router<Text>) {
   router.with(dossier.limits, slow => {
@@ -89,6 +89,13 @@ pub fn draft_follow_up(known: Dossier, history: History) -> Draft {
       if line.kind != :reminder {
         (line.kind == :retake) == any id: Int { known.fails_to_show(id, line.side()) }
       }
+    }
+  }
+
+  // A reminder of a removed follow-up never keeps a side from being ordered.
+  claim if succeeds {
+    every line in result.sides {
+      if line.kind == :reminder { is_on_order(known, history.sent, line.side()) }
     }
   }
 

@@ -218,9 +218,12 @@ fn Model.state(self, posted: Posted, sent: Int) -> Text {
   place = @trace(posted, sent) else return "untraced"
   if @holds(place) { return "received" }
   if not @wishes.any(wish => @places(wish).has(place)) { return "unwanted" }
-  goes_by = @posted.first_where(other => other.id == posted.reminded_of[sent]) else posted
+  named = @posted.first_where(other => other.id == posted.reminded_of[sent])
+  goes_by = named else posted
   if @photos_of(place).any(photo => not goes_by.earlier_photos.has(photo.id)) {
     "unreadable"
+  } else if posted.reminded_of[sent] is not none and named is none {
+    "unordered"
   } else {
     "awaited"
   }

@@ -105,6 +105,17 @@ pub spec fn awaits(known: Dossier, all: Map<Int, Sent>, sent: Sent, side: Side) 
   }
 }
 
+// Whether some follow-up ordered the side that's now here, or reminded the library of one that
+// hasn't been removed.
+pub spec fn is_on_order(known: Dossier, all: Map<Int, Sent>, side: Side) -> Bool {
+  any _, sent in all {
+    any at, as_sent in sent.trail.value.sides {
+      sent.trail.value.finds(known.book.leaves, as_sent, side)
+        and if sent.follow_up_ids.get(at) is some(some(named)) { all.has(named) }
+    }
+  }
+}
+
 fn awaited_sides(
   known: Dossier,
   standing: Standing,
