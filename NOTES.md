@@ -21,6 +21,7 @@
 14. Writing runs changes nothing but the letter's lines and the draft's `basis`. A letter that was saved with a line for each side keeps those lines.
 15. A number that's on some leaf drops out of a passage only by a person's answer to its present flag.
 16. A draft is final only when no flag is unsettled.
+17. A reminder of a removed follow-up never keeps a side from being ordered.
 
 ## Other rules
 - Deliveries and bills belong to a manuscript, and not to one order. An image counts toward every passage that wants its side, and the follow-up covers all of the manuscript's orders.
@@ -31,7 +32,7 @@
 - A numbering is as it was only if the table has as many leaves, each leaf that had a number in it has the same one, and each that had none still has none.
 - A side's state is worked out afresh, so it can go back to `awaited`, as when the delivery that answered it is removed.
 - A side that was sent as a reminder is `unreadable` if an image of it was entered after the follow-up that it names. That goes for follow-ups that were saved before this rule, too.
-- Removing a follow-up changes no other's letter or sides. A later one still names it as it was sent, but its reminders then go by the images entered after itself, so one may go back from `unreadable` to `awaited`.
+- Removing a follow-up changes no other's letter or sides. A later one still names it as it was sent, but its reminders then go by the images entered after itself, so one may go from `unreadable` to `unordered`. A follow-up that's recorded again under the removed one's reference doesn't take its place.
 - A bill's `follow_up_id` is checked before its reference. Several bills may name one follow-up.
 - If a file's name or a reference was saved with a line break, the letter has a space in its place.
 - If the library's numbering repeats a leaf's number, or has none for it, the follow-up describes where the leaf is bound. Each side of such a leaf has a line to itself.

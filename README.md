@@ -80,7 +80,7 @@ This is a reminder of 1 side of MS. Huntington 214. These are already on order, 
 - In each section, a **run** of sides has one line, such as `- 13r-26v`. Its sides follow on from each other both in the binding and in the library's numbering, and each has a number that's on no other leaf. Retakes share a line only if they name the same image, and reminders only if they name the same follow-up. The headings count sides, and `sides` has an entry for each.
 - **Recording** saves the draft as sent, final or not. It's refused with 409 and the first of these codes that fits: `reference_taken`, `no_table`, `draft_changed` if the sides or the letter aren't those that came with the `basis`, `nothing_missing`, and `too_many` beyond 50.
 - The list of sent follow-ups gives each one's `counts` of each kind, as sent, and how many sides are `awaited` now. `M/follow-ups/ID` adds the `numbering`, `letter` and `sides` as sent.
-- A sent side's `state` is the first that fits: `untraced` if its leaf can't be found, `received` if it's held, `unwanted` if no passage wants it, `unreadable` if an image that was entered after the follow-up shows it, and `awaited`. For a side that was sent as a reminder, `unreadable` goes by the follow-up that it names, unless that has been removed.
+- A sent side's `state` is the first that fits: `untraced` if its leaf can't be found, `received` if it's held, `unwanted` if no passage wants it, `unreadable` if an image that was entered after the follow-up shows it, `unordered` if it was sent as a reminder of a follow-up that has been removed, and `awaited`. For a side that was sent as a reminder, `unreadable` goes by the follow-up that it names, unless that has been removed. An unordered side isn't awaited, so the draft orders it, unless another follow-up awaits it.
 - A leaf is found by the numbering that the letter used. If it was alone in having its number, it's the one leaf that has that number now. Any other is found by its position, and only while that numbering is as it was. An untraced side isn't awaited, so the draft orders it again if it's missing.
 - A bill may give a `follow_up_id`, and is then listed with that follow-up's `counts`. An id that isn't this manuscript's gets 404. Removing a follow-up that a bill names gets 409, `has_bills`.
 
@@ -137,6 +137,7 @@ These hold for every table, and for any passages, images, saved settlements and 
 - It names exactly the flagged passages and the images that aren't yet placed, readable or not, and `is_final` is true exactly when there are none. So it's never final while a flag is unsettled.
 - Once readable images of all of a final draft's sides have come, every ordered side is held, unless no leaf has its number or a person has settled it as none.
 - A side is a `reminder` exactly when some follow-up awaits it, and names the first that does. Any other is a `retake` exactly when an unreadable image shows it.
+- A side is only a reminder if some follow-up ordered it, or reminded of one that hasn't been removed.
 - The letter has a section for each kind that has sides: new, retakes, then reminders. Each side is on exactly one line, in its own section, and no other side is on any. A line begins with one side's wording, or with the library's numbers for the two ends of a run.
 - A run has the same sides whether the library turns the leaves or goes by its numbers. None of those numbers is on two leaves, and no plain number (one with no ending such as `a`) is skipped.
 - The sides of a run name the same image or follow-up. No line stops short where the draft's next side could have joined it.

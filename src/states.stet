@@ -6,7 +6,7 @@ import ./follow_up
 import ./images { held_sides }
 import ./outbox { Sent }
 
-pub type State = untraced | received | unwanted | unreadable | awaited
+pub type State = untraced | received | unwanted | unreadable | unordered | awaited
 pub State is Json
 
 // Whether the image was entered after the follow-up, or after one that the side at this index
@@ -26,7 +26,9 @@ spec fn true_state(known: Dossier, all: Map<Int, Sent>, sent: Sent, at: Int, sid
     is_answer(all, sent, at, id) and each.image.shows(known.book.leaves, side)
   }
 
-  if has_come { :unreadable } else { :awaited }
+  if has_come { return :unreadable }
+  if sent.follow_up_ids.get(at) is some(some(id)) and not all.has(id) { return :unordered }
+  :awaited
 }
 
 pub spec fn has_state(
@@ -78,14 +80,19 @@ fn waits_since(all: Map<Int, Sent>, sent: Sent, at: Int) -> Int {
   min(own, named.trail.value.last_image_id)
 }
 
-fn Standing.state(self, side: Side, since: Int) -> State {
+fn Standing.state(self, all: Map<Int, Sent>, sent: Sent, at: Int, side: Side) -> State {
   if @held.has(side) { return :received }
   if not @missing.has(side) { return :unwanted }
-  if @last_unreadable.get(side) is some(id) and id > since { return :unreadable }
+  if @last_unreadable.get(side) is some(id) and id > waits_since(all, sent, at) {
+    return :unreadable
+  }
+
+  if sent.follow_up_ids[at] is some(named) and not all.has(named) { return :unordered }
   :awaited
 }
 
-// They're in the order that the sides were sent. `all` needs only the follow-ups that they name.
+// They're in the order that the sides were sent. `all` needs only the follow-ups that they name,
+// and one that it lacks counts as removed.
 pub fn states(known: Dossier, standing: Standing, all: Map<Int, Sent>, sent: Sent) -> List<State> {
   proved require standing.is_true_of(known)
   claim result.size == sent.trail.value.sides.size
@@ -93,7 +100,7 @@ pub fn states(known: Dossier, standing: Standing, all: Map<Int, Sent>, sent: Sen
 
   traced = sent.trail.value.trace(known.book)
   List.filled_by(traced.size, at => {
-    standing.state(traced[at] else return :untraced, waits_since(all, sent, at))
+    standing.state(all, sent, at, traced[at] else return :untraced)
   })
 }
 
@@ -135,7 +142,7 @@ fn awaited_sides(
     }
 
     side = found else continue
-    if standing.state(side, waits_since(all, sent, at)) == :awaited { sides.push(side) }
+    if standing.state(all, sent, at, side) == :awaited { sides.push(side) }
   }
 
   sides
