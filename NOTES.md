@@ -1,8 +1,7 @@
 # Notes
 
 ## Open questions about the spec
-- Should a reminder of a reminder go back to the follow-up that first ordered the side? It goes only by the one that it names, as the ticket says, and that can still hide a retake in older data. Say that F-1 ordered a side, its image came, F-2 reminded of it, and the image was then marked unreadable. If the earlier rule hid that retake and an F-3 was recorded, F-3 names F-2, which came after the image. So the side is `unreadable` in F-1 and F-2 but `awaited` in F-3, and no retake is ordered until F-3 is removed.
-- Do 12v and 14r follow on, if they face each other and the library has no 13? They don't here, since `12r-14v` would seem to order a leaf 13. But 12, 12a and 13 do make one run, `12r-13v`, if they're bound in that order.
+- Should a reminder of an `unordered` reminder be `unordered` too? Say that F-1 ordered a side, F-3 reminded of F-2, which reminded of F-1, and F-1 has been removed. A reminder goes only by the follow-up that it names, so F-3 is `awaited`, and nothing orders the side until F-2 or F-3 is removed. Older data has this if a draft was recorded after F-1 was removed.
 
 ## Rules that must always hold
 1. A side counts as delivered only when a readable image shows that very side of that very leaf, whatever numbers the order and the delivery used.
@@ -36,7 +35,7 @@
 - A bill's `follow_up_id` is checked before its reference. Several bills may name one follow-up.
 - If a file's name or a reference was saved with a line break, the letter has a space in its place.
 - If the library's numbering repeats a leaf's number, or has none for it, the follow-up describes where the leaf is bound. Each side of such a leaf has a line to itself.
-- A run goes on from one leaf to the next only if that's next both in the binding and in the library's numbers. So it stops at a leaf that's bound out of order, at a plain number that's skipped, and where an inserted number, such as 12a, is bound elsewhere.
+- A run goes on from one leaf to the next only if that's next both in the binding and in the library's numbers. So it stops at a leaf that's bound out of order, at a plain number that's skipped, and where an inserted number, such as 12a, is bound elsewhere. But 12, 12a and 13 make one run, `12r-13v`, if they're bound in that order.
 - A range implies every plain number in it. One that's on no leaf is flagged, since that leaf may be lost. Only plain numbers are implied, so `12ar-12cv` doesn't flag a lost 12b.
 - A leaf's recto is the same side in every numbering.
 - The facing page never decides which of two leaves a number means. The image is flagged even if only one of them faces the other page, since the label may be what's wrong.

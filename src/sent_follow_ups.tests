@@ -571,6 +571,30 @@ test "a reminder of a removed follow-up is unordered, until an image comes after
   })
 }
 
+test "a reminder of a reminder goes by that one alone, and so hides a retake until it's removed" {
+  with_server(() => {
+    study = Study("Hunt")
+    study.enter_table("1/2 2/3")
+    _ = study.order("March", ["1r"])
+    expect study.record("F-1").status() == 201
+    expect study.deliver("D-1", ["2r"], numbering: none) == [1]
+
+    // The library takes up ink and then drops pencil, so F-1 is untraced and F-3 names F-2.
+    inked = `{"library_numbering":"ink","leaves":[`
+      + `{"catalog":1,"pencil":2,"ink":2},{"catalog":2,"pencil":3,"ink":3}]}`
+    for at, table_now in [inked, inked.replace(`"pencil":2,`, "").replace(`"pencil":3,`, "")] {
+      expect study.librarian.put("{study.path}/table", table_now).status() == 204
+      expect drafted(study) == ["1r reminder {at + 1}"]
+      expect study.record("F-{at + 2}").status() == 201
+    }
+
+    settle_as_unreadable(study)
+    expect states_in(study, 2) == ["unreadable"] and drafted(study) == ["1r reminder 3"]
+    expect historian().delete("{study.path}/follow-ups/3").status() == 204
+    expect drafted(study) == ["1r retake"]
+  })
+}
+
 // ## Bills
 
 test "a bill shows its follow-up's counts, and keeps that follow-up from being removed" {
