@@ -73,6 +73,32 @@ test "no white space at its ends, and no letter's case, makes a reference new" {
   })
 }
 
+test "an invisible mark doesn't make a reference new" {
+  with_server(() => {
+    path = add_manuscript("Hunt")
+    for kind in Kind.all {
+      expect kind.enter(path, "INV-1").status() == 201
+      for again in ["INV-1\u{200f}", "INV\u{200b}-1", "\u{202b} inv-1 \u{202c}"] {
+        expect is_taken(kind.enter(path, again))
+      }
+
+      expect kind.enter(path, "\u{200f}").status() == 400
+      expect kind.enter(path, "INV -1").status() == 201
+      expect kind.listed(path) == ["INV-1", "INV -1"]
+    }
+  })
+}
+
+test "a bill that's copied with a direction mark counts once" {
+  with_server(() => {
+    bills = "{Study("Hunt").path}/bills"
+    expect historian().post(bills, bill_of("INV-1", "120", "GBP")).status() == 201
+    expect is_taken(historian().post(bills, bill_of("INV-1\u{200f}", "120", "GBP")))
+    expect historian().post(bills, bill_of("INV -1", "5", "GBP")).status() == 201
+    expect historian().get(bills).json_at("totals") == `{"GBP":125.000}`
+  })
+}
+
 // Some of these only look like white space, or have a case outside A to Z. The UTF-8 of the Arabic
 // letter ends as that of U+0085 does, and that of "à" as the no-break space's does.
 const pieces: [Str] = [
@@ -153,5 +179,38 @@ test "twins that were saved earlier are both kept, and either one stops a third"
       expect historian().delete("{path}/{kind.route}/2").status() == 204
       expect kind.enter(path, "a").status() == 201
     }
+  })
+}
+
+// The second of each kind has U+200F after it.
+fn marked_twins() -> List<Sql> {
+  counts = `{"new":0,"retake":0,"reminder":0}`
+  trail = `{"numbering":"pencil","numbers":[],"sides":[],"last_image_id":0}`
+  [
+    """
+      insert into library (name) values ('Bodleian');
+      insert into manuscript (library_id, shelfmark) values (1, 'Hunt 214');
+      insert into bill (manuscript_id, reference, issued_on, amount, currency)
+      values (1, 'INV-1', '2027-02-01', 120, 'GBP'), (1, 'INV-1' || chr(8207), '2027-02-01', 120, 'GBP')
+      """,
+    """
+      insert into follow_up (manuscript_id, reference, sent_on, letter, sides, counts, trail)
+      select 1, replace(reference, 'INV', 'F'), '2027-01-08', '', jsonb_build_array(),
+        {counts}::jsonb, {trail}::jsonb
+      from bill order by id
+      """,
+  ]
+}
+
+test "twins that differ by an invisible mark are both kept, and either one stops a third" {
+  test_db.run(main.main, database.Migrations.steps[..16], inserts: marked_twins(), () => {
+    (path, third) = ("/manuscripts/1", follow_up_of("f-1", "stale"))
+    expect Kind.follow_ups.listed(path) == ["F-1", "F-1\u{200f}"]
+    expect Kind.bills.listed(path) == ["INV-1", "INV-1\u{200f}"]
+    expect historian().get("{path}/bills").json_at("totals") == `{"GBP":240.000}`
+
+    expect is_taken(historian().post("{path}/follow-ups", third))
+    expect historian().delete("{path}/follow-ups/1").status() == 204
+    expect is_taken(historian().post("{path}/follow-ups", third))
   })
 }
