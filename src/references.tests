@@ -99,14 +99,70 @@ test "a bill that's copied with a direction mark counts once" {
   })
 }
 
+// The first and last code of each stretch of characters that a comparison leaves out.
+const left_out: [(Int, Int)] = [
+  (0xad, 0xad),
+  (0x61c, 0x61c),
+  (0x200b, 0x200f),
+  (0x202a, 0x202e),
+  (0x2060, 0x2060),
+  (0x2066, 0x2069),
+  (0xfeff, 0xfeff),
+]
+
+fn is_left_out(char: Char) -> Bool { left_out.any(((first, last)) => first <= Int(char) <= last) }
+
+// What's left of a reference to compare.
+fn compared(reference: Str) -> Text {
+  kept = reference.char_list().filter(char => not is_left_out(char)).map(char => "{char}").join("")
+  unicode.trim(kept).lower_ascii()
+}
+
+// Enters the reference, and checks the reply against those of its kind that were accepted earlier.
+fn Kind.expect_rule(self, manuscript: Str, typed: Str, edit earlier: List<Text>) {
+  reply = @enter(manuscript, typed)
+  if compared(typed).is_empty() {
+    expect reply.status() == 400
+  } else if earlier.any(other => compared(other) == compared(typed)) {
+    expect is_taken(reply)
+  } else {
+    expect reply.status() == 201
+    earlier.push(typed)
+  }
+}
+
+test "each invisible character is left out wherever it is, and its neighbors in Unicode aren't" {
+  kind = each(Kind.all)
+  with_server(() => {
+    path = add_manuscript("Hunt")
+    var earlier = List<Text>()
+    kind.expect_rule(path, "ab", edit earlier)
+    for (first, last) in left_out {
+      for code in first - 1..=last + 1 {
+        char = Char.of(u32(code)) else panic("that's a character")
+        if char == '\u{2029}' { continue }  // It's a line break, which no name may have.
+        for typed in ["{char} A{char}b{char} {char}", "{char}\u{a0}{char}"] {
+          kind.expect_rule(path, typed, edit earlier)
+        }
+      }
+    }
+
+    expect kind.listed(path) == earlier
+  })
+}
+
 // Some of these only look like white space, or have a case outside A to Z. The UTF-8 of the Arabic
-// letter ends as that of U+0085 does, and that of "à" as the no-break space's does.
+// letter ends as that of U+0085 does, that of "à" as the no-break space's does, and that of "í" as
+// the soft hyphen's does.
 const pieces: [Str] = [
   " ",
   "\u{a0}",
   "\u{3000}",
   "\u{200b}",
   "\u{feff}",
+  "\u{200f}",
+  "\u{ad}",
+  "í",
   "k",
   "K",
   "\u{212a}",
@@ -126,16 +182,7 @@ test "a reference is refused exactly when its kind has the same one in that manu
       (kind, at) = (Kind.all[rng.below(Kind.all.size)], rng.below(2))
       var parts = List.filled_by(rng.below(3), _ => "{pieces[rng.below(pieces.size)]}")
       parts.insert(rng.below(parts.size + 1), if rng.below(2) == 0 { "i" } else { "I" })
-      typed = parts.join("")
-
-      reply = kind.enter(paths[at], typed)
-      edit earlier = entered.get_or_insert((kind, at), [])
-      if earlier.any(other => unicode.trim(other).equals_no_case_ascii(unicode.trim(typed))) {
-        expect is_taken(reply)
-      } else {
-        expect reply.status() == 201
-        earlier.push(typed)
-      }
+      kind.expect_rule(paths[at], parts.join(""), edit entered.get_or_insert((kind, at), []))
     }
 
     for (kind, at), references in entered { expect kind.listed(paths[at]) == references }
@@ -146,7 +193,7 @@ test "when two spellings of a reference arrive together, one is entered" {
   set_time_limit(120s)
   kind = each(Kind.all)
   with_server(() => {
-    (path, spellings) = (add_manuscript("Hunt"), ["D-17", "d-17 "])
+    (path, spellings) = (add_manuscript("Hunt"), ["D-17", "d-17 \u{200f}"])
     replies = at_once(2, i => kind.enter(path, spellings[i]))
     winner = replies.find_where(reply => reply.status() == 201) else panic("one is accepted")
     expect is_taken(replies[1 - winner])
