@@ -46,7 +46,7 @@
 - An unreadable mark takes both halves of a two-page photograph, so both sides are ordered again.
 - An unreadable mark doesn't follow the file's name, so a retake under the same name, in a new delivery, counts.
 - Correcting an image's label keeps its unreadable mark, but not its numbering. If that's left out, the label is looked up in all of them. Removing a delivery removes its images, and withdrawing an order's last passage removes the order.
-- Twin references that were saved earlier are both kept, and both count until one is removed. A new reference with a tab or a line break gets 400, as any name does. Libraries' names, shelfmarks and files' names are compared exactly as they were typed.
+- Twin references that were saved earlier are both kept, and both count until one is removed. A new reference with a tab or a line break gets 400, as any name does, and its invisible characters count toward a name's 200. Libraries' names, shelfmarks and files' names are compared exactly as they were typed.
 - Ids are counted across all libraries. So the gaps in a librarian's own ids show how many rows were entered elsewhere, though nothing of what's in them.
 - Account 1 is the historian's. A token that's issued for it works beside ADMIN_TOKEN, and replacing either doesn't end the other.
 - An amount is 0 to 100 billion, with at most three decimal places. Currencies are totaled separately.

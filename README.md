@@ -107,7 +107,7 @@ The historian may use every route. Assistants see every manuscript, and a librar
 | `GET M/passages`, `M/passages/ID/sides`, `M/follow-up`, `M/flags?settled=&offset=` | | both |
 | `GET M/follow-ups`, `M/follow-ups/ID` | | both |
 
-Two references are the same if they differ only in white space at either end, or in the case of the letters A to Z. A manuscript's second order, delivery, bill or follow-up with the same reference gets 409 with the code `reference_taken`. A reference is shown as it was typed.
+References are compared without these invisible characters, wherever they are: U+00AD, U+061C, U+200B to U+200F, U+202A to U+202E, U+2060, U+2066 to U+2069 and U+FEFF. Two are then the same if they differ only in white space at either end, or in the case of the letters A to Z. A new one that has only those characters and white space gets 400. A manuscript's second order, delivery, bill or follow-up with the same reference gets 409 with the code `reference_taken`. A reference is shown as it was typed.
 
 A librarian can't remove a delivery that has an image marked unreadable, and gets 409 with the code `has_marks`. An assistant has to lift the marks, or the historian remove the delivery.
 
@@ -173,6 +173,6 @@ Who may see and do what, that a librarian can't take a mark away, which referenc
 
 ### Checked at run time
 - Each report checks every saved settlement against its flag as that is now, and ignores one that no longer fits.
-- The statement that adds an order, a delivery or a bill first looks for the same reference, in any spelling. A unique index covers only the exact spelling, so a program that writes to the database itself could still add a twin.
+- The transaction that adds an order, a delivery, a bill or a follow-up first looks for the same reference, in any spelling. The unique indexes don't cover every spelling, so a program that writes to the database itself could still add a twin.
 - Recording makes the draft again, and compares its `basis`, in the transaction that saves it.
-- The database refuses a second settlement of one flag, a follow-up's reference in a second spelling, the removal of a follow-up that a bill names, and a passage, image, settlement or bill that points into another manuscript.
+- The database refuses a second settlement of one flag, a follow-up's reference that differs from another only in case or in white space at its ends, the removal of a follow-up that a bill names, and a passage, image, settlement or bill that points into another manuscript.

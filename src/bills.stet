@@ -8,9 +8,9 @@ import server/http { Created }
 import server/row
 import server/verbs { Verbs }
 import ./access { Historian, Supplier }
-import ./fields { Added, Name }
+import ./fields { Added }
 import ./outbox { Counts }
-import ./references
+import ./references { Reference }
 
 const max_bills = 1000  // for each manuscript
 
@@ -28,7 +28,7 @@ type Currency = Text where is_currency(it), "must be three capital letters, such
 fn is_currency(code: Str) -> Bool { code.size == 3 and code.bytes.all(byte => byte is 'A'..='Z') }
 
 data NewBill is Json {
-  reference: Name,
+  reference: Reference,
   issued_on: Date,
   amount: Charge,
   currency: Currency,

@@ -136,21 +136,21 @@ pub Migrations is db.Schema {
       "index_order_by_reference",
       """
         create index concurrently if not exists order_by_reference
-        on image_order (manuscript_id, {references.key})
+        on image_order (manuscript_id, {references.older_key})
         """,
     ),
     db.step(
       "index_delivery_by_reference",
       """
         create index concurrently if not exists delivery_by_reference
-        on delivery (manuscript_id, {references.key})
+        on delivery (manuscript_id, {references.older_key})
         """,
     ),
     db.step(
       "index_bill_by_reference",
       """
         create index concurrently if not exists bill_by_reference
-        on bill (manuscript_id, {references.key})
+        on bill (manuscript_id, {references.older_key})
         """,
     ),
     db.step(
@@ -166,7 +166,7 @@ pub Migrations is db.Schema {
           counts jsonb not null,
           trail jsonb not null,
           unique (manuscript_id, id));
-        create unique index follow_up_by_reference on follow_up (manuscript_id, {references.key})
+        create unique index follow_up_by_reference on follow_up (manuscript_id, {references.older_key})
         """,
     ),
     db.step(
@@ -176,5 +176,32 @@ pub Migrations is db.Schema {
           add foreign key (manuscript_id, follow_up_id) references follow_up (manuscript_id, id)
         """,
     ),
+    db.step(
+      "index_order_by_visible_reference",
+      """
+        create index concurrently if not exists order_by_visible_reference
+        on image_order (manuscript_id, {references.key})
+        """,
+    ),
+    db.step(
+      "index_delivery_by_visible_reference",
+      """
+        create index concurrently if not exists delivery_by_visible_reference
+        on delivery (manuscript_id, {references.key})
+        """,
+    ),
+    db.step(
+      "index_bill_by_visible_reference",
+      """
+        create index concurrently if not exists bill_by_visible_reference
+        on bill (manuscript_id, {references.key})
+        """,
+    ),
+    db.step("drop_order_by_reference", "drop index concurrently if exists order_by_reference")
+      .ignorable(),
+    db.step("drop_delivery_by_reference", "drop index concurrently if exists delivery_by_reference")
+      .ignorable(),
+    db.step("drop_bill_by_reference", "drop index concurrently if exists bill_by_reference")
+      .ignorable(),
   ]
 }

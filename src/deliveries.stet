@@ -12,7 +12,7 @@ import ./concordance { Numbering }
 import ./fields { Name, Paging }
 import ./folio { Label }
 import ./images { Image }
-import ./references
+import ./references { Reference }
 
 const max_images = 20_000  // for each manuscript, which is five for each side of the largest
 
@@ -33,7 +33,7 @@ data NewImage { file: Name, label: Label }
 type NewImages = List<NewImage> where 1 <= it.size <= max_images
 
 // The numbering is left out if the library didn't say which one it used.
-data NewDelivery is Json { reference: Name, numbering: Numbering?, images: NewImages }
+data NewDelivery is Json { reference: Reference, numbering: Numbering?, images: NewImages }
 data AddedDelivery is Json { id: Int, image_ids: List<Int> }
 data NewImageRow is Row { delivery_id: Int, file: Text, numbering: Numbering?, label: Label }
 
@@ -112,11 +112,11 @@ pub fn load_images(reader: Reader, edit tx: Tx) -> List<ImageRow> {
   tx.all<ImageRow>("select * from {reader.images()} order by id")
 }
 
-data Reference is Row { id: Int, reference: Text }
+data ReferenceRow is Row { id: Int, reference: Text }
 
 // By the delivery's id.
 pub fn load_references(reader: Reader, edit tx: Tx) -> Map<Int, Text> {
-  rows = tx.all<Reference>("select id, reference from {reader.deliveries()}")
+  rows = tx.all<ReferenceRow>("select id, reference from {reader.deliveries()}")
   Map.of(rows, row => (row.id, row.reference))
 }
 

@@ -6,7 +6,7 @@ import server/owned
 // One line that a person typed, such as a shelfmark, a title or a file's name.
 pub type Name = Text where is_name(it), "must be one line of 1 to 200 characters"
 
-fn is_name(text: Str) -> Bool {
+pub fn is_name(text: Str) -> Bool {
   not text.is_blank() and text.char_count() <= 200 and not text.chars.any(char => is_control(char))
 }
 

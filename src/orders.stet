@@ -13,7 +13,7 @@ import ./fields { Items, Name }
 import ./folio { Range }
 import ./numbering_tables { max_leaves }
 import ./passages { Passage }
-import ./references
+import ./references { Reference }
 
 const max_passages = 200  // for each manuscript
 
@@ -28,7 +28,7 @@ pub fn add_routes(edit router: http.Router<Text>) {
 type Ranges = List<Range> where 1 <= it.size <= 20
 data NewPassage { title: Name, ranges: Ranges }
 type NewPassages = List<NewPassage> where 1 <= it.size <= max_passages
-data NewOrder is Json { reference: Name, numbering: Numbering, passages: NewPassages }
+data NewOrder is Json { reference: Reference, numbering: Numbering, passages: NewPassages }
 data AddedOrder is Json { id: Int, passage_ids: List<Int> }
 
 fn add_order(historian: Historian, edit tx: Tx, new: NewOrder) -> Created<AddedOrder> {

@@ -8,7 +8,7 @@ import server/row
 import ./access { Historian, Reader }
 import ./fields { Added }
 import ./follow_up { Entry }
-import ./references
+import ./references { Reference }
 import ./tracing { Trail }
 
 pub data Counts { new: Int, retake: Int, reminder: Int }
@@ -69,8 +69,9 @@ pub fn check_exists(reader: Reader, edit tx: Tx, id: Int) {
   }
 }
 
-pub fn has_reference(reader: Reader, edit tx: Tx, reference: Str) -> Bool {
-  tx.one<Int>("select id from {references.same_as(reader.follow_ups(), reference)}") is not none
+pub fn has_reference(reader: Reader, edit tx: Tx, reference: Reference) -> Bool {
+  same = references.same_as(reader.follow_ups(), reference)
+  tx.one<Int>("select id from {same} limit 1") is not none
 }
 
 pub data Unsaved { reference: Text, sent_on: Date, letter: Text, sides: List<Entry>, trail: Trail }

@@ -1,7 +1,30 @@
 // What an order, a delivery, a bill or a follow-up is known by. A reference is kept as it was
-// typed. Two are the same if they differ only in white space at either end, or in the case of A to
-// Z.
+// typed. Two are the same if, without their invisible characters, they differ only in white space
+// at either end, or in the case of A to Z.
 import sql { Sql }
+import ./fields { is_name }
+
+// A new reference. One that was saved earlier may have nothing to see.
+pub type Reference = Text
+  where is_name(it) and has_something_to_see(it),
+    "must be one line of 1 to 200 characters, not all of them blank or invisible"
+
+fn has_something_to_see(text: Str) -> Bool {
+  text.chars.any(char => not char.is_space() and not is_invisible(char))
+}
+
+// The soft hyphen, the characters of no width, and the marks that set the direction of text.
+fn is_invisible(char: Char) -> Bool {
+  char is '\u{ad}' | '\u{61c}' | '\u{200b}'..='\u{200f}' | '\u{202a}'..='\u{202e}' | '\u{2060}'
+    | '\u{2066}'..='\u{2069}' | '\u{feff}'
+}
+
+// The same characters. Migrations use this constant and those below, so none can be edited.
+const invisible: Sql = """
+  chr(173) || chr(1564) || chr(8203) || chr(8204) || chr(8205) || chr(8206) || chr(8207)
+  || chr(8234) || chr(8235) || chr(8236) || chr(8237) || chr(8238) || chr(8288)
+  || chr(8294) || chr(8295) || chr(8296) || chr(8297) || chr(65279)
+  """
 
 // Each character that Unicode calls White_Space.
 const white_space: Sql = """
@@ -12,10 +35,16 @@ const white_space: Sql = """
   """
 
 // What a row's reference is compared by, and indexed by. Under "C", only A to Z have a case.
-pub const key: Sql = "lower(btrim(reference, {white_space}) collate \"C\")"
+pub const key: Sql =
+  "lower(btrim(translate(reference, {invisible}, ''), {white_space}) collate \"C\")"
+
+// This keeps the invisible characters, and is only for the migrations that have used it.
+pub const older_key: Sql = "lower(btrim(reference, {white_space}) collate \"C\")"
 
 // The rows that have this reference, in any spelling. Older data may have several, so no unique
 // index can refuse another. Look here in the transaction that adds one.
-pub fn same_as<T: sql.Named>(rows: sql.Writable<T>, reference: Str) -> sql.Rows<T> {
-  rows.read_only().where("{key} = lower(btrim({reference}, {white_space}) collate \"C\")")
+pub fn same_as<T: sql.Named>(rows: sql.Writable<T>, reference: Reference) -> sql.Rows<T> {
+  rows.read_only().where("""
+    {key} = lower(btrim(translate({reference}, {invisible}, ''), {white_space}) collate "C")
+    """)
 }

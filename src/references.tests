@@ -191,9 +191,9 @@ test "a reference is refused exactly when its kind has the same one in that manu
 
 test "when two spellings of a reference arrive together, one is entered" {
   set_time_limit(120s)
-  kind = each(Kind.all)
+  (kind, second) = (each(Kind.all), each("d-17 ", "d-17 \u{200f}"))
   with_server(() => {
-    (path, spellings) = (add_manuscript("Hunt"), ["D-17", "d-17 \u{200f}"])
+    (path, spellings) = (add_manuscript("Hunt"), ["D-17", second])
     replies = at_once(2, i => kind.enter(path, spellings[i]))
     winner = replies.find_where(reply => reply.status() == 201) else panic("one is accepted")
     expect is_taken(replies[1 - winner])

@@ -11,9 +11,10 @@ import ./bills
 import ./concordance { Numbering }
 import ./dossier { Dossier }
 import ./drafts { History, draft_follow_up }
-import ./fields { Added, Items, Name }
+import ./fields { Added, Items }
 import ./follow_up { Entry }
 import ./outbox { Counts, InFull, Sent, Unsaved }
+import ./references { Reference }
 import ./states { Standing, State, awaits, has_state, states }
 import ./tracing { Trail }
 
@@ -29,7 +30,7 @@ pub fn add_routes(edit router: http.Router<Text>) {
   router.change("DELETE /manuscripts/:manuscript/follow-ups/:id", remove_follow_up)
 }
 
-data NewFollowUp is Json { reference: Name, sent_on: Date, basis: Text }
+data NewFollowUp is Json { reference: Reference, sent_on: Date, basis: Text }
 
 // The draft is made again in the transaction that saves it, so nothing can come in between.
 fn record_follow_up(historian: Historian, edit tx: Tx, new: NewFollowUp) -> Created<Added> {
