@@ -595,6 +595,22 @@ test "a reminder of a reminder goes by that one alone, and so hides a retake unt
   })
 }
 
+// ## Large drafts
+
+// A scene counts a request's steps against its route's limit on CPU time.
+test "a draft of 200 passages, each of 20 single sides, is recorded" {
+  set_time_limit(120s)
+  with_server(() => {
+    study = Study("Hunt")
+    study.enter_table(List.filled_by(2000, at => "/{at + 1}").join(" "))
+    passages = List.filled_by(200, n => List.filled_by(20, at => "{n + at + 1}r").join(" "))
+    order_in_pencil(study, "March", passages.map(ranges => ranges[..]))
+    expect study.draft().int_at("sides.size") == 219
+    expect study.record("F-1").status() == 201
+    expect column(study.draft(), "sides", "kind") == List<Text>.filled(219, "reminder")
+  })
+}
+
 // ## Bills
 
 test "a bill shows its follow-up's counts, and keeps that follow-up from being removed" {
