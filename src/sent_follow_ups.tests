@@ -611,6 +611,23 @@ test "a draft of 200 passages, each of 20 single sides, is recorded" {
   })
 }
 
+// A catalog number is on `repeats` leaves. Each passage but the last has 20 ranges, which begin
+// `step` numbers apart and span `width` numbers each. The last leaves a side to record in any case.
+test "a draft is recorded at the limits, whichever leaves its passages want, miss or doubt" {
+  set_time_limit(240s)
+  repeats = each(1, 2, 100)
+  (first, step, width) = each((1, 1, 1), (1, 100, 1), (1, 100, 100), (20, 0, 100), (5000, 100, 100))
+  with_server(() => {
+    study = Study("Hunt")
+    study.enter_table(List.filled_by(2000, at => "{at / repeats + 1}/{at + 1}").join(" "))
+    ranges = List.filled_by(20, at => "{first + at * step}r-{first + at * step + width - 1}r")
+    spelled = ranges.join(" ")
+    _ = study.order("March", List.filled(199, spelled[..]))
+    order_in_pencil(study, "April", ["2000v"])
+    expect study.record("F-1").status() == 201
+  })
+}
+
 // ## Bills
 
 test "a bill shows its follow-up's counts, and keeps that follow-up from being removed" {
