@@ -169,6 +169,7 @@ Who may see and do what, that a librarian can't take a mark away, which referenc
 - Compare drawn spellings of each kind of reference with the rule, and open older data that has twins or is from before follow-ups were kept or had runs.
 - Play a scene with and without a secret, and check that outsiders get the same replies, byte for byte. The secrets are another library's manuscript, what it delivered, and, for an assistant, a bill. Gaps in the ids aren't covered (see NOTES.md).
 - Race writes against each other and against a report, in a dozen or so orders each.
+- Record drafts of 2,000 leaves and 200 passages, with narrow and wide ranges, within the route's limit on CPU time.
 - Run the built server on the largest manuscripts, with up to 30,000 settlements or 50 follow-ups of 4,000 sides, and allow each request 10 seconds. That script needs `psql`.
 
 ### Checked at run time

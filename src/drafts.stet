@@ -160,7 +160,7 @@ pub fn draft_follow_up(known: Dossier, history: History) -> Draft {
 
   standing = Standing.of(known)
   awaited_in = states.first_to_await(known, standing, history.sent)
-  sides = follow_up.lines(known.book, numbering, known.passages(), known.images()).map(line => {
+  sides = follow_up.lines(known.book, numbering, standing.missing).map(line => {
     Entry {
       position: line.side.position,
       face: line.side.face,

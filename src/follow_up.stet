@@ -38,22 +38,17 @@ pub spec fn Line.is_in(self, leaves: [Numbers], library: Numbering) -> Bool {
     and (@folio?.face else @side.face) == @side.face
 }
 
-pub fn lines(
-  book: Concordance,
-  library: Numbering,
-  passages: [Passage],
-  images: [Image],
-) -> List<Line> {
+pub fn lines(book: Concordance, library: Numbering, missing: Set<Side>) -> List<Line> {
   // It has every missing side once, and no other side.
   claim every side: Side {
     result.count(line => line.side == side)
-      == if is_missing(book.leaves, passages, images, side) { 1 } else { 0 }
+      == if missing.has(side) and 1 <= side.position <= book.leaves.size { 1 } else { 0 }
   }
 
   // Each goes by the number that the library has for that leaf.
   claim every line in result { line.is_in(book.leaves, library) }
 
-  missing_sides(book, passages, images).map(side => {
+  book.sides().filter(side => missing.has(side)).map(side => {
     number = book.number_of(side.position, library)
     Line { side, folio: number.map(found => Folio { number: found, face: side.face }) }
   })

@@ -2,8 +2,8 @@ import ./sample { bound_as, passage, photo }
 
 fn asked_for(leaves: Str, ranges: [Str], images: [Image] = []) -> List<Text> {
   book = bound_as(leaves)
-  lines(book, "pencil", ranges.map(each => passage(each)), images)
-    .map(line => line.wording(book, "pencil"))
+  missing = missing_sides(book, ranges.map(each => passage(each)), images)
+  lines(book, "pencil", Set.of(missing)).map(line => line.wording(book, "pencil"))
 }
 
 test "missing sides are asked for once, by the library's numbers, in the order of the binding" {

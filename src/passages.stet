@@ -19,8 +19,20 @@ pub fn Passage.cite(self, number: Number) -> Citation {
 
 fn Passage.covers(self, folio: Folio) -> Bool { @ranges.any(range => range.covers(folio)) }
 
+// A draft asks this of every passage for every side, and most ranges are nowhere near the number.
+// So those are passed by before any rank is worked out.
 fn Passage.touches(self, number: Number) -> Bool {
-  @covers(Folio { number, face: :recto }) or @covers(Folio { number, face: :verso })
+  claim result == @reaches(number)
+
+  for range in @ranges {
+    if not (range.first.number.whole <= number.whole <= range.last.number.whole) { continue }
+    if range.covers(Folio { number, face: :recto })
+        or range.covers(Folio { number, face: :verso }) {
+      return true
+    }
+  }
+
+  false
 }
 
 // ## The sides that it asks for
@@ -49,11 +61,11 @@ pub fn Passage.asks_for(self, book: Concordance, side: Side) -> Bool {
   number = book.number_of(side.position, @numbering) else return false
   if not @touches(number) { return false }
 
-  is_covered = @covers(Folio { number, face: side.face })
-  if book.only_leaf(@cite(number)) == side.position { return is_covered }
+  folio = Folio { number, face: side.face }
+  if book.only_leaf(@cite(number)) == side.position { return @covers(folio) }
 
   chosen = @settled.get(number) else return false
-  chosen.has(side.position) and (is_covered or chosen.size > 1)
+  chosen.has(side.position) and (chosen.size > 1 or @covers(folio))
 }
 
 // They're in the order of the binding.

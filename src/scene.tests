@@ -64,7 +64,8 @@ data SentPassage is json.Json { title: Text, ranges: List<Text> }
 // Each passage is its ranges in the catalog's numbering, with spaces between them.
 pub fn order_of(reference: Str, passages: [Str]) -> Text {
   sent = passages.map(ranges => {
-    SentPassage { title: "{reference} {ranges}", ranges: ranges.words().map(word => "{word}") }
+    title = "{reference} {ranges.first_bytes(100)}"
+    SentPassage { title, ranges: ranges.words().map(word => "{word}") }
   })
 
   json.object()

@@ -176,6 +176,23 @@ def mostly_missed(library_id):
     assert listed == [list(range(2, LEAVES))] * PASSAGES
 
 
+def single_sides(library_id):
+    """Passage n wants the 20 rectos from n on, so most leaves are in no range of any passage."""
+    added = call("POST", "/manuscripts", {"library_id": library_id, "shelfmark": "singles"}, 201)
+    path = f"/manuscripts/{added['id']}"
+    leaves = [{name: str(n) for name in NUMBERINGS} for n in range(1, LEAVES + 1)]
+    call("PUT", f"{path}/table", {"library_numbering": LIBRARY, "leaves": leaves}, 204)
+    passages = [
+        {"title": str(n), "ranges": [f"{n + step}r" for step in range(20)]}
+        for n in range(1, PASSAGES + 1)
+    ]
+    order = {"reference": "all", "numbering": LIBRARY, "passages": passages}
+    call("POST", f"{path}/orders", order, 201)
+    for kind in ["new", "reminder"]:
+        draft, _ = record(path, kind)
+        assert [side["kind"] for side in draft["sides"]] == [kind] * 219
+
+
 def last_one_marked(library_id):
     """A librarian can't remove the largest delivery until the mark on its last image is lifted."""
     account = {"name": "Librarian", "role": "librarian", "library_id": library_id}
@@ -254,6 +271,7 @@ with subprocess.Popen([os.environ["PROGRAM"]], env={**os.environ, "ADMIN_TOKEN":
         bound_backward(library["id"])
         all_in_doubt(library["id"])
         mostly_missed(library["id"])
+        single_sides(library["id"])
         last_one_marked(library["id"])
         never_answered(library["id"])
     finally:
