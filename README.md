@@ -111,7 +111,7 @@ References are compared without these invisible characters, wherever they are: U
 
 A librarian can't remove a delivery that has an image marked unreadable, and gets 409 with the code `has_marks`. An assistant has to lift the marks, or the historian remove the delivery.
 
-If a list has a `next`, pass it as `?after=` for more. Flags come 50 at a time. A write that's repeated with the same `Idempotency-Key` header is done once. A refusal is JSON with an `error`.
+If a list has a `next`, pass it as `?after=` for more. Flags come 50 at a time. A write that's repeated with the same `Idempotency-Key` header is done once, except a request for a token, which issues a new one each time. A refusal is JSON with an `error`.
 
 ## What's proved, and what's tested
 ### Proved
