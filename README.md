@@ -81,7 +81,7 @@ This is a reminder of 1 side of MS. Huntington 214. These are already on order, 
 - **Recording** saves the draft as sent, final or not. It's refused with 409 and the first of these codes that fits: `reference_taken`, `no_table`, `draft_changed` if the sides or the letter aren't those that came with the `basis`, `nothing_missing`, and `too_many` beyond 50.
 - The list of sent follow-ups gives each one's `counts` of each kind, as sent, and how many sides are `awaited` now. `M/follow-ups/ID` adds the `numbering`, `letter` and `sides` as sent.
 - A sent side's `state` is the first that fits: `untraced` if its leaf can't be found, `received` if it's held, `unwanted` if no passage wants it, `unreadable` if an image that was entered after the follow-up shows it, `unordered` if it was sent as a reminder of a follow-up that has been removed, and `awaited`. For a side that was sent as a reminder, `unreadable` goes by the follow-up that it names, unless that has been removed. An unordered side isn't awaited, so the draft orders it, unless another follow-up awaits it.
-- A reminder goes only by the follow-up that it names. So a reminder of a reminder can hide a retake, in new data too, until it's removed: an unreadable image that came before the one that it names doesn't end its wait. Nor does removing the follow-up that first ordered the side. The draft names a reminder when that first follow-up can't be traced, as after the library has dropped its numbering.
+- A reminder goes only by the follow-up that it names. So a reminder of a reminder can hide a retake, in new data too, until it's removed: an unreadable image that came before the one that it names doesn't end its wait. Nor does removing the follow-up that first ordered the side, though the one that it names is then `unordered`. The draft names a reminder when that first follow-up can't be traced, as after the library has dropped its numbering.
 - A leaf is found by the numbering that the letter used. If it was alone in having its number, it's the one leaf that has that number now. Any other is found by its position, and only while that numbering is as it was. An untraced side isn't awaited, so the draft orders it again if it's missing.
 - A bill may give a `follow_up_id`, and is then listed with that follow-up's `counts`. An id that isn't this manuscript's gets 404. Removing a follow-up that a bill names gets 409, `has_bills`.
 
