@@ -1,6 +1,6 @@
 import keys
 import server/scenarios
-import ./scene { Study, at_once, bill_of, historian, with_server }
+import ./scene { Study, at_once, bill_for, bill_of, column, historian, with_server }
 
 with scenarios
 with Keys, keys.KeyChecks = scene.test_keys()
@@ -58,5 +58,37 @@ test "when two people enter one bill at once, it's counted once" {
     statuses = at_once(2, i => people[i].post(path, bill_of("a", "40")).status())
     expect statuses.has(201) and statuses.has(409)
     expect historian().get(path).json_at("totals") == `{"EUR":40.000}`
+  })
+}
+
+test "bills are listed by date, their refusals come in order, and there are at most 1,000" {
+  set_time_limit(120s)
+  with_server(() => {
+    (study, leiden) = (Study("Hunt"), Study("Or."))
+    path = "{study.path}/bills"
+    later = `{"reference":"B","issued_on":"2027-03-01","amount":1,"currency":"EUR"}`
+    expect historian().post(path, later).status() == 201
+    for name in ["A", "C"] {
+      expect historian().post(path, bill_of(name, "1")).status() == 201
+    }
+
+    expect column(historian().get(path), "items", "reference") == ["A", "C", "B"]
+
+    leiden.enter_table("1/1")
+    _ = leiden.order("March", ["1r"])
+    expect historian().post(path, bill_for(leiden.record("F-1").int_at("id"), "a")).status() == 404
+    taken = historian().post(path, bill_of("a", "1"))
+    expect taken.status() == 409 and taken.text_at("code") == "reference_taken"
+
+    for n in 4..=1000 {
+      expect historian().post(path, bill_of("{n}", "1")).status() == 201
+    }
+
+    for (reference, code) in [("D", "too_many"), ("a", "reference_taken")] {
+      refused = historian().post(path, bill_of(reference, "1"))
+      expect refused.status() == 409 and refused.text_at("code") == code
+    }
+
+    expect historian().get(path).int_at("items.size") == 1000
   })
 }

@@ -113,6 +113,38 @@ test "a number whose leaf is lost is settled as none of the other treatises' lea
   })
 }
 
+test "a lost leaf is flagged if each treatise has a numbering of its own" {
+  with_server(() => {
+    study = Study("Hunt")
+    study.enter_leaves(
+      "pencil",
+      `[{"pencil":1,"catalog-1":1},{"pencil":2,"catalog-1":3},`
+        + `{"pencil":3,"catalog-2":1},{"pencil":4,"catalog-2":2},{"pencil":5,"catalog-2":3}]`,
+    )
+    order = `{"reference":"first","numbering":"catalog-1",`
+      + `"passages":[{"title":"A","ranges":["1r-3v"]}]}`
+    expect historian().post("{study.path}/orders", order).status() == 201
+
+    flags = historian().get("{study.path}/flags")
+    expect column(flags, "items", "number") == ["2"]
+    expect column(flags, "items", "reason") == ["no_such_leaf"]
+    expect study.draft().json_at("is_final") == "false"
+    expect study.draft().text_at("letter").ends_with("\n\n- 1r-2v\n")
+  })
+}
+
+test "a librarian can replace an assistant's settlement of an image" {
+  with_server(() => {
+    study = Study("Hunt")
+    study.enter_table("1/2 2/3")
+    _ = study.order("first", ["1r"])
+    _ = study.deliver("first", ["2r"], numbering: none)
+    expect study.settle(study.assistant, [2]).status() == 204 and study.statuses() == ["incomplete"]
+    expect study.settle(study.librarian, [1], is_settled: true).status() == 204
+    expect study.statuses() == ["complete"]
+  })
+}
+
 test "an image can't be settled as no leaf" {
   with_server(() => {
     study = Study("Hunt")

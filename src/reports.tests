@@ -1,6 +1,6 @@
 import keys
 import server/scenarios { kill, start }
-import ./scene { Study, historian, with_server }
+import ./scene { Study, column, historian, with_server }
 
 with scenarios
 with Keys, keys.KeyChecks = scene.test_keys()
@@ -50,6 +50,26 @@ test "a correction to the table reaches what was delivered before it" {
 
     study.enter_table("2/1 1/2")
     expect study.statuses() == ["incomplete", "complete"]
+  })
+}
+
+test "earlier images stay on their leaves only if the library's new numbers have a new name" {
+  with_server(() => {
+    study = Study("Hunt")
+    study.enter_table("1/1 2/2")
+    _ = study.order("first", ["1r"])
+    _ = study.deliver("first", ["2r"])
+
+    study.enter_leaves(
+      "ink",
+      `[{"ink":1},{"ink":2,"pencil":1,"catalog":1},{"ink":3,"pencil":2,"catalog":2}]`,
+    )
+    expect study.statuses() == ["incomplete"]
+    expect study.follow_up() == ["2r"] and column(study.draft(), "sides", "kind") == ["new"]
+
+    study.enter_table("/1 1/2 2/3")
+    expect study.statuses() == ["complete"]
+    expect historian().get("{study.path}/flags").int_at("total") == 0
   })
 }
 

@@ -23,7 +23,7 @@ pub fn at_once<T: Owned>(count: Size, act: concurrent fn(Int) -> T) -> List<T> {
   simulate(only: [], () => tasks.map_index(count, act))
 }
 
-fn with_token(name: Str, token: Str) -> TestClient {
+pub fn with_token(name: Str, token: Str) -> TestClient {
   as_user(name).with_header("authorization", "Bearer {token}")
 }
 
@@ -51,7 +51,12 @@ pub fn Study.new(name: Str) -> Study {
 // The leaves are written as for `sample.bound_as`, and the library uses the pencil numbers.
 pub fn Study.enter_table(self, words: Str) {
   leaves = sample.bound_as(words).leaves
-  body = json.object().put("library_numbering", "pencil").put("leaves", leaves).finish()
+  @enter_leaves("pencil", json.encode(leaves))
+}
+
+// This is for a table that has other numberings. The leaves are a list in JSON.
+pub fn Study.enter_leaves(self, library_numbering: Str, leaves: Str) {
+  body = "\{\"library_numbering\":\"{library_numbering}\",\"leaves\":{leaves}}"
   expect @librarian.put("{@path}/table", body).status() == 204
 }
 

@@ -346,6 +346,36 @@ test "a side is still awaited after the library has renumbered, until its follow
   })
 }
 
+test "a side that's withdrawn and then ordered again is still awaited" {
+  with_server(() => {
+    study = Study("Hunt")
+    study.enter_table("1/2 2/3")
+    passage = study.order("March", ["1r"])[0]
+    expect study.record("F-1").status() == 201
+    expect historian().delete("{study.path}/passages/{passage}").status() == 204
+    expect states_in(study, 1) == ["unwanted"]
+
+    order_in_pencil(study, "April", ["2r"])
+    expect states_in(study, 1) == ["awaited"] and drafted(study) == ["1r reminder 1"]
+  })
+}
+
+test "a marked image that fits no leaf makes a retake once a librarian corrects its label" {
+  with_server(() => {
+    study = Study("Hunt")
+    study.enter_table("1/2 2/3")
+    _ = study.order("March", ["1r"])
+    study.mark_unreadable(study.deliver("D-1", ["9r"])[0])
+    expect study.follow_up() == ["2r"] and drafted(study) == ["1r new"]
+    expect study.draft().json_at("is_final") == "false"
+
+    label = `{"numbering":"pencil","label":"2r"}`
+    expect study.librarian.put("{study.path}/images/1/label", label).status() == 204
+    expect study.follow_up() == ["2r"] and drafted(study) == ["1r retake"]
+    expect study.draft().json_at("is_final") == "true"
+  })
+}
+
 test "when one draft is recorded twice at once, its sides are ordered once" {
   set_time_limit(120s)
   with_server(() => {
@@ -592,6 +622,26 @@ test "a reminder of a reminder goes by that one alone, and so hides a retake unt
     expect states_in(study, 2) == ["unreadable"] and drafted(study) == ["1r reminder 3"]
     expect historian().delete("{study.path}/follow-ups/3").status() == 204
     expect drafted(study) == ["1r retake"]
+  })
+}
+
+test "a reminder of an unordered reminder is awaited, until that one is removed too" {
+  with_server(() => {
+    study = Study("Hunt")
+    study.enter_table("1/2 2/3")
+    _ = study.order("March", ["1r"])
+    expect study.record("F-1").status() == 201
+    study.enter_leaves("ink", `[{"catalog":1,"pencil":2,"ink":2},{"catalog":2,"pencil":3,"ink":3}]`)
+    expect study.record("F-2").status() == 201
+    study.enter_leaves("ink", `[{"catalog":1,"ink":2},{"catalog":2,"ink":3}]`)
+    expect study.record("F-3").status() == 201
+
+    expect historian().delete("{study.path}/follow-ups/1").status() == 204
+    expect states_in(study, 2) == ["unordered"] and states_in(study, 3) == ["awaited"]
+    expect drafted(study) == ["1r reminder 3"]
+
+    expect historian().delete("{study.path}/follow-ups/2").status() == 204
+    expect states_in(study, 3) == ["unordered"] and drafted(study) == ["1r new"]
   })
 }
 
