@@ -10,9 +10,11 @@ import ./access { Reader }
 import ./concordance { Numbering, Side }
 import ./deliveries
 import ./dossier { Dossier, only_a_person_drops }
+import ./entries { Entry, Kind }
 import ./folio { Folio }
-import ./follow_up { Entry, Kind, Run, are_runs_of, has_sections, leads_to }
+import ./follow_up { has_sections, leads_to }
 import ./outbox { Sent }
+import ./runs { Run, are_runs_of, runs_of }
 import ./settlements { Subject }
 import ./states { Standing, awaits, is_first_to_await, is_on_order }
 
@@ -172,7 +174,7 @@ pub fn draft_follow_up(known: Dossier, history: History) -> Draft {
   })
 
   remarks = remarks_on(known, history, standing.last_unreadable, sides)
-  runs = follow_up.runs_of(known.book, numbering, sides, standing.last_unreadable)
+  runs = runs_of(known.book, numbering, sides, standing.last_unreadable)
   letter = follow_up.letter(manuscript.shelfmark, numbering, runs, remarks)
   basis = basis_of(sides, letter)
   (flagged_passages, flagged_images) = (flagged_passage_ids(known), flagged_image_ids(known))

@@ -1,11 +1,11 @@
 // What to ask the library for next, in its own numbering.
-import json { Json }
 import ./concordance { Citation, Concordance, Numbering, Numbers, Side }
+import ./entries { Kind }
 import ./fields { on_one_line }
-import ./folio { Face, Folio }
+import ./folio { Folio }
 import ./images { Image, held_sides, is_held }
 import ./passages { Passage }
-import ./runs { follows_on, is_range, place, ranges_join }
+import ./runs { Run }
 
 pub spec fn is_missing(
   leaves: [Numbers],
@@ -134,140 +134,6 @@ table ordinal_ending(tens: Int, units: Int) -> Str {
 
 // ## The letter
 
-// Each kind of side has a section, whose heading has these words around "2 sides of MS. 214".
-pub table Kind | opening: Str             | ending: Str {
-  new          | "Please photograph "     | "."
-  retake       | "Please retake "         | ", as the images that we have can't be read."
-  reminder     | "This is a reminder of " | ". These are already on order, and aren't being ordered again."
-}
-
-pub Kind is Json
-
-// One side of a follow-up.
-pub data Entry {
-  position: Int,
-  face: Face,
-  folio: Folio?,
-  wording: Text,
-  kind: Kind,
-  follow_up_id: Int?,  // for a reminder, the first follow-up that awaits it
-}
-
-pub Entry is Json
-
-pub fn Entry.side(self) -> Side { Side { position: @position, face: @face } }
-
-// The sides that share a line. A side that's in no run has one of its own, whose size is 1.
-pub data Run { first: Entry, last: Entry, size: Int }
-
-spec fn Run.spans(self, side: Side) -> Bool {
-  place(@first.side()) <= place(side) <= place(@last.side())
-}
-
-// They're of one kind, and name the same follow-up or the same image. Those go by their ids, as
-// two images' names may read the same.
-spec fn are_alike(a: Entry, b: Entry, retaken: Map<Side, Int>) -> Bool {
-  a.kind == b.kind
-    and a.follow_up_id == b.follow_up_id
-    and (a.kind != :retake or retaken.get(a.side()) == retaken.get(b.side()))
-}
-
-// It's one entry, or a range of entries that are alike.
-spec fn Run.is_among(
-  self,
-  entries: [Entry],
-  leaves: [Numbers],
-  library: Numbering,
-  retaken: Map<Side, Int>,
-) -> Bool {
-  entries.has(@first)
-    and entries.has(@last)
-    and @size >= 1
-    and @size == place(@last.side()) - place(@first.side()) + 1
-    and (@size == 1 or is_range(leaves, library, @first.side(), @last.side()))
-    and are_alike(@first, @last, retaken)
-    and every side: Side {
-      if @spans(side) {
-        any entry in entries { entry.side() == side and are_alike(@first, entry, retaken) }
-      }
-    }
-}
-
-spec fn goes_on(
-  last: Entry,
-  next: Entry,
-  leaves: [Numbers],
-  library: Numbering,
-  retaken: Map<Side, Int>,
-) -> Bool {
-  are_alike(last, next, retaken)
-    and place(next.side()) == place(last.side()) + 1
-    and is_range(leaves, library, last.side(), next.side())
-}
-
-// No side is lost, repeated or added, and no run stops where it could have gone on into the next.
-pub spec fn are_runs_of(
-  runs: [Run],
-  entries: [Entry],
-  leaves: [Numbers],
-  library: Numbering,
-  retaken: Map<Side, Int>,
-) -> Bool {
-  (every side: Side {
-    runs.count(run => run.spans(side)) == entries.count(entry => entry.side() == side)
-  })
-    and (every run in runs { run.is_among(entries, leaves, library, retaken) })
-    and every at in 1..runs.size {
-      not goes_on(runs[at - 1].last, runs[at].first, leaves, library, retaken)
-    }
-}
-
-// The entries are in the order of the binding. `retaken` has the id of the image that each retake
-// names.
-pub fn runs_of(
-  book: Concordance,
-  library: Numbering,
-  entries: [Entry],
-  retaken: Map<Side, Int>,
-) -> List<Run> {
-  claim are_runs_of(result, entries, book.leaves, library, retaken)
-  claim result.is_empty() == entries.is_empty()
-
-  var found = List<Run>()
-  for at, entry in entries {
-    invariant found.is_empty() == (at == 0)
-    invariant every side: Side {
-      found.count(run => run.spans(side)) == entries[..at].count(done => done.side() == side)
-    }
-
-    invariant every run in found { run.is_among(entries, book.leaves, library, retaken) }
-    invariant every nth in 1..found.size {
-      not goes_on(found[nth - 1].last, found[nth].first, book.leaves, library, retaken)
-    }
-
-    if found.last() is some(run)
-        and run.last.is_like(entry, retaken)
-        and follows_on(book, library, run.last.side(), entry.side()) {
-      if run.size > 1 {
-        proof ranges_join(book.leaves, library, run.first.side(), run.last.side(), entry.side())
-      }
-
-      found[found.size - 1] = Run { first: run.first, last: entry, size: run.size + 1 }
-    } else {
-      found.push(Run { first: entry, last: entry, size: 1 })
-    }
-  }
-
-  found
-}
-
-fn Entry.is_like(self, other: Entry, retaken: Map<Side, Int>) -> Bool {
-  @kind == other.kind and @follow_up_id == other.follow_up_id and match @kind {
-    :new | :reminder => true
-    :retake => retaken.get(@side()) == retaken.get(other.side())
-  }
-}
-
 // A line has one side's wording or the two ends of a run, and then a remark unless it's new.
 spec fn is_line_of(row: [u8], run: Run) -> Bool {
   if run.size == 1 { return says(row, run.first.wording.bytes, run.first.kind) }
@@ -350,20 +216,21 @@ fn section(
   var heading = "{kind.opening}{sides} of {shelfmark}{kind.ending}"
   heading.add(" The numbers are those of your own numbering ({library}).")
   var rows: List<Text> = [heading, ""]
-  for run in listed { rows.push(run.line(remarks)) }
+  for run in listed { rows.push(line_of(run, remarks)) }
   rows.push("")
   rows
 }
 
-fn Run.line(self, remarks: Map<Side, Text>) -> Text {
-  claim is_line_of(result, self) and (@first.wording.has('\n') or not result.has('\n'))
+fn line_of(run: Run, remarks: Map<Side, Text>) -> Text {
+  claim is_line_of(result, run) and (run.first.wording.has('\n') or not result.has('\n'))
 
-  if @first.kind == :new { return "- {@wording()}" }
-  "- {@wording()}: {on_one_line(remarks[@first.side()])}"
+  if run.first.kind == :new { return "- {name_of(run)}" }
+  "- {name_of(run)}: {on_one_line(remarks[run.first.side()])}"
 }
 
-fn Run.wording(self) -> Text {
-  if @size == 1 { return @first.wording }
-  (some(first), some(last)) = (@first.folio, @last.folio) else panic("a run's sides have numbers")
+fn name_of(run: Run) -> Text {
+  if run.size == 1 { return run.first.wording }
+  (some(first), some(last)) =
+    (run.first.folio, run.last.folio) else panic("a run's sides have numbers")
   "{first}-{last}"
 }

@@ -6,8 +6,8 @@ import time { Date }
 import server/db { Tx }
 import server/row
 import ./access { Historian, Reader }
+import ./entries { Entry }
 import ./fields { Added }
-import ./follow_up { Entry }
 import ./references { Reference }
 import ./tracing { Trail }
 

@@ -1,11 +1,15 @@
-// Which sides follow on from each other, so that a letter can name them by their two ends.
+// Groups the sides that follow on from each other, so that a letter can name them by their two
+// ends.
 import ./concordance { Citation, Concordance, Numbering, Numbers, Side }
+import ./entries { Entry }
 import ./folio { Folio, Number, Range, Suffix, Whole }
 
-// Counts the sides in the order of the binding.
-pub spec fn place(side: Side) -> Int { side.position * 2 + Int(side.face) }
+// ## Which sides follow on
 
-pub spec fn folio_at(leaves: [Numbers], library: Numbering, side: Side) -> Folio? {
+// Counts the sides in the order of the binding.
+spec fn place(side: Side) -> Int { side.position * 2 + Int(side.face) }
+
+spec fn folio_at(leaves: [Numbers], library: Numbering, side: Side) -> Folio? {
   if not (1 <= side.position <= leaves.size) { return none }
   Folio { number: try leaves[side.position - 1].get(library), face: side.face }
 }
@@ -13,7 +17,7 @@ pub spec fn folio_at(leaves: [Numbers], library: Numbering, side: Side) -> Folio
 // Whether a photographer who is given the numbers of these two sides gets the same sides by turning
 // the leaves from one to the other as by looking for each number, and meets no number that's on two
 // leaves or on none.
-pub spec fn is_range(leaves: [Numbers], library: Numbering, first: Side, last: Side) -> Bool {
+spec fn is_range(leaves: [Numbers], library: Numbering, first: Side, last: Side) -> Bool {
   from = folio_at(leaves, library, first) else return false
   to = folio_at(leaves, library, last) else return false
   range = Range { first: from, last: to }
@@ -37,7 +41,7 @@ pub spec fn is_range(leaves: [Numbers], library: Numbering, first: Side, last: S
 }
 
 // The second side has to come next both in the binding and in the library's numbers.
-pub fn follows_on(book: Concordance, library: Numbering, side: Side, next: Side) -> Bool {
+fn follows_on(book: Concordance, library: Numbering, side: Side, next: Side) -> Bool {
   claim result == (place(next) == place(side) + 1 and is_range(book.leaves, library, side, next))
 
   number = sole_number(book, library, side.position) else return false
@@ -79,7 +83,7 @@ proof fn skips_no_number(
 }
 
 // Two ranges that share an end make one.
-pub proof fn ranges_join(leaves: [Numbers], library: Numbering, a: Side, b: Side, c: Side) {
+proof fn ranges_join(leaves: [Numbers], library: Numbering, a: Side, b: Side, c: Side) {
   require is_range(leaves, library, a, b), is_range(leaves, library, b, c)
   claim is_range(leaves, library, a, c)
 }
@@ -119,4 +123,117 @@ fn number_after(book: Concordance, library: Numbering, number: Number) -> Number
   }
 
   Number { whole: try Whole.of(number.whole + 1) }
+}
+
+// ## Grouping the entries
+
+// The sides that share a line. A side that's in no run has one of its own, whose size is 1.
+pub data Run { first: Entry, last: Entry, size: Int }
+
+spec fn Run.spans(self, side: Side) -> Bool {
+  place(@first.side()) <= place(side) <= place(@last.side())
+}
+
+// They're of one kind, and name the same follow-up or the same image. Those go by their ids, as
+// two images' names may read the same.
+spec fn are_alike(a: Entry, b: Entry, retaken: Map<Side, Int>) -> Bool {
+  a.kind == b.kind
+    and a.follow_up_id == b.follow_up_id
+    and (a.kind != :retake or retaken.get(a.side()) == retaken.get(b.side()))
+}
+
+// It's one entry, or a range of entries that are alike.
+spec fn Run.is_among(
+  self,
+  entries: [Entry],
+  leaves: [Numbers],
+  library: Numbering,
+  retaken: Map<Side, Int>,
+) -> Bool {
+  entries.has(@first)
+    and entries.has(@last)
+    and @size >= 1
+    and @size == place(@last.side()) - place(@first.side()) + 1
+    and (@size == 1 or is_range(leaves, library, @first.side(), @last.side()))
+    and are_alike(@first, @last, retaken)
+    and every side: Side {
+      if @spans(side) {
+        any entry in entries { entry.side() == side and are_alike(@first, entry, retaken) }
+      }
+    }
+}
+
+spec fn goes_on(
+  last: Entry,
+  next: Entry,
+  leaves: [Numbers],
+  library: Numbering,
+  retaken: Map<Side, Int>,
+) -> Bool {
+  are_alike(last, next, retaken)
+    and place(next.side()) == place(last.side()) + 1
+    and is_range(leaves, library, last.side(), next.side())
+}
+
+// No side is lost, repeated or added, and no run stops where it could have gone on into the next.
+pub spec fn are_runs_of(
+  runs: [Run],
+  entries: [Entry],
+  leaves: [Numbers],
+  library: Numbering,
+  retaken: Map<Side, Int>,
+) -> Bool {
+  (every side: Side {
+    runs.count(run => run.spans(side)) == entries.count(entry => entry.side() == side)
+  })
+    and (every run in runs { run.is_among(entries, leaves, library, retaken) })
+    and every at in 1..runs.size {
+      not goes_on(runs[at - 1].last, runs[at].first, leaves, library, retaken)
+    }
+}
+
+// The entries are in the order of the binding. `retaken` has the id of the image that each retake
+// names.
+pub fn runs_of(
+  book: Concordance,
+  library: Numbering,
+  entries: [Entry],
+  retaken: Map<Side, Int>,
+) -> List<Run> {
+  claim are_runs_of(result, entries, book.leaves, library, retaken)
+  claim result.is_empty() == entries.is_empty()
+
+  var found = List<Run>()
+  for at, entry in entries {
+    invariant found.is_empty() == (at == 0)
+    invariant every side: Side {
+      found.count(run => run.spans(side)) == entries[..at].count(done => done.side() == side)
+    }
+
+    invariant every run in found { run.is_among(entries, book.leaves, library, retaken) }
+    invariant every nth in 1..found.size {
+      not goes_on(found[nth - 1].last, found[nth].first, book.leaves, library, retaken)
+    }
+
+    if found.last() is some(run)
+        and may_share_a_line(run.last, entry, retaken)
+        and follows_on(book, library, run.last.side(), entry.side()) {
+      if run.size > 1 {
+        proof ranges_join(book.leaves, library, run.first.side(), run.last.side(), entry.side())
+      }
+
+      found[found.size - 1] = Run { first: run.first, last: entry, size: run.size + 1 }
+    } else {
+      found.push(Run { first: entry, last: entry, size: 1 })
+    }
+  }
+
+  found
+}
+
+fn may_share_a_line(a: Entry, b: Entry, retaken: Map<Side, Int>) -> Bool {
+  a.kind == b.kind and a.follow_up_id == b.follow_up_id and match a.kind {
+    :new | :reminder => true
+    :retake => retaken.get(a.side()) == retaken.get(b.side())
+  }
 }

@@ -11,8 +11,8 @@ import ./bills
 import ./concordance { Numbering }
 import ./dossier { Dossier }
 import ./drafts { History, draft_follow_up }
+import ./entries { Entry }
 import ./fields { Added, Items }
-import ./follow_up { Entry }
 import ./outbox { Counts, InFull, Sent, Unsaved }
 import ./references { Reference }
 import ./states { Standing, State, awaits, has_state, states }
