@@ -1,7 +1,7 @@
 // A manuscript's numbering table: its physical leaves in the order that they're bound, each with
 // its number in every numbering that counts it. A leaf is known by its position, and the first
 // is 1.
-import ./folio { Face, Number }
+import ./folio { Face, Folio, Number }
 
 // The name of a numbering scheme. It has one spelling, so "Pencil" can't become a second "pencil".
 pub type Numbering = Text where is_numbering(it), "must be 1 to 32 of a-z, 0-9, _ and -"
@@ -124,6 +124,10 @@ pub fn Concordance.only_leaf(self, citation: Citation) -> Int? {
 
 pub fn Concordance.number_of(self, position: Int, numbering: Numbering) -> Number? {
   if 1 <= position <= @leaves.size { @leaves[position - 1].get(numbering) } else { none }
+}
+
+pub fn Concordance.folio_of(self, side: Side, numbering: Numbering) -> Folio? {
+  Folio { number: try @number_of(side.position, numbering), face: side.face }
 }
 
 pub fn Concordance.numbers_in(self, numbering: Numbering) -> Set<Number> {

@@ -7,20 +7,21 @@ import server/db { Tx }
 import server/http
 import server/verbs { Verbs }
 import ./access { Reader }
-import ./concordance { Numbering, Side }
+import ./concordance { Concordance, Numbering, Side }
 import ./deliveries
 import ./dossier { Dossier, only_a_person_drops }
 import ./entries { Entry, Kind }
 import ./folio { Folio }
-import ./follow_up { has_sections, leads_to }
+import ./letters { has_sections }
 import ./outbox { Sent }
 import ./runs { Run, are_runs_of, runs_of }
 import ./settlements { Subject }
 import ./states { Standing, awaits, is_first_to_await, is_on_order }
+import ./wordings { leads_to, wording_of }
 
 pub fn add_routes(edit router: http.Router<Text>) {
   router.with(dossier.limits, slow => {
-    slow.read("GET /manuscripts/:manuscript/follow-up", show_follow_up)
+    slow.read("GET /manuscripts/:manuscript/follow-up", show_draft)
   })
 }
 
@@ -54,7 +55,7 @@ pub fn History.load(reader: Reader, edit tx: Tx) -> History {
   }
 }
 
-fn show_follow_up(reader: Reader, request: http.Request) -> Draft {
+fn show_draft(reader: Reader, request: http.Request) -> Draft {
   dossier.report_with(reader, request, tx => History.load(reader, edit tx), draft_follow_up)
 }
 
@@ -64,47 +65,47 @@ pub fn draft_follow_up(known: Dossier, history: History) -> Draft {
   // It has every missing side once and no other, by the library's number for that leaf.
   claim if succeeds {
     every side: Side {
-      result.sides.count(line => line.side() == side)
+      result.sides.count(entry => entry.side() == side)
         == if known.wants(side) and not known.holds(side) { 1 } else { 0 }
     }
   }
 
   claim if succeeds and known.manuscript.library_numbering is some(library) {
-    result.numbering == library and every line in result.sides {
-      line.folio?.number == known.book.leaves[line.position - 1].get(library)
-        and (line.folio?.face else line.face) == line.face
+    result.numbering == library and every entry in result.sides {
+      entry.folio?.number == known.book.leaves[entry.position - 1].get(library)
+        and (entry.folio?.face else entry.face) == entry.face
     }
   }
 
   // A side is a reminder exactly when some follow-up awaits it, and names the first that does.
   claim if succeeds {
-    every line in result.sides {
-      (line.kind == :reminder)
-          == (any _, each in history.sent { awaits(known, history.sent, each, line.side()) })
-        and is_first_to_await(known, history.sent, line.follow_up_id, line.side())
+    every entry in result.sides {
+      (entry.kind == :reminder)
+          == (any _, each in history.sent { awaits(known, history.sent, each, entry.side()) })
+        and is_first_to_await(known, history.sent, entry.follow_up_id, entry.side())
     }
   }
 
   // Any other is a retake exactly when an unreadable image shows it.
   claim if succeeds {
-    every line in result.sides {
-      if line.kind != :reminder {
-        (line.kind == :retake) == any id: Int { known.fails_to_show(id, line.side()) }
+    every entry in result.sides {
+      if entry.kind != :reminder {
+        (entry.kind == :retake) == any id: Int { known.fails_to_show(id, entry.side()) }
       }
     }
   }
 
   // A reminder of a removed follow-up never keeps a side from being ordered.
   claim if succeeds {
-    every line in result.sides {
-      if line.kind == :reminder { is_on_order(known, history.sent, line.side()) }
+    every entry in result.sides {
+      if entry.kind == :reminder { is_on_order(known, history.sent, entry.side()) }
     }
   }
 
   // Each has words that lead to that side and no other.
   claim if succeeds {
-    every line in result.sides {
-      leads_to(line.wording, known.book.leaves, result.numbering, line.side())
+    every entry in result.sides {
+      leads_to(entry.wording, known.book.leaves, result.numbering, entry.side())
     }
   }
 
@@ -149,7 +150,7 @@ pub fn draft_follow_up(known: Dossier, history: History) -> Draft {
       any side: Side {
         side.face == folio.face
           and each.passage.cite(folio.number).fits(known.book.leaves, side.position)
-          and (known.holds(side) or result.sides.count(line => line.side() == side) == 1)
+          and (known.holds(side) or result.sides.count(entry => entry.side() == side) == 1)
       }
     }
   } by {
@@ -162,24 +163,45 @@ pub fn draft_follow_up(known: Dossier, history: History) -> Draft {
 
   standing = Standing.of(known)
   awaited_in = states.first_to_await(known, standing, history.sent)
-  sides = follow_up.lines(known.book, numbering, standing.missing).map(line => {
-    Entry {
-      position: line.side.position,
-      face: line.side.face,
-      folio: line.folio,
-      wording: line.wording(known.book, numbering),
-      kind: kind_of(awaited_in.has(line.side), standing.last_unreadable.has(line.side)),
-      follow_up_id: awaited_in.get(line.side),
-    }
-  })
-
+  sides = entries_for(known.book, numbering, standing, awaited_in)
   remarks = remarks_on(known, history, standing.last_unreadable, sides)
   runs = runs_of(known.book, numbering, sides, standing.last_unreadable)
-  letter = follow_up.letter(manuscript.shelfmark, numbering, runs, remarks)
+  letter = letters.write(manuscript.shelfmark, numbering, runs, remarks)
   basis = basis_of(sides, letter)
   (flagged_passages, flagged_images) = (flagged_passage_ids(known), flagged_image_ids(known))
   is_final = flagged_passages.is_empty() and flagged_images.is_empty()
   Draft { numbering, sides, letter, basis, is_final, flagged_passages, flagged_images }
+}
+
+fn entries_for(
+  book: Concordance,
+  library: Numbering,
+  standing: Standing,
+  awaited_in: Map<Side, Int>,
+) -> List<Entry> {
+  // It has every missing side once, and no other side.
+  claim every side: Side {
+    result.count(entry => entry.side() == side)
+      == if standing.missing.has(side) and 1 <= side.position <= book.leaves.size { 1 } else { 0 }
+  }
+
+  // Each goes by the number that the library has for that leaf.
+  claim every entry in result {
+    1 <= entry.position <= book.leaves.size
+      and entry.folio?.number == book.leaves[entry.position - 1].get(library)
+      and (entry.folio?.face else entry.face) == entry.face
+  }
+
+  book.sides().filter(side => standing.missing.has(side)).map(side => {
+    Entry {
+      position: side.position,
+      face: side.face,
+      folio: book.folio_of(side, library),
+      wording: wording_of(book, library, side),
+      kind: kind_of(awaited_in.has(side), standing.last_unreadable.has(side)),
+      follow_up_id: awaited_in.get(side),
+    }
+  })
 }
 
 table kind_of(is_awaited: Bool, has_unreadable_image: Bool) -> Kind {

@@ -3,13 +3,7 @@ import json { Json }
 import ./concordance { Side }
 import ./folio { Face, Folio }
 
-// Each kind of side has a section, whose heading has these words around "2 sides of MS. 214".
-pub table Kind | opening: Str             | ending: Str {
-  new          | "Please photograph "     | "."
-  retake       | "Please retake "         | ", as the images that we have can't be read."
-  reminder     | "This is a reminder of " | ". These are already on order, and aren't being ordered again."
-}
-
+pub type Kind = new | retake | reminder
 pub Kind is Json
 
 pub data Entry {

@@ -76,6 +76,20 @@ pub fn Passage.sides(self, book: Concordance) -> List<Side> {
   book.sides().filter(side => @asks_for(book, side))
 }
 
+// The sides that any of the passages asks for and that aren't held, in the order of the binding.
+pub fn missing_sides(book: Concordance, passages: [Passage], held: Set<Side>) -> List<Side> {
+  claim every side: Side {
+    result.has(side)
+      == (not held.has(side) and any passage in passages { passage.requests(book.leaves, side) })
+  }
+
+  claim every side: Side { result.count(each => each == side) <= 1 }
+
+  book.sides().filter(side => {
+    not held.has(side) and passages.any(passage => passage.asks_for(book, side))
+  })
+}
+
 // ## The leaves that its numbering missed
 
 spec fn Passage.counts(self, leaves: [Numbers], position: Int) -> Bool {

@@ -2,9 +2,9 @@
 import json { Json }
 import ./concordance { Side }
 import ./dossier { Dossier }
-import ./follow_up
 import ./images { held_sides }
 import ./outbox { Sent }
+import ./passages { missing_sides }
 
 pub type State = untraced | received | unwanted | unreadable | unordered | awaited
 pub State is Json
@@ -63,12 +63,9 @@ pub spec fn Standing.is_true_of(self, known: Dossier) -> Bool {
 pub fn Standing.of(known: Dossier) -> Standing {
   claim result.is_true_of(known)
 
-  images = known.images()
-  Standing {
-    held: held_sides(known.book, images),
-    missing: Set.of(follow_up.missing_sides(known.book, known.passages(), images)),
-    last_unreadable: known.last_unreadable(),
-  }
+  held = held_sides(known.book, known.images())
+  missing = Set.of(missing_sides(known.book, known.passages(), held))
+  Standing { held, missing, last_unreadable: known.last_unreadable() }
 }
 
 // The id of the last image that had been entered when the wait for the side at this index began.

@@ -1,9 +1,11 @@
+import ./images { Image, held_sides }
+import ./passages { missing_sides }
 import ./sample { bound_as, passage, photo }
 
 fn asked_for(leaves: Str, ranges: [Str], images: [Image] = []) -> List<Text> {
   book = bound_as(leaves)
-  missing = missing_sides(book, ranges.map(each => passage(each)), images)
-  lines(book, "pencil", Set.of(missing)).map(line => line.wording(book, "pencil"))
+  missing = missing_sides(book, ranges.map(each => passage(each)), held_sides(book, images))
+  missing.map(side => wording_of(book, "pencil", side))
 }
 
 test "missing sides are asked for once, by the library's numbers, in the order of the binding" {
