@@ -1,6 +1,6 @@
 import keys
 import server/scenarios
-import ./scene { Study, at_once, bill_for, bill_of, column, historian, with_server }
+import ./scene { Study, at_once, bill_for, bill_of, column, historian, refusal, with_server }
 
 with scenarios
 with Keys, keys.KeyChecks = scene.test_keys()
@@ -26,8 +26,7 @@ test "a bill that's entered again in another spelling is totaled once" {
     path = "{study.path}/bills"
     expect study.librarian.post(path, bill_of("INV-1 ", "120", "GBP")).status() == 201
     for again in ["INV-1", "inv-1", "INV-1\u{a0}"] {
-      refusal = study.librarian.post(path, bill_of(again, "120", "GBP"))
-      expect refusal.status() == 409 and refusal.text_at("code") == "reference_taken"
+      expect refusal(study.librarian.post(path, bill_of(again, "120", "GBP"))) == "reference_taken"
     }
 
     expect study.librarian.post(path, bill_of("INV -1", "120", "GBP")).status() == 201
@@ -77,16 +76,14 @@ test "bills are listed by date, their refusals come in order, and there are at m
     leiden.enter_table("1/1")
     _ = leiden.order("March", ["1r"])
     expect historian().post(path, bill_for(leiden.record("F-1").int_at("id"), "a")).status() == 404
-    taken = historian().post(path, bill_of("a", "1"))
-    expect taken.status() == 409 and taken.text_at("code") == "reference_taken"
+    expect refusal(historian().post(path, bill_of("a", "1"))) == "reference_taken"
 
     for n in 4..=1000 {
       expect historian().post(path, bill_of("{n}", "1")).status() == 201
     }
 
     for (reference, code) in [("D", "too_many"), ("a", "reference_taken")] {
-      refused = historian().post(path, bill_of(reference, "1"))
-      expect refused.status() == 409 and refused.text_at("code") == code
+      expect refusal(historian().post(path, bill_of(reference, "1"))) == code
     }
 
     expect historian().get(path).int_at("items.size") == 1000

@@ -1,6 +1,6 @@
 import keys
 import server/scenarios
-import ./scene { Study, at_once, delivery_of, historian, with_server }
+import ./scene { Study, at_once, delivery_of, historian, refusal, with_server }
 
 with scenarios
 with Keys, keys.KeyChecks = scene.test_keys()
@@ -29,7 +29,7 @@ test "a delivery with one bad image is refused whole" {
     for sent in [
       delivery_of("first", []),
       delivery_of("first", ["1r", "1r-1v"]),
-      delivery_of("first", ["1r", "1v"]).replace("first-1", "first-0"),
+      delivery_of("first", ["1r", "1v"], files: ["a.tif", "a.tif"]),
     ] {
       expect study.librarian.post(path, sent).status() == 400
     }
@@ -75,27 +75,25 @@ test "an assistant marks an image unreadable, and the library can't clear the ma
 }
 
 // One leaf is ordered. Delivery 1 has both of its sides, and the verso is marked unreadable.
-fn study_with_a_blurred_verso() -> Study {
+fn study_with_a_marked_delivery() -> Study {
   study = Study("Hunt")
   study.enter_table("1/2 2/3")
   _ = study.order("March", ["1r-1v"])
-  sent = `{"reference":"D-17","numbering":"pencil","images":`
-    + `[{"file":"a.tif","label":"2r"},{"file":"b.tif","label":"2v"}]}`
-  study.mark_unreadable(study.librarian.post("{study.path}/deliveries", sent).int_at("image_ids.1"))
+  study.mark_unreadable(study.deliver("D-17", ["2r", "2v"], files: ["a.tif", "b.tif"])[1])
   study
 }
 
 test "a librarian can't remove a delivery that has a mark" {
   with_server(() => {
-    study = study_with_a_blurred_verso()
+    study = study_with_a_marked_delivery()
     images = historian().get("{study.path}/images").body
-    refusal = study.librarian.delete("{study.path}/deliveries/1")
-    expect refusal.status() == 409 and refusal.text_at("code") == "has_marks"
-    expect refusal.text_at("error")
+    reply = study.librarian.delete("{study.path}/deliveries/1")
+    expect refusal(reply) == "has_marks"
+    expect reply.text_at("error")
       .contains("An assistant must lift the marks, or the historian remove the delivery.")
 
     expect historian().get("{study.path}/images").body == images
-    expect study.statuses() == ["incomplete"] and study.follow_up() == ["2v"]
+    expect study.statuses() == ["incomplete"] and study.draft_wordings() == ["2v"]
 
     expect study.assistant.delete("{study.path}/images/2/unreadable").status() == 204
     expect study.librarian.delete("{study.path}/deliveries/1").status() == 204
@@ -104,33 +102,31 @@ test "a librarian can't remove a delivery that has a mark" {
 
 test "a blurred image doesn't count by being entered again under a respelled reference" {
   with_server(() => {
-    study = study_with_a_blurred_verso()
-    sent = `{"reference":"d-17 ","numbering":"pencil","images":`
-      + `[{"file":"a.tif","label":"2r"},{"file":"b.tif","label":"2v"}]}`
-    refusal = study.librarian.post("{study.path}/deliveries", sent)
-    expect refusal.status() == 409 and refusal.text_at("code") == "reference_taken"
+    study = study_with_a_marked_delivery()
+    sent = delivery_of("d-17 ", ["2r", "2v"], files: ["a.tif", "b.tif"])
+    expect refusal(study.librarian.post("{study.path}/deliveries", sent)) == "reference_taken"
     expect study.statuses() == ["incomplete"]
   })
 }
 
 test "a retake under the same name counts, and the historian can remove a delivery with a mark" {
   with_server(() => {
-    study = study_with_a_blurred_verso()
+    study = study_with_a_marked_delivery()
     path = "{study.path}/deliveries"
-    sent = `{"reference":"D-18","numbering":"pencil","images":[{"file":"b.tif","label":"2v"}]}`
+    sent = delivery_of("D-18", ["2v"], files: ["b.tif"])
     retake = study.librarian.post(path, sent)
     expect retake.status() == 201 and study.statuses() == ["complete"]
 
     expect study.librarian.delete("{path}/{retake.int_at("id")}").status() == 204
     expect study.statuses() == ["incomplete"]
     expect historian().delete("{path}/1").status() == 204
-    expect study.follow_up() == ["2r", "2v"]
+    expect study.draft_wordings() == ["2r", "2v"]
   })
 }
 
 test "another library can't tell whether a delivery has a mark" {
   with_server(() => {
-    (oxford, leiden) = (study_with_a_blurred_verso(), Study("Or."))
+    (oxford, leiden) = (study_with_a_marked_delivery(), Study("Or."))
     _ = oxford.deliver("D-18", ["2v"])
     for path in [oxford.path, leiden.path] {
       marked = leiden.librarian.delete("{path}/deliveries/1")

@@ -74,10 +74,10 @@ test "a follow-up that races a correction goes by the old table or the new, and 
       if i == 0 {
         expect study.librarian.put("{study.path}/table", sent).status() == 204
       } else {
-        expect study.follow_up() is ["2r"] | ["3r"]
+        expect study.draft_wordings() is ["2r"] | ["3r"]
       }
     })
 
-    expect study.follow_up() == ["3r"]
+    expect study.draft_wordings() == ["3r"]
   })
 }

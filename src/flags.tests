@@ -54,10 +54,10 @@ test "settling an ordered number adds its leaf to the follow-up, for that passag
     expect study.settle(study.librarian, [3]).status() == 403
     expect study.settle(study.assistant, [1]).status() == 400
     expect study.settle(study.assistant, [3, 3]).status() == 400
-    expect study.follow_up() == ["1v"]
+    expect study.draft_wordings() == ["1v"]
 
     expect study.settle(study.assistant, [3]).status() == 204
-    expect study.follow_up() == ["1v", "3r"] and study.statuses() == ["incomplete", "flagged"]
+    expect study.draft_wordings() == ["1v", "3r"] and study.statuses() == ["incomplete", "flagged"]
     settled = historian().get("{study.path}/flags?settled=true")
     expect settled.int_at("total") == 1 and settled.int_at("items.0.settlement.settled_by") == 3
 
@@ -77,7 +77,7 @@ test "a number is settled as skipped only until its leaf turns up" {
     expect study.settle(historian(), []).status() == 204 and study.statuses() == ["complete"]
 
     study.enter_table("1/1 3/2 2/3")
-    expect study.follow_up() == ["3r", "3v"]
+    expect study.draft_wordings() == ["3r", "3v"]
     study.enter_table("1/1 3/2 2/3 2/4")
     expect study.statuses() == ["flagged"]
   })
@@ -121,9 +121,7 @@ test "a lost leaf is flagged if each treatise has a numbering of its own" {
       `[{"pencil":1,"catalog-1":1},{"pencil":2,"catalog-1":3},`
         + `{"pencil":3,"catalog-2":1},{"pencil":4,"catalog-2":2},{"pencil":5,"catalog-2":3}]`,
     )
-    order = `{"reference":"first","numbering":"catalog-1",`
-      + `"passages":[{"title":"A","ranges":["1r-3v"]}]}`
-    expect historian().post("{study.path}/orders", order).status() == 201
+    _ = study.order("first", ["1r-3v"], numbering: "catalog-1")
 
     flags = historian().get("{study.path}/flags")
     expect column(flags, "items", "number") == ["2"]

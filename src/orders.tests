@@ -1,6 +1,6 @@
 import keys
 import server/scenarios
-import ./scene { Study, at_once, historian, order_of, with_server }
+import ./scene { Study, at_once, historian, order_of, refusal, with_server }
 
 with scenarios
 with Keys, keys.KeyChecks = scene.test_keys()
@@ -22,8 +22,8 @@ test "an order isn't entered again in another spelling" {
   with_server(() => {
     study = Study("Hunt")
     _ = study.order("March", ["1r-1v"])
-    refusal = historian().post("{study.path}/orders", order_of(" MARCH", ["1r-1v"]))
-    expect refusal.status() == 409 and refusal.text_at("code") == "reference_taken"
+    expect refusal(historian().post("{study.path}/orders", order_of(" MARCH", ["1r-1v"])))
+      == "reference_taken"
   })
 }
 

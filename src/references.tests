@@ -1,14 +1,11 @@
 import keys
 import random
 import unicode
-import server/db { Schema }
 import server/scenarios { Reply }
-import server/test_db
-import ./database
 import ./fields { Name }
-import ./main
 import ./scene {
-  Study, at_once, bill_of, column, delivery_of, follow_up_of, historian, order_of, with_server,
+  Study, at_once, bill_of, column, delivery_of, follow_up_of, historian, order_of, refusal,
+  with_older_data, with_server,
 }
 
 with scenarios
@@ -44,10 +41,6 @@ fn Kind.listed(self, manuscript: Str) -> List<Text> {
     .filter(reference => reference != "standing")
 }
 
-fn is_taken(reply: Reply) -> Bool {
-  reply.status() == 409 and reply.text_at("code") == "reference_taken"
-}
-
 fn all_spaces() -> List<Char> {
   List
     .filled_by(0x10000, code => Char.of(u32(code)))
@@ -61,11 +54,11 @@ test "no white space at its ends, and no letter's case, makes a reference new" {
     padded = all_spaces().map(space => "{space}{first}{space}{space}")
     for kind in Kind.all {
       expect kind.enter(path, first).status() == 201
-      expect is_taken(kind.enter(path, first.upper_ascii()))
+      expect refusal(kind.enter(path, first.upper_ascii())) == "reference_taken"
 
       // A tab or a line break is refused sooner, as it is in any name.
       for again in padded.filter(text => Name.of(text) is not none) {
-        expect is_taken(kind.enter(path, again))
+        expect refusal(kind.enter(path, again)) == "reference_taken"
       }
 
       expect kind.listed(path) == [first]
@@ -79,7 +72,7 @@ test "an invisible mark doesn't make a reference new" {
     for kind in Kind.all {
       expect kind.enter(path, "INV-1").status() == 201
       for again in ["INV-1\u{200f}", "INV\u{200b}-1", "\u{202b} inv-1 \u{202c}"] {
-        expect is_taken(kind.enter(path, again))
+        expect refusal(kind.enter(path, again)) == "reference_taken"
       }
 
       expect kind.enter(path, "\u{200f}").status() == 400
@@ -93,7 +86,8 @@ test "a bill that's copied with a direction mark counts once" {
   with_server(() => {
     bills = "{Study("Hunt").path}/bills"
     expect historian().post(bills, bill_of("INV-1", "120", "GBP")).status() == 201
-    expect is_taken(historian().post(bills, bill_of("INV-1\u{200f}", "120", "GBP")))
+    expect refusal(historian().post(bills, bill_of("INV-1\u{200f}", "120", "GBP")))
+      == "reference_taken"
     expect historian().post(bills, bill_of("INV -1", "5", "GBP")).status() == 201
     expect historian().get(bills).json_at("totals") == `{"GBP":125.000}`
   })
@@ -124,7 +118,7 @@ fn Kind.expect_rule(self, manuscript: Str, typed: Str, edit earlier: List<Text>)
   if compared(typed).is_empty() {
     expect reply.status() == 400
   } else if earlier.any(other => compared(other) == compared(typed)) {
-    expect is_taken(reply)
+    expect refusal(reply) == "reference_taken"
   } else {
     expect reply.status() == 201
     earlier.push(typed)
@@ -196,7 +190,7 @@ test "when two spellings of a reference arrive together, one is entered" {
     (path, spellings) = (add_manuscript("Hunt"), ["D-17", second])
     replies = at_once(2, i => kind.enter(path, spellings[i]))
     winner = replies.find_where(reply => reply.status() == 201) else panic("one is accepted")
-    expect is_taken(replies[1 - winner])
+    expect refusal(replies[1 - winner]) == "reference_taken"
     expect kind.listed(path) == [spellings[winner]]
   })
 }
@@ -213,16 +207,16 @@ const older_data: Sql = """
   """
 
 test "twins that were saved earlier are both kept, and either one stops a third" {
-  test_db.run(main.main, database.Migrations.steps[..11], inserts: [older_data], () => {
+  with_older_data(:before_respellings, [older_data], () => {
     path = "/manuscripts/1"
     for kind in [Kind.orders, Kind.deliveries, Kind.bills] {
       expect kind.listed(path) == ["a", "A ", "b\u{85}\u{2028}\u{2029}"]
-      expect is_taken(kind.enter(path, " a")) and is_taken(kind.enter(path, "B"))
+      for again in [" a", "B"] { expect refusal(kind.enter(path, again)) == "reference_taken" }
     }
 
     for kind in [Kind.deliveries, Kind.bills] {
       expect historian().delete("{path}/{kind.route}/1").status() == 204
-      expect is_taken(kind.enter(path, "a"))
+      expect refusal(kind.enter(path, "a")) == "reference_taken"
       expect historian().delete("{path}/{kind.route}/2").status() == 204
       expect kind.enter(path, "a").status() == 201
     }
@@ -250,14 +244,14 @@ fn marked_twins() -> List<Sql> {
 }
 
 test "twins that differ by an invisible mark are both kept, and either one stops a third" {
-  test_db.run(main.main, database.Migrations.steps[..16], inserts: marked_twins(), () => {
+  with_older_data(:before_invisible_marks, marked_twins(), () => {
     (path, third) = ("/manuscripts/1", follow_up_of("f-1", "stale"))
     expect Kind.follow_ups.listed(path) == ["F-1", "F-1\u{200f}"]
     expect Kind.bills.listed(path) == ["INV-1", "INV-1\u{200f}"]
     expect historian().get("{path}/bills").json_at("totals") == `{"GBP":240.000}`
 
-    expect is_taken(historian().post("{path}/follow-ups", third))
+    expect refusal(historian().post("{path}/follow-ups", third)) == "reference_taken"
     expect historian().delete("{path}/follow-ups/1").status() == 204
-    expect is_taken(historian().post("{path}/follow-ups", third))
+    expect refusal(historian().post("{path}/follow-ups", third)) == "reference_taken"
   })
 }

@@ -65,7 +65,7 @@ test "earlier images stay on their leaves only if the library's new numbers have
       `[{"ink":1},{"ink":2,"pencil":1,"catalog":1},{"ink":3,"pencil":2,"catalog":2}]`,
     )
     expect study.statuses() == ["incomplete"]
-    expect study.follow_up() == ["2r"] and column(study.draft(), "sides", "kind") == ["new"]
+    expect study.draft_wordings() == ["2r"] and column(study.draft(), "sides", "kind") == ["new"]
 
     study.enter_table("/1 1/2 2/3")
     expect study.statuses() == ["complete"]
@@ -83,8 +83,7 @@ test "a passage names the unnumbered leaves that it runs across, and is complete
     study = Study("Hunt")
     study.enter_table("/1 1/2 /3 /4 2/5 /6")
     _ = study.order("first", ["1r-2v", "1v-2r", "1r-1v"])
-    in_pencil = scene.order_of("second", ["1r-6v"]).replace("catalog", "pencil")
-    expect historian().post("{study.path}/orders", in_pencil).status() == 201
+    _ = study.order("second", ["1r-6v"], numbering: "pencil")
     expect study.passed_over() == ["[3,4]", "[3,4]", "[]", "[]"]
 
     _ = study.deliver("first", ["2r", "2v", "5r", "5v"])

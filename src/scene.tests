@@ -1,6 +1,7 @@
 // Helpers for the tests that run the real server beside an empty database.
 import json
 import keys { FakeKeys }
+import sql
 import tasks
 import server/db { Schema }
 import server/scenarios { Reply, TestClient, as_user }
@@ -17,6 +18,18 @@ pub fn test_keys() -> FakeKeys {
 }
 
 pub fn with_server(scene: fn()) { test_db.run(main.main, database.Migrations.steps, scene) }
+
+// The earlier versions whose data has to open, and how many of the migrations each had run.
+pub table Version        | steps: Size {
+  before_respellings     | 11  // It compared references exactly as they were typed.
+  before_follow_ups      | 14  // It drafted follow-ups, but didn't keep them.
+  before_invisible_marks | 16  // It kept follow-ups, at first with a line for each side.
+}
+
+// Runs today's server on rows that an earlier version wrote.
+pub fn with_older_data(version: Version, inserts: [Sql], scene: fn()) {
+  test_db.run(main.main, database.Migrations.steps[..version.steps], inserts: inserts, scene)
+}
 
 // The whole test is run again for each order in which the requests' steps are tried.
 pub fn at_once<T: Owned>(count: Size, act: concurrent fn(Int) -> T) -> List<T> {
@@ -60,14 +73,20 @@ pub fn Study.enter_leaves(self, library_numbering: Str, leaves: Str) {
   expect @librarian.put("{@path}/table", body).status() == 204
 }
 
+// The code of a reply that has to be a 409.
+pub fn refusal(reply: Reply) -> Text {
+  expect reply.status() == 409
+  reply.text_at("code")
+}
+
 fn ids_at(reply: Reply, field: Str) -> List<Int> {
   List.filled_by(reply.int_at("{field}.size"), at => reply.int_at("{field}.{at}"))
 }
 
 data SentPassage is json.Json { title: Text, ranges: List<Text> }
 
-// Each passage is its ranges in the catalog's numbering, with spaces between them.
-pub fn order_of(reference: Str, passages: [Str]) -> Text {
+// Each passage is its ranges, with spaces between them.
+pub fn order_of(reference: Str, passages: [Str], numbering: Str = "catalog") -> Text {
   sent = passages.map(ranges => {
     title = "{reference} {ranges.first_bytes(100)}"
     SentPassage { title, ranges: ranges.words().map(word => "{word}") }
@@ -75,27 +94,44 @@ pub fn order_of(reference: Str, passages: [Str]) -> Text {
 
   json.object()
     .put("reference", reference)
-    .put("numbering", "catalog")
+    .put("numbering", numbering)
     .put("passages", sent)
     .finish()
 }
 
 // Returns the passages' ids.
-pub fn Study.order(self, reference: Str, passages: [Str]) -> List<Int> {
-  ids_at(historian().post("{@path}/orders", order_of(reference, passages)), "passage_ids")
+pub fn Study.order(self, reference: Str, passages: [Str], numbering: Str = "catalog") -> List<Int> {
+  reply = historian().post("{@path}/orders", order_of(reference, passages, numbering))
+  expect reply.status() == 201
+  ids_at(reply, "passage_ids")
 }
 
 data SentImage is json.Json { file: Text, label: Text }
 
-pub fn delivery_of(reference: Str, labels: [Str], numbering: Str? = "pencil") -> Text {
-  sent =
-    List.filled_by(labels.size, at => SentImage { file: "{reference}-{at}.tif", label: labels[at] })
+// Unless `files` names them, the files of D-1 are D-1-0.tif, D-1-1.tif and so on.
+pub fn delivery_of(
+  reference: Str,
+  labels: [Str],
+  numbering: Str? = "pencil",
+  files: [Str] = [],
+) -> Text {
+  sent = List.filled_by(labels.size, at => {
+    file: Text = if files.is_empty() { "{reference}-{at}.tif" } else { files[at] }
+    SentImage { file, label: labels[at] }
+  })
+
   json.object().put("reference", reference).put("numbering", numbering).put("images", sent).finish()
 }
 
 // Returns the images' ids.
-pub fn Study.deliver(self, reference: Str, labels: [Str], numbering: Str? = "pencil") -> List<Int> {
-  sent = delivery_of(reference, labels, numbering)
+pub fn Study.deliver(
+  self,
+  reference: Str,
+  labels: [Str],
+  numbering: Str? = "pencil",
+  files: [Str] = [],
+) -> List<Int> {
+  sent = delivery_of(reference, labels, numbering, files)
   ids_at(@librarian.post("{@path}/deliveries", sent), "image_ids")
 }
 
@@ -133,7 +169,7 @@ pub fn Study.settle(
 }
 
 pub fn Study.draft(self) -> Reply { historian().get("{@path}/follow-up") }
-pub fn Study.follow_up(self) -> List<Text> { column(@draft(), "sides", "wording") }
+pub fn Study.draft_wordings(self) -> List<Text> { column(@draft(), "sides", "wording") }
 
 pub fn follow_up_of(reference: Str, basis: Str) -> Text {
   json.object()

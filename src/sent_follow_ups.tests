@@ -1,42 +1,25 @@
 import json
 import keys
 import sql
-import server/db { Schema }
-import server/scenarios { Reply }
-import server/test_db
-import ./database
-import ./main
-import ./scene { Study, at_once, bill_for, bill_of, column, follow_up_of, historian, with_server }
+import server/scenarios
+import ./scene {
+  Study, at_once, bill_for, bill_of, column, delivery_of, follow_up_of, historian, refusal,
+  with_older_data, with_server,
+}
 
 with scenarios
 with Keys, keys.KeyChecks = scene.test_keys()
 
-fn refusal(reply: Reply) -> Text {
-  expect reply.status() == 409
-  reply.text_at("code")
-}
-
 const five_leaves: Str = "/1 1/2 2/3 3 4/4"
 const leaf_x: Str = "the recto of the 1st unnumbered leaf after 3 (the 4th leaf of the volume)"
 
-// Each image is a file and its label.
-fn deliver(study: Study, reference: Str, images: [(Str, Str)]) -> Reply {
-  sent = images.map(((file, label)) => json.object().put("file", file).put("label", label).finish())
-  body = """
-    \{"reference":"{reference}","numbering":"pencil","images":[{sent.join(",")}]}
-    """
-  study.librarian.post("{study.path}/deliveries", body)
-}
-
 // Passage 1 is the pencil 2r to 3v, and passage 2 is the recto of the leaf that has no pencil
-// number.
-fn study_with_a_blurred_verso() -> Study {
+// number. Only 2r is held, since the image of 2v is unreadable.
+fn study_with_four_missing_sides() -> Study {
   study = Study("Hunt")
   study.enter_table(five_leaves)
   _ = study.order("March", ["1r-2v", "3r"])
-  study.mark_unreadable(
-    deliver(study, "D-1", [("a.tif", "2r"), ("b.tif", "2v")]).int_at("image_ids.1")
-  )
+  study.mark_unreadable(study.deliver("D-1", ["2r", "2v"], files: ["a.tif", "b.tif"])[1])
   study
 }
 
@@ -51,7 +34,7 @@ fn states_in(study: Study, id: Int) -> List<Text> {
 
 test "the historian records the draft, and whoever sees the manuscript reads that very letter" {
   with_server(() => {
-    study = study_with_a_blurred_verso()
+    study = study_with_four_missing_sides()
     (path, draft) = ("{study.path}/follow-ups", study.draft())
     expect column(draft, "sides", "wording") == ["2v", "3r", "3v", leaf_x]
     expect column(draft, "sides", "kind") == ["retake", "new", "new", "new"]
@@ -141,7 +124,7 @@ test "a basis is stale if only the letter has changed, or only the sides" {
 
 test "a flag that changes neither doesn't stop the draft from being recorded" {
   with_server(() => {
-    study = study_with_a_blurred_verso()
+    study = study_with_four_missing_sides()
     sent = follow_up_of("F-1", study.draft().text_at("basis"))
     _ = study.deliver("D-2", ["9r"])
     expect study.draft().json_at("is_final") == "false"
@@ -152,7 +135,7 @@ test "a flag that changes neither doesn't stop the draft from being recorded" {
 test "a follow-up that races a correction is saved as it was read, or refused" {
   set_time_limit(120s)
   with_server(() => {
-    study = study_with_a_blurred_verso()
+    study = study_with_four_missing_sides()
     (path, draft) = ("{study.path}/follow-ups", study.draft())
     replies = at_once(2, i => {
       if i == 0 {
@@ -187,19 +170,19 @@ test "only an image that's entered after the follow-up makes a side unreadable" 
     _ = study.order("March", ["1r-1v"])
     earlier = study.deliver("D-1", ["2r"])[0]
     study.mark_unreadable(earlier)
-    removed = deliver(study, "D-2", [("a.tif", "2v")]).int_at("id")
+    _ = study.deliver("D-2", ["2v"])
     expect study.record("F-1").status() == 201
 
     label = `{"numbering":"pencil","label":"1r"}`
     expect study.librarian.put("{study.path}/images/{earlier}/label", label).status() == 204
-    expect study.librarian.delete("{study.path}/deliveries/{removed}").status() == 204
+    expect study.librarian.delete("{study.path}/deliveries/2").status() == 204
     expect states_in(study, 1) == ["awaited", "awaited"]
 
-    later = deliver(study, "D-3", [("b.tif", "1r"), ("c.tif", "1v-9r")])
+    later = study.deliver("D-3", ["1r", "1v-9r"])
     expect states_in(study, 1) == ["received", "awaited"]
-    for at in 0..2 { study.mark_unreadable(later.int_at("image_ids.{at}")) }
+    for id in later { study.mark_unreadable(id) }
     expect states_in(study, 1) == ["unreadable", "awaited"]
-    expect historian().delete("{study.path}/deliveries/{later.int_at("id")}").status() == 204
+    expect historian().delete("{study.path}/deliveries/3").status() == 204
     expect states_in(study, 1) == ["awaited", "awaited"]
   })
 }
@@ -233,11 +216,11 @@ test "a side is untraced once another leaf has its number" {
 test "a delivery that races a follow-up either stops it, or counts as entered after it" {
   set_time_limit(120s)
   with_server(() => {
-    study = study_with_a_blurred_verso()
+    study = study_with_four_missing_sides()
     sent = follow_up_of("F-1", study.draft().text_at("basis"))
     replies = at_once(2, i => {
       if i == 0 { return historian().post("{study.path}/follow-ups", sent) }
-      deliver(study, "D-2", [("c.tif", "2v")])
+      study.librarian.post("{study.path}/deliveries", delivery_of("D-2", ["2v"]))
     })
 
     study.mark_unreadable(replies[1].int_at("image_ids.0"))
@@ -269,7 +252,7 @@ fn as_sent(study: Study, id: Int) -> List<Text> {
 
 test "a letter of reminders orders nothing, and names the follow-up that did" {
   with_server(() => {
-    study = study_with_a_blurred_verso()
+    study = study_with_four_missing_sides()
     (path, first) = ("{study.path}/follow-ups", study.draft().text_at("basis"))
     expect study.record("F-1").status() == 201
     expect drafted(study) == ["2v reminder 1", "3r reminder 1", "3v reminder 1", "4r reminder 1"]
@@ -289,12 +272,12 @@ test "a letter of reminders orders nothing, and names the follow-up that did" {
 
 test "two follow-ups are followed until nothing is missing" {
   with_server(() => {
-    study = study_with_a_blurred_verso()
+    study = study_with_four_missing_sides()
     expect study.record("F-1").status() == 201
 
-    second = deliver(study, "D-2", [("c.tif", "2v-3r"), ("d.tif", "3v")])
+    second = study.deliver("D-2", ["2v-3r", "3v"], files: ["c.tif", "d.tif"])
     expect states_in(study, 1) == ["received", "received", "received", "awaited"]
-    study.mark_unreadable(second.int_at("image_ids.0"))
+    study.mark_unreadable(second[0])
     expect states_in(study, 1) == ["unreadable", "unreadable", "received", "awaited"]
     expect drafted(study) == ["2v retake", "3r retake", "4r reminder 1"]
     expect study.draft()
@@ -319,7 +302,7 @@ test "two follow-ups are followed until nothing is missing" {
 
     expect historian().delete("{study.path}/passages/2").status() == 204
     expect states_in(study, 1)[3] == "unwanted" and states_in(study, 2)[2] == "unwanted"
-    _ = deliver(study, "D-3", [("e.tif", "2v-3r")])
+    _ = study.deliver("D-3", ["2v-3r"])
     expect states_in(study, 1) == ["received", "received", "received", "unwanted"]
     expect states_in(study, 2) == ["received", "received", "unwanted"]
     expect drafted(study).is_empty() and refusal(study.record("F-3")) == "nothing_missing"
@@ -330,15 +313,14 @@ test "a side is still awaited after the library has renumbered, until its follow
   with_server(() => {
     study = Study("Hunt")
     study.enter_table("/1 /2")
-    order_in_pencil(study, "March", ["2r"])
+    _ = study.order("March", ["2r"], numbering: "pencil")
     expect study.record("F-1").status() == 201
 
-    inked = `{"library_numbering":"ink","leaves":[{"pencil":1,"ink":2},{"pencil":2,"ink":3}]}`
-    expect study.librarian.put("{study.path}/table", inked).status() == 204
+    study.enter_leaves("ink", `[{"pencil":1,"ink":2},{"pencil":2,"ink":3}]`)
     kept = historian().get("{study.path}/follow-ups/1")
     expect kept.text_at("numbering") == "pencil" and kept.text_at("sides.0.folio") == "2r"
     expect states_in(study, 1) == ["awaited"]
-    expect study.draft().text_at("numbering") == "ink" and study.follow_up() == ["3r"]
+    expect study.draft().text_at("numbering") == "ink" and study.draft_wordings() == ["3r"]
     expect drafted(study) == ["2r reminder 1"]
 
     expect historian().delete("{study.path}/follow-ups/1").status() == 204
@@ -355,7 +337,7 @@ test "a side that's withdrawn and then ordered again is still awaited" {
     expect historian().delete("{study.path}/passages/{passage}").status() == 204
     expect states_in(study, 1) == ["unwanted"]
 
-    order_in_pencil(study, "April", ["2r"])
+    _ = study.order("April", ["2r"], numbering: "pencil")
     expect states_in(study, 1) == ["awaited"] and drafted(study) == ["1r reminder 1"]
   })
 }
@@ -366,12 +348,12 @@ test "a marked image that fits no leaf makes a retake once a librarian corrects 
     study.enter_table("1/2 2/3")
     _ = study.order("March", ["1r"])
     study.mark_unreadable(study.deliver("D-1", ["9r"])[0])
-    expect study.follow_up() == ["2r"] and drafted(study) == ["1r new"]
+    expect study.draft_wordings() == ["2r"] and drafted(study) == ["1r new"]
     expect study.draft().json_at("is_final") == "false"
 
     label = `{"numbering":"pencil","label":"2r"}`
     expect study.librarian.put("{study.path}/images/1/label", label).status() == 204
-    expect study.follow_up() == ["2r"] and drafted(study) == ["1r retake"]
+    expect study.draft_wordings() == ["2r"] and drafted(study) == ["1r retake"]
     expect study.draft().json_at("is_final") == "true"
   })
 }
@@ -379,7 +361,7 @@ test "a marked image that fits no leaf makes a retake once a librarian corrects 
 test "when one draft is recorded twice at once, its sides are ordered once" {
   set_time_limit(120s)
   with_server(() => {
-    study = study_with_a_blurred_verso()
+    study = study_with_four_missing_sides()
     (path, basis) = ("{study.path}/follow-ups", study.draft().text_at("basis"))
     replies = at_once(2, i => historian().post(path, follow_up_of("F-{i}", basis)))
     winner = replies.find_where(reply => reply.status() == 201) else panic("one is accepted")
@@ -389,11 +371,6 @@ test "when one draft is recorded twice at once, its sides are ordered once" {
 }
 
 // ## Runs
-
-fn order_in_pencil(study: Study, reference: Str, passages: [Str]) {
-  order = scene.order_of(reference, passages).replace("catalog", "pencil")
-  expect historian().post("{study.path}/orders", order).status() == 201
-}
 
 // The draft's letter without its blank lines, and with each heading cut short after its count.
 fn outline(study: Study) -> List<Text> {
@@ -410,7 +387,7 @@ test "runs are written as ranges, in each section" {
     study.enter_table("/1 1/2 2/3 3/4 4/5 5/6 6/7 7/8 8/9 9/10 10/11 11/12")
     _ = study.order("March", ["1r-3v", "6v-8r", "10r"])
     sides = ["2r", "2v", "3r", "3v", "4r", "4v", "7v", "8r", "8v", "9r", "11r"]
-    expect study.follow_up() == sides.map(side => "{side}")
+    expect study.draft_wordings() == sides.map(side => "{side}")
     expect outline(study) == ["Please photograph 11 sides", "- 2r-4v", "- 7v-9r", "- 11r"]
 
     letter = study.draft().text_at("letter")
@@ -424,8 +401,8 @@ test "runs are written as ranges, in each section" {
       "- 11r: see F-1, sent on 2027-01-08",
     ]
 
-    delivered = deliver(study, "D-1", [("a.tif", "2v-3r"), ("b.tif", "3v-4r")])
-    for at in 0..2 { study.mark_unreadable(delivered.int_at("image_ids.{at}")) }
+    delivered = study.deliver("D-1", ["2v-3r", "3v-4r"], files: ["a.tif", "b.tif"])
+    for id in delivered { study.mark_unreadable(id) }
     expect outline(study) == [
       "Please retake 4 sides",
       "- 2v-3r: in place of a.tif, from delivery D-1",
@@ -453,8 +430,8 @@ test "a run goes on from one order into another, and stops at a side that's held
   with_server(() => {
     study = Study("Hunt")
     study.enter_table("/1 /2 /3")
-    order_in_pencil(study, "March", ["1r-1v"])
-    order_in_pencil(study, "April", ["2r-3r"])
+    _ = study.order("March", ["1r-1v"], numbering: "pencil")
+    _ = study.order("April", ["2r-3r"], numbering: "pencil")
     expect outline(study) == ["Please photograph 5 sides", "- 1r-3r"]
     _ = study.deliver("D-1", ["2r"])
     expect outline(study) == ["Please photograph 4 sides", "- 1r-1v", "- 2v-3r"]
@@ -485,9 +462,9 @@ test "retakes of two images have two lines, even if their names read the same" {
     study = Study("Hunt")
     study.enter_table("1/1")
     _ = study.order("March", ["1r-1v"])
-    first = deliver(study, "C", [("a, from delivery B", "1r")])
-    second = deliver(study, "B, from delivery C", [("a", "1v")])
-    for reply in [first, second] { study.mark_unreadable(reply.int_at("image_ids.0")) }
+    first = study.deliver("C", ["1r"], files: ["a, from delivery B"])
+    second = study.deliver("B, from delivery C", ["1v"], files: ["a"])
+    for id in first + second { study.mark_unreadable(id) }
     expect outline(study) == [
       "Please retake 2 sides",
       "- 1r: in place of a, from delivery B, from delivery C",
@@ -502,7 +479,7 @@ test "retakes of two images have two lines, even if their names read the same" {
 fn study_with_a_flagged_answer() -> Study {
   study = Study("Hunt")
   study.enter_table("1/2 2/3")
-  order_in_pencil(study, "March", ["2r"])
+  _ = study.order("March", ["2r"], numbering: "pencil")
   expect study.record("F-1").status() == 201
   expect study.deliver("D-1", ["2r"], numbering: none) == [1]
   expect study.draft().json_at("flagged_images") == "[1]" and drafted(study) == ["1r reminder 1"]
@@ -530,10 +507,9 @@ test "a draft isn't final while a flagged, unreadable image may hide a retake" {
   with_server(() => {
     study = Study("Hunt")
     study.enter_table("1/2 2/3")
-    order_in_pencil(study, "March", ["2r"])
+    _ = study.order("March", ["2r"], numbering: "pencil")
     expect study.record("F-1").status() == 201
-    delivery = `{"reference":"D-1","images":[{"file":"a.tif","label":"2r"}]}`
-    image = study.librarian.post("{study.path}/deliveries", delivery).int_at("image_ids.0")
+    image = study.deliver("D-1", ["2r"], numbering: none, files: ["a.tif"])[0]
     study.mark_unreadable(image)
     expect drafted(study) == ["1r reminder 1"]
     expect study.draft().json_at("flagged_images") == "[{image}]"
@@ -601,6 +577,9 @@ test "a reminder of a removed follow-up is unordered, until an image comes after
   })
 }
 
+const in_pencil_and_ink: Str = `[{"catalog":1,"pencil":2,"ink":2},{"catalog":2,"pencil":3,"ink":3}]`
+const in_ink_alone: Str = `[{"catalog":1,"ink":2},{"catalog":2,"ink":3}]`
+
 test "a reminder of a reminder goes by that one alone, and so hides a retake until it's removed" {
   with_server(() => {
     study = Study("Hunt")
@@ -610,10 +589,8 @@ test "a reminder of a reminder goes by that one alone, and so hides a retake unt
     expect study.deliver("D-1", ["2r"], numbering: none) == [1]
 
     // The library takes up ink and then drops pencil, so F-1 is untraced and F-3 names F-2.
-    inked = `{"library_numbering":"ink","leaves":[`
-      + `{"catalog":1,"pencil":2,"ink":2},{"catalog":2,"pencil":3,"ink":3}]}`
-    for at, table_now in [inked, inked.replace(`"pencil":2,`, "").replace(`"pencil":3,`, "")] {
-      expect study.librarian.put("{study.path}/table", table_now).status() == 204
+    for at, leaves in [in_pencil_and_ink, in_ink_alone] {
+      study.enter_leaves("ink", leaves)
       expect drafted(study) == ["1r reminder {at + 1}"]
       expect study.record("F-{at + 2}").status() == 201
     }
@@ -631,9 +608,9 @@ test "a reminder of an unordered reminder is awaited, until that one is removed 
     study.enter_table("1/2 2/3")
     _ = study.order("March", ["1r"])
     expect study.record("F-1").status() == 201
-    study.enter_leaves("ink", `[{"catalog":1,"pencil":2,"ink":2},{"catalog":2,"pencil":3,"ink":3}]`)
+    study.enter_leaves("ink", in_pencil_and_ink)
     expect study.record("F-2").status() == 201
-    study.enter_leaves("ink", `[{"catalog":1,"ink":2},{"catalog":2,"ink":3}]`)
+    study.enter_leaves("ink", in_ink_alone)
     expect study.record("F-3").status() == 201
 
     expect historian().delete("{study.path}/follow-ups/1").status() == 204
@@ -654,7 +631,7 @@ test "a draft of 200 passages, each of 20 single sides, is recorded" {
     study = Study("Hunt")
     study.enter_table(List.filled_by(2000, at => "/{at + 1}").join(" "))
     passages = List.filled_by(200, n => List.filled_by(20, at => "{n + at + 1}r").join(" "))
-    order_in_pencil(study, "March", passages.map(ranges => ranges[..]))
+    _ = study.order("March", passages.map(ranges => ranges[..]), numbering: "pencil")
     expect study.draft().int_at("sides.size") == 219
     expect study.record("F-1").status() == 201
     expect column(study.draft(), "sides", "kind") == List<Text>.filled(219, "reminder")
@@ -673,7 +650,7 @@ test "a draft is recorded at the limits, whichever leaves its passages want, mis
     ranges = List.filled_by(20, at => "{first + at * step}r-{first + at * step + width - 1}r")
     spelled = ranges.join(" ")
     _ = study.order("March", List.filled(199, spelled[..]))
-    order_in_pencil(study, "April", ["2000v"])
+    _ = study.order("April", ["2000v"], numbering: "pencil")
     expect study.record("F-1").status() == 201
   })
 }
@@ -682,10 +659,10 @@ test "a draft is recorded at the limits, whichever leaves its passages want, mis
 
 test "a bill shows its follow-up's counts, and keeps that follow-up from being removed" {
   with_server(() => {
-    study = study_with_a_blurred_verso()
+    study = study_with_four_missing_sides()
     expect study.record("F-1").status() == 201
-    second = deliver(study, "D-2", [("c.tif", "2v-3r"), ("d.tif", "3v")])
-    study.mark_unreadable(second.int_at("image_ids.0"))
+    second = study.deliver("D-2", ["2v-3r", "3v"], files: ["c.tif", "d.tif"])
+    study.mark_unreadable(second[0])
     expect study.record("F-2").status() == 201
 
     leiden = Study("Or.")
@@ -722,7 +699,7 @@ test "a bill shows its follow-up's counts, and keeps that follow-up from being r
 test "when a bill and its follow-up's removal come at once, one of them is refused" {
   set_time_limit(120s)
   with_server(() => {
-    study = study_with_a_blurred_verso()
+    study = study_with_four_missing_sides()
     expect study.record("F-1").status() == 201
     replies = at_once(2, i => {
       if i == 0 {
@@ -758,7 +735,7 @@ const older_data: Sql = """
   """
 
 test "older data opens, and its unreadable image is retaken on one line" {
-  test_db.run(main.main, database.Migrations.steps[..14], inserts: [older_data], () => {
+  with_older_data(:before_follow_ups, [older_data], () => {
     study = Study { path: "/manuscripts/1", librarian: historian(), assistant: historian() }
     expect historian().get("{study.path}/bills").json_at("items")
       == `[{"id":1,"reference":"INV-1","issued_on":"2026-12-01","amount":120.000,"currency":"GBP"}]`
@@ -820,7 +797,7 @@ fn older_follow_ups() -> List<Sql> {
 }
 
 fn with_older_follow_ups(scene: fn(Study)) {
-  test_db.run(main.main, database.Migrations.steps[..16], inserts: older_follow_ups(), () => {
+  with_older_data(:before_invisible_marks, older_follow_ups(), () => {
     scene(Study { path: "/manuscripts/1", librarian: historian(), assistant: historian() })
   })
 }
