@@ -1,6 +1,9 @@
 import keys
 import server/scenarios
-import ./scene { Study, at_once, bill_for, bill_of, column, historian, refusal, with_server }
+import ./scene {
+  Study, at_once, bill_for, bill_of, column, historian, refusal, study_with_four_missing_sides,
+  with_server,
+}
 
 with scenarios
 with Keys, keys.KeyChecks = scene.test_keys()
@@ -87,5 +90,68 @@ test "bills are listed by date, their refusals come in order, and there are at m
     }
 
     expect historian().get(path).int_at("items.size") == 1000
+  })
+}
+
+// ## Bills that name a follow-up
+
+test "a bill shows its follow-up's counts, and keeps that follow-up from being removed" {
+  with_server(() => {
+    study = study_with_four_missing_sides()
+    expect study.record("F-1").status() == 201
+    second = study.deliver("D-2", ["2v-3r", "3v"], files: ["c.tif", "d.tif"])
+    study.mark_unreadable(second[0])
+    expect study.record("F-2").status() == 201
+
+    leiden = Study("Or.")
+    leiden.enter_table("1/1")
+    _ = leiden.order("March", ["1r"])
+    elsewhere = leiden.record("F-1").int_at("id")
+
+    bills = "{study.path}/bills"
+    expect study.librarian.post(bills, bill_for(2, "INV-1")).status() == 201
+    for who in [study.librarian, historian()] {
+      (foreign, unknown) =
+        (who.post(bills, bill_for(elsewhere, "INV-2")), who.post(bills, bill_for(99, "INV-2")))
+      expect foreign.status() == 404 and unknown.status() == 404 and foreign.body == unknown.body
+    }
+
+    expect study.librarian.post(bills, bill_of("INV-2", "5")).status() == 201
+    listed = study.librarian.get(bills)
+    expect listed.int_at("items.0.follow_up_id") == 2
+    expect listed.json_at("items.0.counts") == `{"new":0,"retake":2,"reminder":1}`
+    expect listed.json_at("items.1")
+      == `{"id":2,"reference":"INV-2","issued_on":"2027-02-01","amount":5.000,"currency":"EUR"}`
+    expect listed.json_at("totals") == `{"EUR":45.000}`
+
+    path = "{study.path}/follow-ups"
+    first = historian().get("{path}/1").body
+    expect refusal(historian().delete("{path}/2")) == "has_bills"
+    expect historian().delete("{leiden.path}/follow-ups/2").status() == 404
+    expect study.librarian.delete("{bills}/1").status() == 204
+    expect historian().delete("{path}/2").status() == 204
+    expect historian().get("{path}/1").body == first
+  })
+}
+
+test "when a bill and its follow-up's removal come at once, one of them is refused" {
+  set_time_limit(120s)
+  with_server(() => {
+    study = study_with_four_missing_sides()
+    expect study.record("F-1").status() == 201
+    replies = at_once(2, i => {
+      if i == 0 {
+        return study.librarian.post("{study.path}/bills", bill_for(1, "INV-1"))
+      }
+
+      historian().delete("{study.path}/follow-ups/1")
+    })
+
+    bills = historian().get("{study.path}/bills")
+    if replies[0].status() == 201 {
+      expect refusal(replies[1]) == "has_bills" and bills.int_at("items.0.counts.new") == 3
+    } else {
+      expect replies.map(reply => reply.status()) == [404, 204] and bills.json_at("items") == "[]"
+    }
   })
 }

@@ -193,3 +193,51 @@ pub fn bill_of(reference: Str, amount: Str, currency: Str = "EUR") -> Text {
 pub fn bill_for(follow_up_id: Int, reference: Str) -> Text {
   "{bill_of(reference, "40").trim_suffix("}")},\"follow_up_id\":{follow_up_id}}"
 }
+
+// ## For the tests of follow-ups
+
+pub const five_leaves: Str = "/1 1/2 2/3 3 4/4"
+pub const leaf_x: Str = "the recto of the 1st unnumbered leaf after 3 (the 4th leaf of the volume)"
+
+// Passage 1 is the pencil 2r to 3v, and passage 2 is the recto of the leaf that has no pencil
+// number. Only 2r is held, since the image of 2v is unreadable.
+pub fn study_with_four_missing_sides() -> Study {
+  study = Study("Hunt")
+  study.enter_table(five_leaves)
+  _ = study.order("March", ["1r-2v", "3r"])
+  study.mark_unreadable(study.deliver("D-1", ["2r", "2v"], files: ["a.tif", "b.tif"])[1])
+  study
+}
+
+// The list has to agree on how many of them are awaited.
+pub fn states_in(study: Study, id: Int) -> List<Text> {
+  found = column(historian().get("{study.path}/follow-ups/{id}"), "sides", "state")
+  listed = historian().get("{study.path}/follow-ups")
+  at = column(listed, "items", "id").find("{id}") else panic("it's listed")
+  expect listed.int_at("items.{at}.awaited") == found.count(state => state == "awaited")
+  found
+}
+
+// Each side as its position and face, its kind, and the id of any follow-up that it names.
+pub fn drafted(study: Study) -> List<Text> {
+  json.parse(study.draft().body).at("sides").items().map(side => {
+    named = if side.at("follow_up_id").opt_int() is some(id) { " {id}" } else { "" }
+    "{side.at("position").int()}{side.at("face").text()[..1]} {side.at("kind").text()}{named}"
+  })
+}
+
+// What a follow-up shows, apart from its sides' states.
+pub fn as_sent(study: Study, id: Int) -> List<Text> {
+  kept = historian().get("{study.path}/follow-ups/{id}")
+  ["position", "face", "wording", "kind"].flat_map(field => column(kept, "sides", field))
+    + [kept.text_at("letter"), kept.text_at("numbering"), kept.json_at("counts")]
+}
+
+// The draft's letter without its blank lines, and with each heading cut short after its count.
+pub fn outline(study: Study) -> List<Text> {
+  study.draft()
+    .text_at("letter")
+    .lines()
+    .filter(line => not line.is_empty())
+    .map(line => "{line.cut_text(" of Hunt 214").0}")
+}
