@@ -44,13 +44,13 @@ pub fn basis_of(sides: [Entry], letter: Str?) -> Text {
 
 // What a letter refers back to. No other report needs it, so it's no part of the dossier.
 pub data History {
-  sent: Map<Int, Sent>,                 // by id
+  follow_ups: Map<Int, Sent>,           // by id
   delivery_references: Map<Int, Text>,  // by id
 }
 
 pub fn History.load(reader: Reader, edit tx: Tx) -> History {
   History {
-    sent: outbox.load(reader, edit tx),
+    follow_ups: outbox.load(reader, edit tx),
     delivery_references: deliveries.load_references(reader, edit tx),
   }
 }
@@ -81,8 +81,8 @@ pub fn draft_follow_up(known: Dossier, history: History) -> Draft {
   claim if succeeds {
     every entry in result.sides {
       (entry.kind == :reminder)
-          == (any _, each in history.sent { awaits(known, history.sent, each, entry.side()) })
-        and is_first_to_await(known, history.sent, entry.follow_up_id, entry.side())
+          == (any _, sent in history.follow_ups { awaits(known, sent, entry.side()) })
+        and is_first_to_await(known, history.follow_ups, entry.follow_up_id, entry.side())
     }
   }
 
@@ -98,7 +98,7 @@ pub fn draft_follow_up(known: Dossier, history: History) -> Draft {
   // A reminder of a removed follow-up never keeps a side from being ordered.
   claim if succeeds {
     every entry in result.sides {
-      if entry.kind == :reminder { is_on_order(known, history.sent, entry.side()) }
+      if entry.kind == :reminder { is_on_order(known, history.follow_ups, entry.side()) }
     }
   }
 
@@ -162,7 +162,7 @@ pub fn draft_follow_up(known: Dossier, history: History) -> Draft {
     else fail error.conflict("The library's numbering table is needed first.", code: "no_table")
 
   standing = Standing.of(known)
-  awaited_in = states.first_to_await(known, standing, history.sent)
+  awaited_in = states.first_to_await(known, standing, history.follow_ups)
   sides = entries_for(known.book, numbering, standing, awaited_in)
   remarks = remarks_on(known, history, standing.last_unreadable, sides)
   runs = runs_of(known.book, numbering, sides, standing.last_unreadable)
@@ -226,7 +226,7 @@ fn remarks_on(
         "in place of {image.file}, from delivery {history.delivery_references[image.delivery_id]}"
       }
       :reminder => {
-        earlier = history.sent[entry.follow_up_id else panic("a reminder has a follow-up")]
+        earlier = history.follow_ups[entry.follow_up_id else panic("a reminder has a follow-up")]
         "see {earlier.reference}, sent on {earlier.sent_on}"
       }
     }

@@ -13,10 +13,10 @@ import ./dossier { Dossier }
 import ./drafts { History, draft_follow_up }
 import ./entries { Entry }
 import ./fields { Added, Items }
-import ./outbox { Counts, InFull, Sent, Unsaved }
+import ./outbox { Counts, InFull, LastImageIds, SavedTrail, Sent, Unsaved, are_last_image_ids }
 import ./references { Reference }
 import ./states { Standing, State, awaits, has_state, states }
-import ./tracing { Trail }
+import ./tracing
 
 const max_follow_ups = 50  // for each manuscript
 
@@ -41,7 +41,7 @@ fn record_follow_up(historian: Historian, edit tx: Tx, new: NewFollowUp) -> Crea
 
   history = History.load(reader, edit tx)
   unsaved = check_draft(Dossier.load(reader, edit tx), history, new)
-  if history.sent.size >= max_follow_ups {
+  if history.follow_ups.size >= max_follow_ups {
     fail error.conflict("A manuscript has at most {max_follow_ups} follow-ups.", code: "too_many")
   }
 
@@ -56,11 +56,15 @@ fn check_draft(known: Dossier, history: History, new: NewFollowUp) -> Unsaved {
   }
 
   // Each of its sides is then awaited, so the next draft can't order any of them again.
-  claim every saved: Sent {
+  claim every sent: Sent, last_image_ids: LastImageIds {
     if succeeds
-        and saved.trail.value == result.trail
-        and saved.follow_up_ids == result.sides.map(entry => entry.follow_up_id) {
-      every entry in result.sides { awaits(known, history.sent, saved, entry.side()) }
+        and are_last_image_ids(last_image_ids, history.follow_ups)
+        and sent.is_read_from(
+          result.trail,
+          result.sides.map(entry => entry.follow_up_id),
+          last_image_ids,
+        ) {
+      every entry in result.sides { awaits(known, sent, entry.side()) }
     }
   }
 
@@ -72,7 +76,7 @@ fn check_draft(known: Dossier, history: History, new: NewFollowUp) -> Unsaved {
   letter = draft.letter
     else fail error.conflict("The draft has no sides to ask for.", code: "nothing_missing")
 
-  trail = Trail {
+  trail = SavedTrail {
     numbering: draft.numbering,
     numbers: tracing.numbers_of(known.book, draft.numbering),
     sides: draft.sides.map(entry => entry.side()),
@@ -100,7 +104,7 @@ fn summarize(sent: Sent, present: [State]) -> Summary {
     id: sent.id,
     reference: sent.reference,
     sent_on: sent.sent_on,
-    counts: sent.counts.value,
+    counts: sent.counts,
     awaited: present.count(state => state == :awaited),
   }
 }
@@ -110,9 +114,9 @@ fn list_follow_ups(reader: Reader, request: http.Request) -> Items<Summary> {
     reader,
     request,
     tx => outbox.load(reader, edit tx),
-    (known, all) => {
+    (known, follow_ups) => {
       standing = Standing.of(known)
-      Items { items: all.map((_, sent) => summarize(sent, states(known, standing, all, sent))) }
+      Items { items: follow_ups.map((_, sent) => summarize(sent, states(known, standing, sent))) }
     },
   )
 }
@@ -127,32 +131,24 @@ data FollowUpView is Json {
 }
 
 fn show_follow_up(reader: Reader, request: http.Request, id: Int) -> FollowUpView {
-  dossier.report_with(
-    reader,
-    request,
-    tx => {
-      full = outbox.load_one(reader, edit tx, id)
-      named = outbox.load_named_by(reader, edit tx, full.sent)
-      (full, named)
-    },
-    (known, (full, named)) => view_of(known, full, named),
-  )
+  dossier.report_with(reader, request, tx => outbox.load_one(reader, edit tx, id), view_of)
 }
 
-fn view_of(known: Dossier, full: InFull, named: Map<Int, Sent>) -> FollowUpView {
+fn view_of(known: Dossier, full: InFull) -> FollowUpView {
   // Whatever the dossier has now, the letter and the sides are those that were saved.
   claim result.letter == full.letter
-  claim result.sides.map(side => side.entry.value) == full.sides.value
-  claim every at, side in result.sides { has_state(known, named, full.sent, at, side.state) }
+  claim result.sides.map(side => side.entry.value) == full.entries
+  claim every at, side in result.sides {
+    full.sent.sides.get(at) is some(asked) and has_state(known, full.sent, asked, side.state)
+  }
 
-  (trail, entries) = (full.sent.trail.value, full.sides.value)
-  present = states(known, Standing.of(known), named, full.sent)
+  present = states(known, Standing.of(known), full.sent)
   FollowUpView {
     summary: Flat(summarize(full.sent, present)),
-    numbering: trail.numbering,
+    numbering: full.sent.trail.numbering,
     letter: full.letter,
-    sides: List.filled_by(entries.size, at => SideView {
-      entry: Flat(entries[at]),
+    sides: List.filled_by(full.entries.size, at => SideView {
+      entry: Flat(full.entries[at]),
       state: present[at],
     }),
   }

@@ -3,52 +3,11 @@ import json { Json }
 import ./concordance { Side }
 import ./dossier { Dossier }
 import ./images { held_sides }
-import ./outbox { Sent }
+import ./outbox { Sent, SentSide }
 import ./passages { missing_sides }
 
 pub type State = untraced | received | unwanted | unreadable | unordered | awaited
 pub State is Json
-
-// Whether the image was entered after the follow-up, or after one that the side at this index
-// names and that hasn't been removed. That one is the earlier, so a reminder goes by it.
-spec fn is_answer(all: Map<Int, Sent>, sent: Sent, at: Int, image_id: Int) -> Bool {
-  image_id > sent.trail.value.last_image_id
-    or (sent.follow_up_ids.get(at) is some(some(id))
-      and all.get(id) is some(named)
-      and image_id > named.trail.value.last_image_id)
-}
-
-// The state of the side that was sent at this index, and has been traced to `side`.
-spec fn true_state(known: Dossier, all: Map<Int, Sent>, sent: Sent, at: Int, side: Side) -> State {
-  if known.holds(side) { return :received }
-  if not known.wants(side) { return :unwanted }
-  has_come = any id, each in known.delivered {
-    is_answer(all, sent, at, id) and each.image.shows(known.book.leaves, side)
-  }
-
-  if has_come { return :unreadable }
-  if sent.follow_up_ids.get(at) is some(some(id)) and not all.has(id) { return :unordered }
-  :awaited
-}
-
-pub spec fn has_state(
-  known: Dossier,
-  all: Map<Int, Sent>,
-  sent: Sent,
-  at: Int,
-  state: State,
-) -> Bool {
-  trail = sent.trail.value
-  as_sent = trail.sides.get(at) else return false
-  if state == :untraced {
-    return every side: Side { not trail.finds(known.book.leaves, as_sent, side) }
-  }
-
-  any side: Side {
-    trail.finds(known.book.leaves, as_sent, side)
-      and state == true_state(known, all, sent, at, side)
-  }
-}
 
 // How each of the manuscript's sides stands. It's gathered once for all the follow-ups.
 pub data Standing { held: Set<Side>, missing: Set<Side>, last_unreadable: Map<Side, Int> }
@@ -68,78 +27,110 @@ pub fn Standing.of(known: Dossier) -> Standing {
   Standing { held, missing, last_unreadable: known.last_unreadable() }
 }
 
-// The id of the last image that had been entered when the wait for the side at this index began.
-fn waits_since(all: Map<Int, Sent>, sent: Sent, at: Int) -> Int {
-  claim every image_id: Int { (image_id > result) == is_answer(all, sent, at, image_id) }
+// ## The state of one sent side
 
-  own = sent.trail.value.last_image_id
-  named = all.get(sent.follow_up_ids[at] else return own) else return own
-  min(own, named.trail.value.last_image_id)
+// Whether the image was entered after the follow-up, or after the one that the side reminds of.
+// That one is the earlier, so a reminder goes by it.
+spec fn is_answer(sent: Sent, asked: SentSide, image_id: Int) -> Bool {
+  image_id > sent.last_image_id or (asked.sent_as is :reminder(last) and image_id > last)
 }
 
-fn Standing.state(self, all: Map<Int, Sent>, sent: Sent, at: Int, side: Side) -> State {
-  if @held.has(side) { return :received }
-  if not @missing.has(side) { return :unwanted }
-  if @last_unreadable.get(side) is some(id) and id > waits_since(all, sent, at) {
-    return :unreadable
+// The state of a side that was sent, and has been traced to `side`.
+spec fn true_state(known: Dossier, sent: Sent, asked: SentSide, side: Side) -> State {
+  if known.holds(side) { return :received }
+  if not known.wants(side) { return :unwanted }
+  has_come = any id, each in known.delivered {
+    is_answer(sent, asked, id) and each.image.shows(known.book.leaves, side)
   }
 
-  if sent.follow_up_ids[at] is some(named) and not all.has(named) { return :unordered }
+  if has_come { return :unreadable }
+  if asked.sent_as is :reminder_of_removed { return :unordered }
   :awaited
 }
 
-// They're in the order that the sides were sent. `all` needs only the follow-ups that they name,
-// and one that it lacks counts as removed.
-pub fn states(known: Dossier, standing: Standing, all: Map<Int, Sent>, sent: Sent) -> List<State> {
-  proved require standing.is_true_of(known)
-  claim result.size == sent.trail.value.sides.size
-  claim every at, state in result { has_state(known, all, sent, at, state) }
+pub spec fn has_state(known: Dossier, sent: Sent, asked: SentSide, state: State) -> Bool {
+  if state == :untraced {
+    return every side: Side { not sent.trail.finds(known.book.leaves, asked.side, side) }
+  }
 
-  traced = sent.trail.value.trace(known.book)
+  any side: Side {
+    sent.trail.finds(known.book.leaves, asked.side, side)
+      and state == true_state(known, sent, asked, side)
+  }
+}
+
+// The id of the last image that had been entered when the wait for this side began.
+fn waits_since(sent: Sent, asked: SentSide) -> Int {
+  claim every image_id: Int { (image_id > result) == is_answer(sent, asked, image_id) }
+
+  match asked.sent_as {
+    :order | :reminder_of_removed => sent.last_image_id
+    :reminder(last) => min(sent.last_image_id, last)
+  }
+}
+
+fn state_of(standing: Standing, sent: Sent, asked: SentSide, side: Side) -> State {
+  if standing.held.has(side) { return :received }
+  if not standing.missing.has(side) { return :unwanted }
+  if standing.last_unreadable.get(side) is some(id) and id > waits_since(sent, asked) {
+    return :unreadable
+  }
+
+  if asked.sent_as is :reminder_of_removed { :unordered } else { :awaited }
+}
+
+fn trace(known: Dossier, sent: Sent) -> List<Side?> {
+  sent.trail.trace(known.book, sent.sides.map(asked => asked.side))
+}
+
+// They're in the order that the sides were sent.
+pub fn states(known: Dossier, standing: Standing, sent: Sent) -> List<State> {
+  proved require standing.is_true_of(known)
+  claim result.size == sent.sides.size
+  claim every at, state in result { has_state(known, sent, sent.sides[at], state) }
+
+  traced = trace(known, sent)
   List.filled_by(traced.size, at => {
-    standing.state(all, sent, at, traced[at] else return :untraced)
+    state_of(standing, sent, sent.sides[at], traced[at] else return :untraced)
   })
 }
 
+// ## Which follow-up awaits a side
+
 // Whether the follow-up is waiting for the side that's now here.
-pub spec fn awaits(known: Dossier, all: Map<Int, Sent>, sent: Sent, side: Side) -> Bool {
-  any at, as_sent in sent.trail.value.sides {
-    sent.trail.value.finds(known.book.leaves, as_sent, side)
-      and true_state(known, all, sent, at, side) == :awaited
+pub spec fn awaits(known: Dossier, sent: Sent, side: Side) -> Bool {
+  any asked in sent.sides {
+    sent.trail.finds(known.book.leaves, asked.side, side)
+      and true_state(known, sent, asked, side) == :awaited
   }
 }
 
 // Whether some follow-up ordered the side that's now here, or reminded the library of one that
 // hasn't been removed.
-pub spec fn is_on_order(known: Dossier, all: Map<Int, Sent>, side: Side) -> Bool {
-  any _, sent in all {
-    any at, as_sent in sent.trail.value.sides {
-      sent.trail.value.finds(known.book.leaves, as_sent, side)
-        and if sent.follow_up_ids.get(at) is some(some(named)) { all.has(named) }
+pub spec fn is_on_order(known: Dossier, follow_ups: Map<Int, Sent>, side: Side) -> Bool {
+  any _, sent in follow_ups {
+    any asked in sent.sides {
+      sent.trail.finds(known.book.leaves, asked.side, side)
+        and asked.sent_as is :order | :reminder(_)
     }
   }
 }
 
-fn awaited_sides(
-  known: Dossier,
-  standing: Standing,
-  all: Map<Int, Sent>,
-  sent: Sent,
-) -> List<Side> {
+fn awaited_sides(known: Dossier, standing: Standing, sent: Sent) -> List<Side> {
   proved require standing.is_true_of(known)
-  claim every side: Side { result.has(side) == awaits(known, all, sent, side) }
+  claim every side: Side { result.has(side) == awaits(known, sent, side) }
 
   var sides = List<Side>()
-  traced = sent.trail.value.trace(known.book)
-  for at, found in traced {
+  traced = trace(known, sent)
+  for at, asked in sent.sides {
     invariant every side: Side {
       sides.has(side) == any done in 0..at {
-        traced[done] == side and true_state(known, all, sent, done, side) == :awaited
+        traced[done] == side and true_state(known, sent, sent.sides[done], side) == :awaited
       }
     }
 
-    side = found else continue
-    if standing.state(all, sent, at, side) == :awaited { sides.push(side) }
+    side = traced[at] else continue
+    if state_of(standing, sent, asked, side) == :awaited { sides.push(side) }
   }
 
   sides
@@ -148,39 +139,43 @@ fn awaited_sides(
 // A manuscript's follow-ups are recorded one at a time, so an earlier one has a lower id.
 pub spec fn is_first_to_await(
   known: Dossier,
-  sent: Map<Int, Sent>,
+  follow_ups: Map<Int, Sent>,
   first: Int?,
   side: Side,
 ) -> Bool {
-  (every id, each in sent {
-    if awaits(known, sent, each, side) { first is some(found) and found <= id }
+  (every id, sent in follow_ups {
+    if awaits(known, sent, side) { first is some(found) and found <= id }
   })
     and if first is some(id) {
-      sent.get(id) is some(each) and awaits(known, sent, each, side)
+      follow_ups.get(id) is some(sent) and awaits(known, sent, side)
     }
 }
 
 // For each side that's awaited, the id of the first follow-up that awaits it.
-pub fn first_to_await(known: Dossier, standing: Standing, sent: Map<Int, Sent>) -> Map<Side, Int> {
+pub fn first_to_await(
+  known: Dossier,
+  standing: Standing,
+  follow_ups: Map<Int, Sent>,
+) -> Map<Side, Int> {
   proved require standing.is_true_of(known)
-  claim every side: Side { is_first_to_await(known, sent, result.get(side), side) }
+  claim every side: Side { is_first_to_await(known, follow_ups, result.get(side), side) }
 
   var found = Map<Side, Int>()
-  for id, each in sent {
+  for id, sent in follow_ups {
     invariant every side, first in found {
-      sent.get(first) is some(other) and awaits(known, sent, other, side)
+      follow_ups.get(first) is some(other) and awaits(known, other, side)
     }
 
     invariant every done: Int, side: Side {
       if not _rest.has(done)
-          and sent.get(done) is some(other)
-          and awaits(known, sent, other, side) {
+          and follow_ups.get(done) is some(other)
+          and awaits(known, other, side) {
         found.get(side) is some(first) and first <= done
       }
     }
 
     spec before = found
-    sides = awaited_sides(known, standing, sent, each)
+    sides = awaited_sides(known, standing, sent)
     for at, side in sides {
       invariant every other: Side {
         found.get(other)

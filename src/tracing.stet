@@ -1,17 +1,12 @@
 // Finds a sent follow-up's sides in the table as it is now, by the numbering that its letter used.
-import json { Json }
 import ./concordance { Citation, Concordance, Numbering, Numbers, Side }
 import ./folio { Number }
 
-// What's kept from the moment when a follow-up is recorded, to follow its sides by.
+// The numbering that a letter used, as it was when the follow-up was recorded.
 pub data Trail {
   numbering: Numbering,
   numbers: List<Number?>,  // what each leaf had in that numbering, in the order of the binding
-  sides: List<Side>,
-  last_image_id: Int,  // An image with a higher id was entered afterward.
 }
-
-pub Trail is Json
 
 pub fn numbers_of(book: Concordance, numbering: Numbering) -> List<Number?> {
   book.leaves.map(numbers => numbers.get(numbering))
@@ -37,10 +32,10 @@ pub spec fn Trail.finds(self, leaves: [Numbers], sent: Side, found: Side) -> Boo
   }
 }
 
-// Where each of its sides is now. It's none for one that's untraced.
-pub fn Trail.trace(self, book: Concordance) -> List<Side?> {
-  claim result.size == @sides.size
-  claim every at, sent in @sides {
+// Where each of these sides is now. It's none for one that's untraced.
+pub fn Trail.trace(self, book: Concordance, sides: [Side]) -> List<Side?> {
+  claim result.size == sides.size
+  claim every at, sent in sides {
     every found: Side { (result[at] == found) == @finds(book.leaves, sent, found) }
   }
 
@@ -54,7 +49,7 @@ pub fn Trail.trace(self, book: Concordance) -> List<Side?> {
   }
 
   is_unchanged = numbers_of(book, @numbering) == @numbers
-  @sides.map(sent => {
+  sides.map(sent => {
     if @numbers.get(sent.position - 1) is some(some(number)) and uses.get(number) == 1 {
       position = try book.only_leaf(Citation { numbering: @numbering, number })
       return Side { position, face: sent.face }

@@ -5,14 +5,8 @@ import ./sample { bound_as }
 fn found(earlier: Str, later: Str) -> Text {
   book = bound_as(earlier)
   sides = book.sides().filter(side => side.face == :verso)
-  trail = Trail {
-    numbering: "pencil",
-    numbers: numbers_of(book, "pencil"),
-    sides,
-    last_image_id: 0,
-  }
-
-  trail.trace(bound_as(later))
+  trail = Trail { numbering: "pencil", numbers: numbers_of(book, "pencil") }
+  trail.trace(bound_as(later), sides)
     .map(now => {
       side = now else return "?"
       expect side.face == :verso
