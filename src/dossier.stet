@@ -1,14 +1,9 @@
 // Everything that has been entered about one manuscript, in the form that the matching takes.
-import error
-import server/db { Tx }
-import server/http
-import ./access { Reader }
 import ./concordance { Concordance, Side }
 import ./deliveries { ImageRow }
 import ./folio { Folio, Number }
 import ./images { Image, is_held }
 import ./manuscripts { Manuscript }
-import ./numbering_tables
 import ./orders { PassageRow }
 import ./passages { Passage, never_drops_a_side }
 import ./questions { Question, Terms, Topic }
@@ -58,10 +53,7 @@ pub type Dossier {
   // A number is only settled as leaves that have it, and only if the table has its numbering.
   claim every _, each in @requested { each.passage.has_sound_choices(@book.leaves) }
 
-// Routes that read a dossier need these, as the largest has some tens of thousands of rows.
-pub const limits = http.Options { cpu: 2s }
-
-fn Dossier.new(
+pub fn Dossier.new(
   take manuscript: Manuscript,
   take book: Concordance,
   passage_rows: [PassageRow],
@@ -83,49 +75,12 @@ fn Dossier.new(
   }
 }
 
-pub fn Dossier.load_unsettled(reader: Reader, edit tx: Tx) -> Dossier {
-  claim if succeeds { result.settled.is_empty() }
-
-  manuscript = manuscripts.load(reader, edit tx)
-  book = numbering_tables.load(reader, edit tx)
-  passage_rows = orders.load_passages(reader, edit tx)
-  Dossier(manuscript, book, passage_rows, deliveries.load_images(reader, edit tx))
-}
-
-// This is for a write that goes by the settlements.
-pub fn Dossier.load(reader: Reader, edit tx: Tx) -> Dossier {
-  Dossier.load_unsettled(reader, edit tx).with_answers(settlements.load(reader, edit tx))
-}
-
-// Reads the dossier as it is at one moment, and makes a report of it. That can take seconds, so it
-// happens after the database's connection has been given back, and in turns with other requests.
-pub fn report<R: Copy + Owned>(
-  reader: Reader,
-  request: http.Request,
-  make: pure fn(Dossier) -> R fails error.Error,
-) -> R {
-  report_with(reader, request, _ => (), (known, _) => make(known))
-}
-
-// The same, for a report that needs more rows from that moment.
-pub fn report_with<More: Copy + Owned, R: Copy + Owned>(
-  reader: Reader,
-  request: http.Request,
-  load_more: fn(edit Tx) -> More fails error.Error,
-  make: pure fn(Dossier, More) -> R fails error.Error,
-) -> R {
-  (unsettled, answers, more) = db.snapshot(tx => {
-    (Dossier.load_unsettled(reader, edit tx), settlements.load(reader, edit tx), load_more(edit tx))
-  })
-
-  request.compute(() => make(unsettled.with_answers(answers), more))
-}
-
 fn Dossier.is_answered_by(self, subject: Subject, settlement: Settlement) -> Bool {
   questions.terms_of(@book, @topic(subject)).are_met_by(settlement.basis, settlement.positions)
 }
 
-fn Dossier.with_answers(self, answers: Map<Subject, Settlement>) -> Dossier {
+// Only this module can write the fields, so this is the one way that a settlement comes into force.
+pub fn Dossier.with_answers(self, answers: Map<Subject, Settlement>) -> Dossier {
   claim identical(result.book, @book)
   claim every id: Int { result.requested.get(id)?.row == @requested.get(id)?.row }
   claim every id: Int { result.delivered.get(id)?.row == @delivered.get(id)?.row }
@@ -188,52 +143,6 @@ pub spec fn Dossier.holds(self, side: Side) -> Bool {
 
 pub spec fn Dossier.wants(self, side: Side) -> Bool {
   any _, each in @requested { each.passage.requests(@book.leaves, side) }
-}
-
-pub spec fn Dossier.fails_to_show(self, image_id: Int, side: Side) -> Bool {
-  @delivered.get(image_id) is some(each)
-    and not each.image.is_readable
-    and each.image.shows(@book.leaves, side)
-}
-
-// A manuscript's deliveries are entered one at a time, so a later image has a higher id.
-pub spec fn Dossier.has_last_unreadable(self, found: Map<Side, Int>) -> Bool {
-  (every side, id in found { @fails_to_show(id, side) }) and every id: Int, side: Side {
-    if @fails_to_show(id, side) { found.get(side) is some(last) and id <= last }
-  }
-}
-
-// The id of the last unreadable image of each side that has one.
-pub fn Dossier.last_unreadable(self) -> Map<Side, Int> {
-  claim @has_last_unreadable(result)
-
-  var found = Map<Side, Int>()
-  for id, each in @delivered {
-    invariant every side, last in found { @fails_to_show(last, side) }
-    invariant every done: Int, side: Side {
-      if not _rest.has(done) and @fails_to_show(done, side) {
-        found.get(side) is some(last) and done <= last
-      }
-    }
-
-    if each.image.is_readable { continue }
-    spec before = found
-    sides = each.image.sides(@book)
-    for at, side in sides {
-      invariant every other: Side {
-        found.get(other)
-          == if sides[..at].has(other) {
-            some(max(before.get(other) else id, id))
-          } else {
-            before.get(other)
-          }
-      }
-
-      found[side] = max(found.get(side) else id, id)
-    }
-  }
-
-  found
 }
 
 pub fn Dossier.images(self) -> List<Image> {

@@ -13,14 +13,16 @@ import ./dossier { Dossier, only_a_person_drops }
 import ./entries { Entry, Kind }
 import ./folio { Folio }
 import ./letters { has_sections }
+import ./loader
 import ./outbox { Sent }
 import ./runs { Run, are_runs_of, runs_of }
 import ./settlements { Subject }
-import ./states { Standing, awaits, is_first_to_await, is_on_order }
+import ./standing { Standing, fails_to_show, has_last_unreadable }
+import ./states { awaits, is_first_to_await, is_on_order }
 import ./wordings { leads_to, wording_of }
 
 pub fn add_routes(edit router: http.Router<Text>) {
-  router.with(dossier.limits, slow => {
+  router.with(loader.limits, slow => {
     slow.read("GET /manuscripts/:manuscript/follow-up", show_draft)
   })
 }
@@ -56,7 +58,7 @@ pub fn History.load(reader: Reader, edit tx: Tx) -> History {
 }
 
 fn show_draft(reader: Reader, request: http.Request) -> Draft {
-  dossier.report_with(reader, request, tx => History.load(reader, edit tx), draft_follow_up)
+  loader.report_with(reader, request, tx => History.load(reader, edit tx), draft_follow_up)
 }
 
 pub fn draft_follow_up(known: Dossier, history: History) -> Draft {
@@ -90,7 +92,7 @@ pub fn draft_follow_up(known: Dossier, history: History) -> Draft {
   claim if succeeds {
     every entry in result.sides {
       if entry.kind != :reminder {
-        (entry.kind == :retake) == any id: Int { known.fails_to_show(id, entry.side()) }
+        (entry.kind == :retake) == any id: Int { fails_to_show(known, id, entry.side()) }
       }
     }
   }
@@ -113,7 +115,7 @@ pub fn draft_follow_up(known: Dossier, history: History) -> Draft {
   claim if succeeds and not known.manuscript.shelfmark.has('\n') {
     match result.letter {
       some(letter) => result.sides.size > 0 and any runs: List<Run>, retaken: Map<Side, Int> {
-        known.has_last_unreadable(retaken)
+        has_last_unreadable(known, retaken)
           and are_runs_of(runs, result.sides, known.book.leaves, result.numbering, retaken)
           and has_sections(letter, runs)
       }

@@ -8,13 +8,14 @@ import server/verbs { Verbs }
 import ./access { Reader, Researcher }
 import ./dossier { Dossier }
 import ./folio { Number }
+import ./loader
 import ./questions { Question }
 import ./settlements { Settlement, Subject }
 
 const page_size = 50
 
 pub fn add_routes(edit router: http.Router<Text>) {
-  router.with(dossier.limits, slow => {
+  router.with(loader.limits, slow => {
     slow.read("GET /manuscripts/:manuscript/flags", list_flags)
     slow.change("PUT /manuscripts/:manuscript/passages/:id/settlements/:number", settle_number)
     slow.change("PUT /manuscripts/:manuscript/images/:id/settlement", settle_image)
@@ -50,7 +51,7 @@ data Wanted is http.Query { settled: Bool = false, offset: Size = 0 }
 data Flags is Json { total: Int, items: List<Flag> }
 
 fn list_flags(reader: Reader, request: http.Request, wanted: Wanted) -> Flags {
-  dossier.report(reader, request, known => {
+  loader.report(reader, request, known => {
     found = subjects(known, wanted.settled)
     page = found[min(wanted.offset, found.size)..].first_items(page_size)
     Flags { total: found.size, items: page.map(subject => flag_for(known, subject)) }
@@ -95,7 +96,7 @@ fn reopen_image(reader: Reader, edit tx: Tx, id: Int) {
 }
 
 fn settle(reader: Reader, edit tx: Tx, subject: Subject, basis: Str, positions: [Int]) {
-  chosen = check_answer(Dossier.load_unsettled(reader, edit tx), subject, basis, positions)
+  chosen = check_answer(loader.load_without_settlements(reader, edit tx), subject, basis, positions)
   settlements.save(reader, edit tx, subject, basis, chosen)
 }
 

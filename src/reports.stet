@@ -9,10 +9,11 @@ import ./dossier { Dossier, Requested }
 import ./fields { Items }
 import ./folio { Face, Number }
 import ./images { held_sides }
+import ./loader
 import ./passages { Passage, Status }
 
 pub fn add_routes(edit router: http.Router<Text>) {
-  router.with(dossier.limits, slow => {
+  router.with(loader.limits, slow => {
     slow.read("GET /manuscripts/:manuscript/passages", list_passages)
     slow.read("GET /manuscripts/:manuscript/passages/:id/sides", list_sides)
   })
@@ -30,7 +31,7 @@ data Summary is Json {
 }
 
 fn list_passages(reader: Reader, request: http.Request) -> Items<Summary> {
-  dossier.report(reader, request, summaries)
+  loader.report(reader, request, summaries)
 }
 
 spec fn lacks_a_side(known: Dossier, passage: Passage) -> Bool {
@@ -146,7 +147,7 @@ data SideView is Json {
 }
 
 fn list_sides(reader: Reader, request: http.Request, id: Int) -> Items<SideView> {
-  dossier.report(reader, request, known => sides_of(known, id))
+  loader.report(reader, request, known => sides_of(known, id))
 }
 
 spec fn SideView.side(self) -> Side { Side { position: @position, face: @face } }

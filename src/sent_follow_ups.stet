@@ -13,15 +13,17 @@ import ./dossier { Dossier }
 import ./drafts { History, draft_follow_up }
 import ./entries { Entry }
 import ./fields { Added, Items }
+import ./loader
 import ./outbox { Counts, InFull, LastImageIds, SavedTrail, Sent, Unsaved, are_last_image_ids }
 import ./references { Reference }
-import ./states { Standing, State, awaits, has_state, states }
+import ./standing { Standing }
+import ./states { State, awaits, has_state, states }
 import ./tracing
 
 const max_follow_ups = 50  // for each manuscript
 
 pub fn add_routes(edit router: http.Router<Text>) {
-  router.with(dossier.limits, slow => {
+  router.with(loader.limits, slow => {
     slow.read("GET /manuscripts/:manuscript/follow-ups", list_follow_ups)
     slow.read("GET /manuscripts/:manuscript/follow-ups/:id", show_follow_up)
     slow.change("POST /manuscripts/:manuscript/follow-ups", record_follow_up)
@@ -40,7 +42,7 @@ fn record_follow_up(historian: Historian, edit tx: Tx, new: NewFollowUp) -> Crea
   }
 
   history = History.load(reader, edit tx)
-  unsaved = check_draft(Dossier.load(reader, edit tx), history, new)
+  unsaved = check_draft(loader.load(reader, edit tx), history, new)
   if history.follow_ups.size >= max_follow_ups {
     fail error.conflict("A manuscript has at most {max_follow_ups} follow-ups.", code: "too_many")
   }
@@ -110,7 +112,7 @@ fn summarize(sent: Sent, present: [State]) -> Summary {
 }
 
 fn list_follow_ups(reader: Reader, request: http.Request) -> Items<Summary> {
-  dossier.report_with(
+  loader.report_with(
     reader,
     request,
     tx => outbox.load(reader, edit tx),
@@ -131,7 +133,7 @@ data FollowUpView is Json {
 }
 
 fn show_follow_up(reader: Reader, request: http.Request, id: Int) -> FollowUpView {
-  dossier.report_with(reader, request, tx => outbox.load_one(reader, edit tx, id), view_of)
+  loader.report_with(reader, request, tx => outbox.load_one(reader, edit tx, id), view_of)
 }
 
 fn view_of(known: Dossier, full: InFull) -> FollowUpView {

@@ -2,32 +2,11 @@
 import json { Json }
 import ./concordance { Side }
 import ./dossier { Dossier }
-import ./images { held_sides }
 import ./outbox { Sent, SentSide }
-import ./passages { missing_sides }
+import ./standing { Standing }
 
 pub type State = untraced | received | unwanted | unreadable | unordered | awaited
 pub State is Json
-
-// How each of the manuscript's sides stands. It's gathered once for all the follow-ups.
-pub data Standing { held: Set<Side>, missing: Set<Side>, last_unreadable: Map<Side, Int> }
-
-pub spec fn Standing.is_true_of(self, known: Dossier) -> Bool {
-  known.has_last_unreadable(@last_unreadable) and every side: Side {
-    @held.has(side) == known.holds(side)
-      and @missing.has(side) == (known.wants(side) and not known.holds(side))
-  }
-}
-
-pub fn Standing.of(known: Dossier) -> Standing {
-  claim result.is_true_of(known)
-
-  held = held_sides(known.book, known.images())
-  missing = Set.of(missing_sides(known.book, known.passages(), held))
-  Standing { held, missing, last_unreadable: known.last_unreadable() }
-}
-
-// ## The state of one sent side
 
 // Whether the image was entered after the follow-up, or after the one that the side reminds of.
 // That one is the earlier, so a reminder goes by it.
