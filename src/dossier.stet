@@ -1,11 +1,11 @@
 // Everything that has been entered about one manuscript, in the form that the matching takes.
 import ./concordance { Concordance, Side }
 import ./deliveries { ImageRow }
-import ./folio { Folio, Number }
+import ./folio { Number }
 import ./images { Image, is_held }
 import ./manuscripts { Manuscript }
 import ./orders { PassageRow }
-import ./passages { Passage, never_drops_a_side }
+import ./passages { Passage }
 import ./questions { Question, Terms, Topic }
 import ./settlements { Settlement, Subject }
 
@@ -159,51 +159,6 @@ pub fn Dossier.passages(self) -> List<Passage> {
   @requested.map((_, each) => each.passage)
 }
 
-pub spec fn Dossier.needs_a_person(self, subject: Subject) -> Bool {
-  match subject {
-    :passage(id, number) =>
-      @requested.get(id) is some(each) and each.passage.doubts(@book.leaves, number)
-    :image(id) => @delivered.get(id) is some(each)
-      and every position: Int { not each.image.must_start_at(@book.leaves, position) }
-  }
-}
-
-// Everything that needs a person, whether or not it has been settled.
-pub fn Dossier.doubts(self) -> List<Subject> {
-  claim every subject: Subject { result.has(subject) == @needs_a_person(subject) }
-
-  var found = List<Subject>()
-  for id, each in @requested {
-    invariant every subject: Subject {
-      found.has(subject)
-        == (@needs_a_person(subject) and subject is :passage(other, _) and not _rest.has(other))
-    }
-
-    for number in each.passage.doubtful_numbers(@book) { found.push(:passage(id, number)) }
-  }
-
-  for id, each in @delivered {
-    invariant every subject: Subject {
-      found.has(subject)
-        == (@needs_a_person(subject) and not (subject is :image(other) and _rest.has(other)))
-    }
-
-    if each.image.certain_position(@book) is none { found.push(:image(id)) }
-  }
-
-  found
-}
-
-pub fn Dossier.is_in_doubt(self, subject: Subject) -> Bool {
-  claim result == @needs_a_person(subject)
-
-  match subject {
-    :passage(id, number) =>
-      @requested.get(id) is some(each) and each.passage.doubtful_numbers(@book).has(number)
-    :image(id) => @delivered.get(id) is some(each) and each.image.certain_position(@book) is none
-  }
-}
-
 fn Dossier.topic(self, subject: Subject) -> Topic {
   match subject {
     :passage(id, number) => :number(@requested[id].row.passage().cite(number))
@@ -213,31 +168,4 @@ fn Dossier.topic(self, subject: Subject) -> Topic {
 
 pub fn Dossier.question(self, subject: Subject) -> Question {
   questions.about(@book, @topic(subject))
-}
-
-// Whether a person has answered "none of these" to the flag as it is now.
-pub spec fn Dossier.is_answered_with_none(self, subject: Subject) -> Bool {
-  @needs_a_person(subject)
-    and @settled.get(subject) is some(answer)
-    and answer.basis == @question(subject).basis()
-    and answer.positions.is_empty()
-}
-
-// A number that's on some leaf drops out of a passage by such an answer, and in no other way.
-pub proof fn only_a_person_drops(known: Dossier, id: Int, folio: Folio, position: Int) {
-  require known.requested.has(id)
-  require known.requested[id].passage.cite(folio.number).fits(known.book.leaves, position)
-  require any range in known.requested[id].row.ranges { range.covers(folio) }
-  claim known.is_answered_with_none(:passage(id, folio.number))
-    or known.requested[id].passage.awaits_a_person(known.book.leaves, folio.number)
-    or any side: Side {
-      side.face == folio.face
-        and known.requested[id].passage.cite(folio.number).fits(known.book.leaves, side.position)
-        and known.requested[id].passage.requests(known.book.leaves, side)
-    }
-
-  passage = known.requested[id].passage
-  if not passage.is_settled_as_none(known.book.leaves, folio.number) {
-    never_drops_a_side(passage, known.book.leaves, folio, position)
-  }
 }

@@ -9,7 +9,8 @@ import server/verbs { Verbs }
 import ./access { Reader }
 import ./concordance { Concordance, Numbering, Side }
 import ./deliveries
-import ./dossier { Dossier, only_a_person_drops }
+import ./dossier { Dossier }
+import ./doubts { is_answered_with_none, is_doubtful, only_a_person_drops }
 import ./entries { Entry, Kind }
 import ./folio { Folio }
 import ./letters { has_sections }
@@ -123,7 +124,7 @@ pub fn draft_follow_up(known: Dossier, history: History) -> Draft {
     }
   }
 
-  // It names each passage and image that's in doubt, and is final exactly when there's none.
+  // It names each passage and image with an unsettled flag, and is final exactly when there's none.
   claim if succeeds {
     every id: Int {
       result.flagged_passages.has(id) == is_flagged_passage(known, id)
@@ -137,7 +138,7 @@ pub fn draft_follow_up(known: Dossier, history: History) -> Draft {
 
   // It's never final while the list of flags has one that's unsettled.
   claim every subject: Subject {
-    if succeeds and result.is_final and known.needs_a_person(subject) { known.settled.has(subject) }
+    if succeeds and result.is_final and is_doubtful(known, subject) { known.settled.has(subject) }
   }
 
   // Once a final draft is filled, the historian has every side that was ordered, unless no leaf
@@ -147,7 +148,7 @@ pub fn draft_follow_up(known: Dossier, history: History) -> Draft {
         and result.is_final
         and known.requested.get(id) is some(each)
         and each.passage.cite(folio.number).fits(known.book.leaves, position)
-        and not known.is_answered_with_none(:passage(id, folio.number))
+        and not is_answered_with_none(known, :passage(id, folio.number))
         and any range in each.row.ranges { range.covers(folio) } {
       any side: Side {
         side.face == folio.face

@@ -1,4 +1,4 @@
-// The numbers and labels that need a person, because they fit no leaf or several.
+// Listing the flags, and taking people's answers to them.
 import error
 import format
 import json { Json }
@@ -7,6 +7,7 @@ import server/http
 import server/verbs { Verbs }
 import ./access { Reader, Researcher }
 import ./dossier { Dossier }
+import ./doubts { doubtful_subjects, has_flag, is_doubtful }
 import ./folio { Number }
 import ./loader
 import ./questions { Question }
@@ -61,10 +62,10 @@ fn list_flags(reader: Reader, request: http.Request, wanted: Wanted) -> Flags {
 fn subjects(known: Dossier, is_settled: Bool) -> List<Subject> {
   claim every subject: Subject {
     result.has(subject)
-      == (known.needs_a_person(subject) and known.settled.has(subject) == is_settled)
+      == (is_doubtful(known, subject) and known.settled.has(subject) == is_settled)
   }
 
-  known.doubts().filter(subject => known.settled.has(subject) == is_settled)
+  doubtful_subjects(known).filter(subject => known.settled.has(subject) == is_settled)
 }
 
 data NumberAnswer is Json { basis: Text, positions: List<Int> }
@@ -104,7 +105,7 @@ fn settle(reader: Reader, edit tx: Tx, subject: Subject, basis: Str, positions: 
 fn check_answer(known: Dossier, subject: Subject, basis: Str, positions: [Int]) -> List<Int> {
   // What's saved is what the person chose, for the question that they saw.
   claim if succeeds {
-    known.needs_a_person(subject)
+    is_doubtful(known, subject)
       and basis == known.question(subject).basis()
       and known.question(subject).accepts(result)
   }
@@ -113,7 +114,7 @@ fn check_answer(known: Dossier, subject: Subject, basis: Str, positions: [Int]) 
     every position: Int { result.has(position) == positions.has(position) }
   }
 
-  if not known.is_in_doubt(subject) { fail error.not_found("There's no such flag.") }
+  if not has_flag(known, subject) { fail error.not_found("There's no such flag.") }
 
   question = known.question(subject)
   terms = question.terms()

@@ -101,7 +101,7 @@ fn Image.position(self, book: Concordance) -> Int? {
   if fits { chosen } else { none }
 }
 
-// It's empty for as long as the label is in doubt.
+// It's empty for as long as the label has an unsettled flag.
 pub fn Image.sides(self, book: Concordance) -> List<Side> {
   claim every side: Side { result.has(side) == @shows(book.leaves, side) }
 

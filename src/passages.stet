@@ -160,7 +160,7 @@ pub fn Passage.passed_over(self, book: Concordance) -> List<Int> {
   found
 }
 
-// ## The numbers that are in doubt
+// ## The numbers that are doubtful
 
 // A range implies every plain number in it, even one that the table lacks, as that leaf may be
 // lost.
@@ -187,20 +187,22 @@ fn Passage.numbers(self, book: Concordance) -> List<Number> {
   known.keys().filter(number => @touches(number))
 }
 
-pub spec fn Passage.doubts(self, leaves: [Numbers], number: Number) -> Bool {
+pub spec fn Passage.has_doubtful_number(self, leaves: [Numbers], number: Number) -> Bool {
   @implies(leaves, number) and every position: Int { not @cite(number).fits_only(leaves, position) }
 }
 
 // The numbers that fit no leaf or several, whether or not they've been settled.
 pub fn Passage.doubtful_numbers(self, book: Concordance) -> List<Number> {
-  claim every number: Number { result.has(number) == @doubts(book.leaves, number) }
+  claim every number: Number {
+    result.has(number) == @has_doubtful_number(book.leaves, number)
+  }
 
   doubtful = @numbers(book).filter(number => book.only_leaf(@cite(number)) is none)
   doubtful.sorted_by(number => number.rank())
 }
 
 pub spec fn Passage.awaits_a_person(self, leaves: [Numbers], number: Number) -> Bool {
-  @doubts(leaves, number) and not @settled.has(number)
+  @has_doubtful_number(leaves, number) and not @settled.has(number)
 }
 
 pub spec fn Passage.is_flagged(self, leaves: [Numbers]) -> Bool {
@@ -223,7 +225,9 @@ pub spec fn Passage.has_sound_choices(self, leaves: [Numbers]) -> Bool {
 }
 
 pub spec fn Passage.is_settled_as_none(self, leaves: [Numbers], number: Number) -> Bool {
-  @doubts(leaves, number) and @settled.get(number) is some(chosen) and chosen.is_empty()
+  @has_doubtful_number(leaves, number)
+    and @settled.get(number) is some(chosen)
+    and chosen.is_empty()
 }
 
 // No side vanishes unless a person says so. If a range has it and some leaf has its number, then

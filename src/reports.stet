@@ -70,7 +70,7 @@ fn summaries(known: Dossier) -> Items<Summary> {
   claim every item in result.items {
     passage = known.requested[item.id].passage
     every number: Number {
-      if passage.doubts(known.book.leaves, number)
+      if passage.has_doubtful_number(known.book.leaves, number)
           and not counts_in(known.book.leaves, passage.numbering) {
         item.status == :flagged and item.unsettled.has(number)
       }
