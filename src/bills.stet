@@ -8,7 +8,7 @@ import server/http { Created }
 import server/row
 import server/verbs { Verbs }
 import ./access { Historian, Supplier }
-import ./fields { Added }
+import ./fields { Added, Inserted }
 import ./outbox { Counts }
 import ./references { Reference }
 
@@ -38,20 +38,21 @@ data NewBill is Json {
 fn add_bill(supplier: Supplier, edit tx: Tx, new: NewBill) -> Created<Added> {
   if new.follow_up_id is some(id) { outbox.check_exists(supplier.reader, edit tx, id) }
 
-  added = tx.execute_one<Added>("""
-    insert into {supplier.bills()} (reference, issued_on, amount, currency, follow_up_id)
-    select {new.reference}, {new.issued_on}::date, {new.amount}::numeric, {new.currency},
-      {new.follow_up_id}
-    where not exists (select 1 from {references.same_as(supplier.bills(), new.reference)})
-    on conflict (manuscript_id, reference) do nothing returning id
-    """)
-    else fail error.conflict("That bill has been entered already.", code: "reference_taken")
+  bills = supplier.bills()
+  references.check_is_new(edit tx, bills, new.reference, "That bill has been entered already.")
+  Inserted { id, stored } = row.required(tx.execute_one<Inserted>("""
+    insert into {bills} (reference, issued_on, amount, currency, follow_up_id)
+    values ({new.reference}, {new.issued_on}::date, {new.amount}::numeric, {new.currency},
+      {new.follow_up_id})
+    on conflict (manuscript_id, reference) do nothing
+    returning id, (select count(*) from {bills}) as stored
+    """))
 
-  if row.required(tx.one<Int>("select count(*) from {supplier.bills()}")) > max_bills {
+  if stored >= max_bills {
     fail error.conflict("A manuscript has at most {max_bills} bills.", code: "too_many")
   }
 
-  Created(added)
+  Created(Added { id })
 }
 
 fn remove_bill(supplier: Supplier, edit tx: Tx, id: Int) {

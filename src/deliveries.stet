@@ -9,7 +9,7 @@ import server/row
 import server/verbs { Verbs }
 import ./access { Reader, Researcher, Supplier }
 import ./concordance { Numbering }
-import ./fields { Name, Paging }
+import ./fields { Inserted, Name, Paging }
 import ./folio { Label }
 import ./images { Image }
 import ./references { Reference }
@@ -42,16 +42,21 @@ fn add_delivery(supplier: Supplier, edit tx: Tx, new: NewDelivery) -> Created<Ad
   error.check(files.size == new.images.size, "A delivery lists each file once.")
 
   reader = supplier.reader
-  id = tx.execute_one<Int>("""
-    insert into {reader.deliveries()} (reference) select {new.reference}
-    where not exists (select 1 from {references.same_as(reader.deliveries(), new.reference)})
-    on conflict (manuscript_id, reference) do nothing returning id
-    """)
-    else fail error.conflict("That delivery has been entered already.", code: "reference_taken")
+  references.check_is_new(
+    edit tx,
+    reader.deliveries(),
+    new.reference,
+    "That delivery has been entered already.",
+  )
 
-  // Reading the images also makes two deliveries that overlap conflict, and one is run again. So a
+  // Counting the images also makes two deliveries that overlap conflict, and one is run again. So a
   // manuscript's images are committed in the order of their ids, which follow-ups go by.
-  stored = row.required(tx.one<Int>("select count(*) from {reader.images()}"))
+  Inserted { id, stored } = row.required(tx.execute_one<Inserted>("""
+    insert into {reader.deliveries()} (reference) values ({new.reference})
+    on conflict (manuscript_id, reference) do nothing
+    returning id, (select count(*) from {reader.images()}) as stored
+    """))
+
   if stored > max_images - new.images.size {
     fail error.conflict("A manuscript has at most {max_images} images.", code: "too_many")
   }

@@ -29,6 +29,11 @@ pub data Added { id: Int }
 pub Added is Json
 pub Added is Row
 
+// A new row's id, and how many of the rows that a limit counts were there before it. The insert
+// returns both, which saves a round trip.
+pub data Inserted { id: Int, stored: Int }
+pub Inserted is Row
+
 // Reads a list's `after` and `limit` from the query string.
 pub type Paging = owned.Wanted<200>
 

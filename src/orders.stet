@@ -9,7 +9,7 @@ import server/row
 import server/verbs { Verbs }
 import ./access { Historian, Reader }
 import ./concordance { Numbering }
-import ./fields { Items, Name }
+import ./fields { Inserted, Items, Name }
 import ./folio { Range }
 import ./numbering_tables { max_leaves }
 import ./passages { Passage }
@@ -33,14 +33,18 @@ data AddedOrder is Json { id: Int, passage_ids: List<Int> }
 
 fn add_order(historian: Historian, edit tx: Tx, new: NewOrder) -> Created<AddedOrder> {
   reader = historian.reader
-  id = tx.execute_one<Int>("""
-    insert into {reader.orders()} (reference, numbering) select {new.reference}, {new.numbering}
-    where not exists (select 1 from {references.same_as(reader.orders(), new.reference)})
-    on conflict (manuscript_id, reference) do nothing returning id
-    """)
-    else fail error.conflict("That order has been entered already.", code: "reference_taken")
+  references.check_is_new(
+    edit tx,
+    reader.orders(),
+    new.reference,
+    "That order has been entered already.",
+  )
+  Inserted { id, stored } = row.required(tx.execute_one<Inserted>("""
+    insert into {reader.orders()} (reference, numbering) values ({new.reference}, {new.numbering})
+    on conflict (manuscript_id, reference) do nothing
+    returning id, (select count(*) from {reader.passages()}) as stored
+    """))
 
-  stored = row.required(tx.one<Int>("select count(*) from {reader.passages()}"))
   if stored > max_passages - new.passages.size {
     fail error.conflict("A manuscript has at most {max_passages} passages.", code: "too_many")
   }

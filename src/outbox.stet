@@ -10,7 +10,6 @@ import ./concordance { Numbering, Side }
 import ./entries { Entry }
 import ./fields { Added }
 import ./folio { Number }
-import ./references { Reference }
 import ./tracing { Trail }
 
 pub data Counts { new: Int, retake: Int, reminder: Int }
@@ -191,11 +190,6 @@ pub fn check_exists(reader: Reader, edit tx: Tx, id: Int) {
   if tx.one<Int>("select id from {reader.follow_ups()} where id = {id}") is none {
     fail error.not_found("This manuscript has no such follow-up.")
   }
-}
-
-pub fn has_reference(reader: Reader, edit tx: Tx, reference: Reference) -> Bool {
-  same = references.same_as(reader.follow_ups(), reference)
-  tx.one<Int>("select id from {same} limit 1") is not none
 }
 
 pub data Unsaved {

@@ -1,7 +1,9 @@
 // What an order, a delivery, a bill or a follow-up is known by. A reference is kept as it was
 // typed. Two are the same if, without their invisible characters, they differ only in white space
 // at either end, or in the case of A to Z.
+import error
 import sql { Sql }
+import server/db { Tx }
 import ./fields { is_name }
 
 // A new reference. One that was saved earlier may have nothing to see.
@@ -38,13 +40,30 @@ const white_space: Sql = """
 pub const key: Sql =
   "lower(btrim(translate(reference, {invisible}, ''), {white_space}) collate \"C\")"
 
-// This keeps the invisible characters, and is only for the migrations that have used it.
+// The key from before invisible characters were left out. The follow-ups' unique index still has
+// it, since saved follow-ups may be twins under `key`, and a manuscript has too few of them to need
+// an index for lookups. The other kinds' indexes weren't unique, and so could be replaced.
 pub const older_key: Sql = "lower(btrim(reference, {white_space}) collate \"C\")"
 
-// The rows that have this reference, in any spelling. Older data may have several, so no unique
-// index can refuse another. Look here in the transaction that adds one.
-pub fn same_as<T: sql.Named>(rows: sql.Writable<T>, reference: Reference) -> sql.Rows<T> {
-  rows.read_only().where("""
-    {key} = lower(btrim(translate({reference}, {invisible}, ''), {white_space}) collate "C")
+// Refuses a reference that one of these rows has, in any spelling. Older data may have twins, so no
+// unique index can do that. Call this in the transaction that adds the row.
+//
+// If two requests pass this together, Postgres has one of them run again, and this then refuses it.
+// But orders, deliveries and bills also have a unique constraint on the reference as it was typed,
+// which would fail that request first, with another error. That's the only reason why their inserts
+// say `on conflict … do nothing`, and so those always return a row.
+pub fn check_is_new<T: sql.Named>(
+  edit tx: Tx,
+  rows: sql.Writable<T>,
+  reference: Reference,
+  take refusal: error.Sentence,
+) {
+  // The new reference is given the column's name, so that the same `key` applies to it.
+  same = rows.read_only().where("""
+    {key} = (select {key} from (select {reference}::text as reference) as typed)
     """)
+
+  if tx.one<Int>("select id from {same} limit 1") is not none {
+    fail error.conflict(refusal, code: "reference_taken")
+  }
 }

@@ -185,7 +185,7 @@ test "a reference is refused exactly when its kind has the same one in that manu
 
 test "when two spellings of a reference arrive together, one is entered" {
   set_time_limit(120s)
-  (kind, second) = (each(Kind.all), each("d-17 ", "d-17 \u{200f}"))
+  (kind, second) = (each(Kind.all), each("D-17", "d-17 ", "d-17 \u{200f}"))
   with_server(() => {
     (path, spellings) = (add_manuscript("Hunt"), ["D-17", second])
     replies = at_once(2, i => kind.enter(path, spellings[i]))

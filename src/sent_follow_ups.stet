@@ -37,9 +37,12 @@ data NewFollowUp is Json { reference: Reference, sent_on: Date, basis: Text }
 // The draft is made again in the transaction that saves it, so nothing can come in between.
 fn record_follow_up(historian: Historian, edit tx: Tx, new: NewFollowUp) -> Created<Added> {
   reader = historian.reader
-  if outbox.has_reference(reader, edit tx, new.reference) {
-    fail error.conflict("That follow-up has been recorded already.", code: "reference_taken")
-  }
+  references.check_is_new(
+    edit tx,
+    reader.follow_ups(),
+    new.reference,
+    "That follow-up has been recorded already.",
+  )
 
   history = History.load(reader, edit tx)
   unsaved = check_draft(loader.load(reader, edit tx), history, new)
