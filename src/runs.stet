@@ -83,7 +83,7 @@ proof fn skips_no_number(
 }
 
 // Two ranges that share an end make one.
-proof fn ranges_join(leaves: [Numbers], library: Numbering, a: Side, b: Side, c: Side) {
+pub proof fn ranges_join(leaves: [Numbers], library: Numbering, a: Side, b: Side, c: Side) {
   require is_range(leaves, library, a, b), is_range(leaves, library, b, c)
   claim is_range(leaves, library, a, c)
 }
